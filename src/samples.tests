@@ -1,9 +1,12 @@
 // Inputs and measurements that several modules' tests share.
 import random
-import ./shape { Genome, Plywood, Point, Share, gene_count }
+import ./body { Body }
+import ./shape { Genome, Hand, Plywood, Point, Shape, Share, gene_count }
+import ./throw { Throw }
 
 pub const birch = Plywood { thickness: 6.0, density: 680.0 }
 pub const middling = Genome { shares: [Share(0.5); gene_count] }
+pub const usual_throw = Throw { speed: 24.0, spin: 10.0, tilt: 20.0, aim: 10.0, hand: :right }
 
 // Half of the genes are at an end of their range, where a shape is likeliest to go wrong.
 pub fn any_genome(seed: Int) -> Genome {
@@ -14,6 +17,8 @@ pub fn any_genome(seed: Int) -> Genome {
 
   genome
 }
+
+pub fn any_body(seed: Int, hand: Hand) -> Body { Body(Shape(any_genome(seed), birch, hand)) }
 
 pub fn polygon_area(corners: [Point]) -> F64 {
   var twice = 0.0

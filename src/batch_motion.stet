@@ -1,0 +1,172 @@
+// The equations of motion.stet, for a different body in each lane. They're explained there. Each
+// lane has to get the very same bits, so keep the operations in the same order in both files.
+import ./airfoil { lift_slope }
+import ./body { Body, Element, Mobility, element_count }
+import ./motion { Attitude, State, gravity, induced_drag, plate_drag }
+import ./rows { Lane, Row, Vectors, if_less, splat, zero_vectors, zeros }
+
+pub data Bodies { mobility: Mobility<Row>, elements: [Element<Row>; element_count] }
+
+const no_elements = Element {
+  x: zeros,
+  y: zeros,
+  forward_x: zeros,
+  forward_y: zeros,
+  air_load: zeros,
+  chord: zeros,
+  lift: zeros,
+  reverse_lift: zeros,
+  drag: zeros,
+  reverse_drag: zeros,
+  moment: zeros,
+}
+
+pub const no_bodies = Bodies {
+  mobility: Mobility { linear: zeros, xx: zeros, xy: zeros, yy: zeros, zz: zeros },
+  elements: [no_elements; element_count],
+}
+
+pub fn Bodies.set_lane(edit self, k: Lane, body: Body) {
+  @mobility.linear.lanes[k] = body.mobility.linear
+  @mobility.xx.lanes[k] = body.mobility.xx
+  @mobility.xy.lanes[k] = body.mobility.xy
+  @mobility.yy.lanes[k] = body.mobility.yy
+  @mobility.zz.lanes[k] = body.mobility.zz
+  for i in 0..element_count { set_element(edit @elements[i], k, body.elements[i]) }
+}
+
+fn set_element(edit elements: Element<Row>, k: Lane, element: Element<F32>) {
+  elements.x.lanes[k] = element.x
+  elements.y.lanes[k] = element.y
+  elements.forward_x.lanes[k] = element.forward_x
+  elements.forward_y.lanes[k] = element.forward_y
+  elements.air_load.lanes[k] = element.air_load
+  elements.chord.lanes[k] = element.chord
+  elements.lift.lanes[k] = element.lift
+  elements.reverse_lift.lanes[k] = element.reverse_lift
+  elements.drag.lanes[k] = element.drag
+  elements.reverse_drag.lanes[k] = element.reverse_drag
+  elements.moment.lanes[k] = element.moment
+}
+
+pub data Attitudes { w: Row, axis: Vectors }
+pub Attitudes is vector
+
+inline fn Attitudes.to_world(self, v: Vectors) -> Vectors {
+  twist = @axis.cross(v).scale(splat(2.0) / (@w * @w + @axis.dot(@axis)))
+  v + twist.scale(@w) + @axis.cross(twist)
+}
+
+inline fn Attitudes.to_body(self, v: Vectors) -> Vectors {
+  Attitudes { ..self, w: -@w }.to_world(v)
+}
+
+pub data States { position: Vectors, velocity: Vectors, attitude: Attitudes, momentum: Vectors }
+pub States is vector
+
+pub const at_rest = States {
+  position: zero_vectors,
+  velocity: zero_vectors,
+  attitude: Attitudes { w: splat(1.0), axis: zero_vectors },
+  momentum: zero_vectors,
+}
+
+pub inline fn States.scale(self, by: Row) -> States {
+  States {
+    position: @position.scale(by),
+    velocity: @velocity.scale(by),
+    attitude: Attitudes { w: @attitude.w * by, axis: @attitude.axis.scale(by) },
+    momentum: @momentum.scale(by),
+  }
+}
+
+pub inline fn States.if_less(a: Row, b: Row, yes: States, no: States) -> States {
+  States {
+    position: Vectors.if_less(a, b, yes.position, no.position),
+    velocity: Vectors.if_less(a, b, yes.velocity, no.velocity),
+    attitude: Attitudes {
+      w: if_less(a, b, yes.attitude.w, no.attitude.w),
+      axis: Vectors.if_less(a, b, yes.attitude.axis, no.attitude.axis),
+    },
+    momentum: Vectors.if_less(a, b, yes.momentum, no.momentum),
+  }
+}
+
+pub fn States.lane(self, k: Lane) -> State {
+  State {
+    position: @position.lane(k),
+    velocity: @velocity.lane(k),
+    attitude: Attitude { w: @attitude.w.lanes[k], axis: @attitude.axis.lane(k) },
+    momentum: @momentum.lane(k),
+  }
+}
+
+pub fn States.set_lane(edit self, k: Lane, state: State) {
+  @position.set_lane(k, state.position)
+  @velocity.set_lane(k, state.velocity)
+  @attitude.w.lanes[k] = state.attitude.w
+  @attitude.axis.set_lane(k, state.attitude.axis)
+  @momentum.set_lane(k, state.momentum)
+}
+
+pub inline fn rates_of_change(bodies: Bodies, states: States) -> States {
+  States { velocity, attitude, momentum, .. } = states
+  mobility = bodies.mobility
+  spin = Vectors {
+    x: mobility.xx * momentum.x + mobility.xy * momentum.y,
+    y: mobility.xy * momentum.x + mobility.yy * momentum.y,
+    z: mobility.zz * momentum.z,
+  }
+
+  airspeed = attitude.to_body(velocity)
+  var load = Loads { force: zero_vectors, torque: zero_vectors }
+  for element in bodies.elements { load += air_loads(element, airspeed, spin) }
+
+  pushed = attitude.to_world(load.force).scale(mobility.linear)
+  turned = Attitudes {
+    w: -attitude.axis.dot(spin),
+    axis: spin.scale(attitude.w) + attitude.axis.cross(spin),
+  }
+
+  States {
+    position: velocity,
+    velocity: Vectors { ..pushed, z: pushed.z - gravity },
+    attitude: turned * 0.5,
+    momentum: load.torque - spin.cross(momentum),
+  }
+}
+
+data Loads { force: Vectors, torque: Vectors }
+Loads is vector
+
+inline fn air_loads(element: Element<Row>, airspeed: Vectors, spin: Vectors) -> Loads {
+  Element { x, y, forward_x, forward_y, .. } = element
+  ahead = (airspeed.x - spin.z * y) * forward_x + (airspeed.y + spin.z * x) * forward_y
+  sinking = spin.y * x - spin.x * y - airspeed.z
+
+  speed_squared = ahead * ahead + sinking * sinking + 1e-6
+  slowness = splat(1.0) / speed_squared.sqrt()
+  cos = ahead * slowness
+  sin = sinking * slowness
+
+  cos_squared = cos * cos
+  attached = cos_squared * cos_squared * (cos_squared * cos)
+  attack_lift = sin * lift_slope
+  lift = attached * (attack_lift + if_less(ahead, zeros, element.reverse_lift, element.lift))
+  drag = cos_squared * if_less(ahead, zeros, element.reverse_drag, element.drag)
+    + lift * lift * induced_drag
+
+  pressure = element.air_load * speed_squared
+  thrust = pressure * (lift * sin - drag * cos)
+  normal = pressure * (lift * cos + (drag + sin.abs() * plate_drag) * sin)
+
+  pitch = pressure * element.chord * attached * (element.moment * cos + attack_lift * 0.25)
+  Loads {
+    force: Vectors { x: thrust * forward_x, y: thrust * forward_y, z: normal },
+    torque: Vectors {
+      x: normal * y + pitch * forward_y,
+      y: -(normal * x + pitch * forward_x),
+      z: thrust * (x * forward_y - y * forward_x),
+    },
+  }
+}

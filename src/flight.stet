@@ -1,0 +1,150 @@
+// Flies one boomerang alone, by the adaptive Runge-Kutta steps of Dormand and Prince. This is the
+// plain version, which says what a flight is. Lengths are in metres, and times in seconds.
+import ./body { Body }
+import ./motion { State, Vector, rate_of_change }
+import ./throw { Throw }
+
+// `reach` is the furthest that it went from the thrower, over the ground.
+pub data Landing { x: F32, y: F32, time: F32, reach: F32 }
+
+// How far from the thrower it came down.
+pub fn Landing.miss(self) -> F64 { F64(@x).hypot(@y) }
+
+// Returns none if it's still in the air after `max_tries` steps.
+pub fn fly(body: Body, throw: Throw, max_tries: u16 = usual_max_tries) -> Landing? {
+  var flight = Flight(body, throw)
+  for _ in 0..max_tries {
+    flight.try_step(body)
+    if flight.is_down() { return flight.landing() }
+  }
+
+  none
+}
+
+pub data Waypoint { time: F32, position: Vector }
+
+// Where `fly` takes it, at every step from the hand to the ground.
+pub fn path(body: Body, throw: Throw) -> List<Waypoint> {
+  var flight = Flight(body, throw), waypoints = List<Waypoint>()
+  for _ in 0..usual_max_tries {
+    waypoints.push(flight.here())
+    flight.try_step(body)
+    if flight.is_down() {
+      Landing { x, y, time, .. } = flight.landing()
+      waypoints.push(Waypoint { time, position: Vector { x, y, z: 0.0 } })
+      break
+    }
+  }
+
+  waypoints.dedup()  // A step that's refused goes nowhere.
+  waypoints
+}
+
+// A typical flight takes a few hundred.
+pub const usual_max_tries = 50_000
+pub const first_step = 0.002
+
+// Steps are kept short enough to count as straight where they meet the ground.
+pub const longest_step = 0.02
+
+// Each row weighs the rates so far to reach the next stage. The last row's is the step's result.
+pub const stage_weights: [[F32; 6]; 6] = [
+  [1.0 / 5.0, 0.0, 0.0, 0.0, 0.0, 0.0],
+  [3.0 / 40.0, 9.0 / 40.0, 0.0, 0.0, 0.0, 0.0],
+  [44.0 / 45.0, -56.0 / 15.0, 32.0 / 9.0, 0.0, 0.0, 0.0],
+  [19372.0 / 6561.0, -25360.0 / 2187.0, 64448.0 / 6561.0, -212.0 / 729.0, 0.0, 0.0],
+  [9017.0 / 3168.0, -355.0 / 33.0, 46732.0 / 5247.0, 49.0 / 176.0, -5103.0 / 18656.0, 0.0],
+  [35.0 / 384.0, 0.0, 500.0 / 1113.0, 125.0 / 192.0, -2187.0 / 6784.0, 11.0 / 84.0],
+]
+
+// These give the difference between the fifth-order result and the fourth-order one.
+pub const error_weights: [F32; 7] = [
+  71.0 / 57600.0,
+  0.0,
+  -71.0 / 16695.0,
+  71.0 / 1920.0,
+  -17253.0 / 339200.0,
+  22.0 / 525.0,
+  -1.0 / 40.0,
+]
+
+// The error that a step may have, in metres, metres a second or half-radians. An error in the spin
+// counts as the turn that it would make in `spin_error_time`.
+pub const tolerance = 2e-5
+pub const spin_error_time = 0.01
+
+// A flight that's under way. `before` is where its last step began.
+pub data Flight { state: State, rate: State, time: F32, step: F32, before: Waypoint, reach: F32 }
+
+pub fn Flight.new(body: Body, throw: Throw) -> Flight {
+  state = throw.release(body)
+  before = Waypoint { time: 0.0, position: state.position }
+  Flight {
+    state,
+    rate: rate_of_change(body, state),
+    time: 0.0,
+    step: first_step,
+    before,
+    reach: 0.0,
+  }
+}
+
+fn Flight.here(self) -> Waypoint { Waypoint { time: @time, position: @state.position } }
+
+fn Flight.is_down(self) -> Bool { @state.position.z < 0.0 }
+
+// Where the last step crossed the ground.
+pub fn Flight.landing(self) -> Landing {
+  (from, to) = (@before.position, @state.position)
+  share = from.z / (from.z - to.z)
+  Vector { x, y, .. } = from + (to - from) * share
+  time = @before.time + (@time - @before.time) * share
+  Landing { x, y, time, reach: max(@reach, (x * x + y * y).sqrt()) }
+}
+
+// Takes a step unless its error is too large, and either way chooses the size of the next.
+fn Flight.try_step(edit self, body: Body) {
+  var rates = [@rate; 7], next = @state
+  for stage in 0..6 {
+    next = @state
+    for i in 0..=stage { next += rates[i] * (@step * stage_weights[stage][i]) }
+    rates[stage + 1] = rate_of_change(body, next)
+  }
+
+  var slip = rates[0] * (@step * error_weights[0])
+  for i in 1..7 { slip += rates[i] * (@step * error_weights[i]) }
+
+  error = squared_error(slip, body.mobility.zz)
+  if error < 1.0 {
+    Vector { x, y, .. } = @state.position
+    distance = (x * x + y * y).sqrt()
+    if @reach < distance { @reach = distance }
+    @before = @here()
+    @state = next
+    @rate = rates[6]
+    @time += @step
+  }
+
+  @step = next_step(@step, error)
+}
+
+// This is 1 at the tolerance.
+fn squared_error(slip: State, spin_mobility: F32) -> F32 {
+  State { position, velocity, attitude, momentum } = slip
+  turn = momentum * (spin_mobility * spin_error_time)
+  total = position.dot(position)
+    + velocity.dot(velocity)
+    + attitude.w * attitude.w
+    + attitude.axis.dot(attitude.axis)
+    + turn.dot(turn)
+  total / (tolerance * tolerance)
+}
+
+// The textbook scales a step by the fifth root of its error. The fourth does nearly as well, and
+// only needs square roots. An error that isn't a number shrinks the step as far as it may go.
+fn next_step(step: F32, error: F32) -> F32 {
+  ideal = 0.8 / error.sqrt().sqrt().sqrt()
+  floored = if 0.2 < ideal { ideal } else { 0.2 }
+  scaled = step * if floored < 4.0 { floored } else { 4.0 }
+  if scaled < longest_step { scaled } else { longest_step }
+}

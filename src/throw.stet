@@ -1,0 +1,33 @@
+// A person's throw, and the state in which a boomerang leaves their hand.
+import math { tau }
+import vectors { vec3 }
+import ./body { Body }
+import ./motion { Attitude, State }
+import ./shape { Hand }
+
+// These ranges go well past what an arm can do.
+pub type Speed = F64 where 0.0 <= it <= 100.0, "must be from 0 to 100 metres a second"
+pub type Spin = F64 where 0.0 <= it <= 50.0, "must be from 0 to 50 turns a second"
+pub type Angle = F64 where -90.0 <= it <= 90.0, "must be from -90 to 90 degrees"
+
+// `tilt` is the lean from upright, away from the thrower's head. `aim` is above the horizon.
+pub data Throw { speed: Speed, spin: Spin, tilt: Angle, aim: Angle, hand: Hand }
+
+const release_height = 1.8
+
+pub fn Throw.release(self, body: Body) -> State {
+  // The top face is rolled toward the thrower, and then the nose is raised to the aim.
+  aim = @aim.to_radians()
+  half_roll = @hand.sign * (@tilt - 90.0).to_radians() / 2.0
+  (roll_cos, roll_sin) = (half_roll.cos(), half_roll.sin())
+  (aim_cos, aim_sin) = ((aim / 2.0).cos(), (aim / 2.0).sin())
+  State {
+    position: vec3(0.0, 0.0, release_height).to_f32(),
+    velocity: vec3(@speed * aim.cos(), 0.0, @speed * aim.sin()).to_f32(),
+    attitude: Attitude {
+      w: F32(aim_cos * roll_cos),
+      axis: vec3(aim_cos * roll_sin, -aim_sin * roll_cos, aim_sin * roll_sin).to_f32(),
+    },
+    momentum: vec3(0.0, 0.0, @hand.sign * @spin * tau / body.mobility.zz).to_f32(),
+  }
+}
