@@ -5,7 +5,9 @@ import ./body { Body, Element, Mobility, element_count }
 import ./motion { Attitude, State, gravity, induced_drag, plate_drag }
 import ./rows { Lane, Row, Vectors, if_less, splat, zero_vectors, zeros }
 
-pub data Bodies { mobility: Mobility<Row>, elements: [Element<Row>; element_count] }
+// With an array here, the loop over the elements is unrolled, spills its registers and runs slower.
+pub data Bodies { mobility: Mobility<Row>, elements: List<Element<Row>> }
+  where elements.size == element_count
 
 const no_elements = Element {
   x: zeros,
@@ -23,7 +25,7 @@ const no_elements = Element {
 
 pub const no_bodies = Bodies {
   mobility: Mobility { linear: zeros, xx: zeros, xy: zeros, yy: zeros, zz: zeros },
-  elements: [no_elements; element_count],
+  elements: List.filled(element_count, no_elements),
 }
 
 pub fn Bodies.set_lane(edit self, k: Lane, body: Body) {

@@ -1,0 +1,133 @@
+// Flies many boomerangs at once, one in each lane of a vector. Each lane has its own clock and step
+// size, and takes the next boomerang as soon as its own has landed. The steps are flight.stet's,
+// and have to give the very same bits, so keep the operations in the same order in both files.
+import ./batch_motion { Bodies, States, at_rest, no_bodies, rates_of_change }
+import ./body { Body }
+import ./flight {
+  Flight, Landing, Waypoint, error_weights, longest_step, spin_error_time, stage_weights, tolerance,
+  usual_max_tries,
+}
+import ./rows { Lane, Row, Vectors, if_less, lane_count, splat, zero_vectors, zeros }
+import ./throw { Throw }
+
+// Which body a lane is flying, and how many steps it has tried.
+data Job { index: Size, tries: Int }
+
+pub fn fly_all(bodies: [Body], throw: Throw, max_tries: u16 = usual_max_tries) -> List<Landing?> {
+  tested claim same as flight.fly_each
+
+  var landings: List<Landing?> = List.filled(bodies.size, none)
+  if max_tries == 0 { return landings }
+
+  var flights = no_flights, flown = no_bodies, started = 0
+  var jobs: [Job?; lane_count] = [none; lane_count]
+  loop {
+    for k in 0..lane_count {
+      if jobs[k] is none and started < bodies.size {
+        flown.set_lane(k, bodies[started])
+        flights.set_lane(k, Flight(bodies[started], throw))
+        jobs[k] = Job { index: started, tries: 0 }
+        started += 1
+      }
+    }
+
+    if jobs.all(job => job is none) { return landings }
+
+    // A lane with no job is stepped too, but nothing reads it.
+    flights.try_step(flown)
+    for k in 0..lane_count {
+      Job { index, tries } = jobs[k] else continue
+      if flights.state.position.z.lanes[k] < 0.0 {
+        landings[index] = flights.lane(k).landing()
+        jobs[k] = none
+      } else {
+        jobs[k] = if tries + 1 < max_tries { Job { index, tries: tries + 1 } } else { none }
+      }
+    }
+  }
+}
+
+// A Flight in each lane.
+data Flights {
+  state: States,
+  rate: States,
+  time: Row,
+  step: Row,
+  time_before: Row,
+  position_before: Vectors,
+  reach: Row,
+}
+
+const no_flights = Flights {
+  state: at_rest,
+  rate: at_rest,
+  time: zeros,
+  step: zeros,
+  time_before: zeros,
+  position_before: zero_vectors,
+  reach: zeros,
+}
+
+fn Flights.lane(self, k: Lane) -> Flight {
+  Flight {
+    state: @state.lane(k),
+    rate: @rate.lane(k),
+    time: @time.lanes[k],
+    step: @step.lanes[k],
+    before: Waypoint { time: @time_before.lanes[k], position: @position_before.lane(k) },
+    reach: @reach.lanes[k],
+  }
+}
+
+fn Flights.set_lane(edit self, k: Lane, one: Flight) {
+  @state.set_lane(k, one.state)
+  @rate.set_lane(k, one.rate)
+  @time.lanes[k] = one.time
+  @step.lanes[k] = one.step
+  @time_before.lanes[k] = one.before.time
+  @position_before.set_lane(k, one.before.position)
+  @reach.lanes[k] = one.reach
+}
+
+simd fn Flights.try_step(edit self, bodies: Bodies) {
+  var rates = [@rate; 7], next = @state
+  for stage in 0..6 {
+    next = @state
+    for i in 0..=stage { next += rates[i].scale(@step * stage_weights[stage][i]) }
+    rates[stage + 1] = rates_of_change(bodies, next)
+  }
+
+  var slip = rates[0].scale(@step * error_weights[0])
+  for i in 1..7 { slip += rates[i].scale(@step * error_weights[i]) }
+
+  // A lane only moves on if its own error is small enough.
+  error = squared_errors(slip, bodies.mobility.zz)
+  limit = splat(1.0)
+  Vectors { x, y, .. } = @state.position
+  distance = (x * x + y * y).sqrt()
+  @reach = if_less(error, limit, if_less(@reach, distance, distance, @reach), @reach)
+  @time_before = if_less(error, limit, @time, @time_before)
+  @position_before = Vectors.if_less(error, limit, @state.position, @position_before)
+  @state = States.if_less(error, limit, next, @state)
+  @rate = States.if_less(error, limit, rates[6], @rate)
+  @time = if_less(error, limit, @time + @step, @time)
+  @step = next_steps(@step, error)
+}
+
+inline fn squared_errors(slip: States, spin_mobility: Row) -> Row {
+  States { position, velocity, attitude, momentum } = slip
+  turn = momentum.scale(spin_mobility * spin_error_time)
+  total = position.dot(position)
+    + velocity.dot(velocity)
+    + attitude.w * attitude.w
+    + attitude.axis.dot(attitude.axis)
+    + turn.dot(turn)
+  total / (tolerance * tolerance)
+}
+
+inline fn next_steps(step: Row, error: Row) -> Row {
+  ideal = splat(0.8) / error.sqrt().sqrt().sqrt()
+  floored = if_less(splat(0.2), ideal, ideal, splat(0.2))
+  scaled = step * if_less(floored, splat(4.0), floored, splat(4.0))
+  if_less(scaled, splat(longest_step), scaled, splat(longest_step))
+}

@@ -1,0 +1,52 @@
+import ./flight { fly_each }
+import ./samples { any_body, usual_throw }
+
+fn bits(landings: [Landing?]) -> List<[u32; 4]?> {
+  landings.map(landing => landing.map(at => [
+    at.x.bits(),
+    at.y.bits(),
+    at.time.bits(),
+    at.reach.bits(),
+  ]))
+}
+
+fn some_bodies(count: Size) -> List<Body> { List.filled_by(count, i => any_body(i, :right)) }
+
+test "batches that are empty, part full, full and refilled give the plain flights' bits" {
+  bodies = some_bodies(each(0, 1, 15, 16, 17, 40))
+  landings = fly_all(bodies, usual_throw)
+  expect landings.all(landing => landing is not none)
+  expect bits(landings) == bits(fly_each(bodies, usual_throw, usual_max_tries))
+}
+
+test "any throw gives the plain flights' bits" (seed: u32, throw: Throw) {
+  bodies = List.filled_by(18, i => any_body(Int(seed) + i, throw.hand))
+  expect bits(fly_all(bodies, throw, 600)) == bits(fly_each(bodies, throw, 600))
+}
+
+test "a lane gives up after its own count of tries" {
+  bodies = some_bodies(40)
+  landings = fly_all(bodies, usual_throw, max_tries: 500)
+  expect landings.any(landing => landing is none) and landings.any(landing => landing is not none)
+  expect bits(landings) == bits(fly_each(bodies, usual_throw, max_tries: 500))
+}
+
+test "the last try counts, and no more" {
+  bodies = some_bodies(2)
+  downward = Throw { ..usual_throw, aim: -90.0 }
+  for tries in u16(0)..30 {
+    expect bits(fly_all(bodies, downward, tries)) == bits(fly_each(bodies, downward, tries))
+  }
+
+  expect fly_all(bodies, downward, 29).all(landing => landing is not none)
+}
+
+test "a flight that breaks down disturbs neither its neighbours nor the next in its lane" {
+  var bodies = some_bodies(20)
+  bodies[3].elements[0].lift = F32.nan()
+  downward = Throw { ..usual_throw, aim: -90.0 }
+  for _ in 0..2 { bodies.append(some_bodies(20)) }
+  landings = fly_all(bodies, downward, max_tries: 30)
+  expect landings.count(landing => landing is none) == 1
+  expect bits(landings) == bits(fly_each(bodies, downward, max_tries: 30))
+}
