@@ -1,12 +1,14 @@
 // Inputs and measurements that several modules' tests share.
 import random
 import ./body { Body }
+import ./score { Brief }
 import ./shape { Genome, Hand, Plywood, Point, Shape, Share, gene_count }
 import ./throw { Throw }
 
 pub const birch = Plywood { thickness: 6.0, density: 680.0 }
 pub const middling = Genome { shares: [Share(0.5); gene_count] }
 pub const usual_throw = Throw { speed: 24.0, spin: 10.0, tilt: 20.0, aim: 10.0, hand: :right }
+pub const usual_brief = Brief { throw: usual_throw, plywood: birch, reach: 15.0 }
 
 // Half of the genes are at an end of their range, where a shape is likeliest to go wrong.
 pub fn any_genome(seed: Int) -> Genome {

@@ -6,12 +6,26 @@ import ./motion { Attitude, State }
 import ./shape { Hand }
 
 // These ranges go well past what an arm can do.
-pub type Speed = F64 where 0.0 <= it <= 100.0, "must be from 0 to 100 metres a second"
-pub type Spin = F64 where 0.0 <= it <= 50.0, "must be from 0 to 50 turns a second"
+const max_speed = 100.0
+const max_spin = 50.0
+pub type Speed = F64 where 0.0 <= it <= max_speed, "must be from 0 to 100 metres a second"
+pub type Spin = F64 where 0.0 <= it <= max_spin, "must be from 0 to 50 turns a second"
 pub type Angle = F64 where -90.0 <= it <= 90.0, "must be from -90 to 90 degrees"
 
 // `tilt` is the lean from upright, away from the thrower's head. `aim` is above the horizon.
 pub data Throw { speed: Speed, spin: Spin, tilt: Angle, aim: Angle, hand: Hand }
+
+// Scales the speed and the spin by `effort`, and adds to the tilt, as far as their ranges allow.
+pub fn Throw.varied(self, effort: F64, more_tilt: Angle) -> Throw {
+  require effort >= 0.0
+
+  Throw {
+    ..self,
+    speed: min(@speed * effort, max_speed),
+    spin: min(@spin * effort, max_spin),
+    tilt: (@tilt + more_tilt).clamp(-90.0, 90.0),
+  }
+}
 
 const release_height = 1.8
 

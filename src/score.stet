@@ -1,0 +1,40 @@
+// Judges how well boomerangs come back. Nobody throws the same way twice, so each is also flown
+// with a softer and a harder throw, which keeps a lucky fluke from winning.
+import parallel
+import ./batch
+import ./body { Body }
+import ./flight { Landing }
+import ./shape { Genome, Plywood, Shape }
+import ./throw { Throw }
+
+// Roughly the miss, in millimetres, so lower is better.
+pub type Score = Int where it >= 0
+
+// The score of a shape that has a flight which didn't end.
+pub const worst: Score = Int.max_value()
+
+pub type Reach = F64 where 0.0 <= it <= 1000.0, "must be from 0 to 1000 metres"
+
+// What the woodworker asks for. `reach` is how far out it should fly, at least.
+pub data Brief { throw: Throw, plywood: Plywood, reach: Reach }
+
+pub fn Brief.shape(self, genome: Genome) -> Shape { Shape(genome, @plywood, @throw.hand) }
+
+pub const flights_per_shape = 3
+
+pub fn Brief.scores(self, genomes: [Genome]) -> List<Score> {
+  claim result.size == genomes.size
+
+  bodies = parallel.map(genomes, genome => Body(@shape(genome)))
+  throws = [@throw, @throw.varied(0.95, -3.0), @throw.varied(1.05, 3.0)]
+  landings = parallel.map(throws, throw => batch.fly_all(bodies, throw))
+  List.filled_by(genomes.size, i => score(landings[0][i], landings[1][i], landings[2][i], @reach))
+}
+
+fn score(usual: Landing?, softer: Landing?, harder: Landing?, reach: Reach) -> Score {
+  (some(main), some(soft), some(hard)) = (usual, softer, harder) else return worst
+  miss = (2.0 * main.miss() + soft.miss() + hard.miss()) / 4.0
+  shortfall = max(reach - main.reach, 0.0)
+  millimetres = ((miss + shortfall / 2.0) * 1000.0).round()
+  millimetres.to_int(0, worst) else panic("a step is only taken if its numbers are finite")
+}

@@ -1,0 +1,33 @@
+import ./flight { fly }
+import ./samples { any_body, any_genome, usual_brief, usual_throw }
+import ./shape { Hand }
+
+fn landed(x: F32, y: F32, reach: F32 = 20.0) -> Landing { Landing { x, y, time: 5.0, reach } }
+
+const home = landed(0.0, 0.0)
+
+expect score(home, home, home, 15.0) == 0
+expect score(landed(3.0, -4.0), home, home, 15.0) == 2500
+expect score(home, landed(3.0, -4.0), landed(0.0, 1.0), 15.0) == 1500
+expect score(home, none, home, 15.0) == worst
+
+// Dropping it at your feet isn't a return.
+expect score(landed(0.0, 0.0, reach: 0.0), home, home, 15.0) == 7500
+
+test "each shape is scored by its own three flights" {
+  hand = each(Hand.all)
+  throw = Throw { ..usual_throw, speed: 20.0, hand }
+  softer = Throw { ..throw, speed: 19.0, spin: 9.5, tilt: 17.0 }
+  harder = Throw { ..throw, speed: 21.0, spin: 10.5, tilt: 23.0 }
+  expected = [1, 2, 3].map(seed => {
+    body = any_body(seed, hand)
+    score(fly(body, throw), fly(body, softer), fly(body, harder), 15.0)
+  })
+
+  expect Brief { ..usual_brief, throw }.scores([1, 2, 3].map(any_genome)) == expected
+}
+
+test "a throw at the ends of the ranges can be varied" {
+  utmost = Throw { ..usual_throw, speed: 100.0, spin: 50.0, tilt: 90.0 }
+  expect utmost.varied(1.05, 3.0) == utmost
+}
