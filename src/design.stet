@@ -1,0 +1,58 @@
+// A shape together with its flight. All that's printed comes from a Design, so a shape can't be
+// shown beside another one's landing.
+import ./body { Body, Mass }
+import ./flight { Landing, Waypoint }
+import ./score { Brief }
+import ./shape { Genome, Shape }
+
+pub type Design {
+  pub readonly brief: Brief,
+  pub readonly shape: Shape,
+  pub readonly landing: Landing,
+}
+  claim flight.fly(Body(@shape), @brief.throw) is some(flown) and identical(flown, @landing)
+
+// Flies the shape alone, in the plain version. Returns none if that flight doesn't end.
+pub fn Design.flown(brief: Brief, genome: Genome) -> Design? {
+  claim if result is some(design) {
+    identical(design.brief, brief) and identical(design.shape, brief.shape(genome))
+  }
+
+  // However badly it misses, it isn't refused.
+  claim (result is none) == (flight.fly(Body(brief.shape(genome)), brief.throw) is none)
+
+  shape = brief.shape(genome)
+  Design { brief, shape, landing: try flight.fly(Body(shape), brief.throw) }
+}
+
+pub fn Design.path(self) -> List<Waypoint> { flight.path(Body(@shape), @brief.throw) }
+
+// In metres.
+const bad_miss = 5.0
+
+pub fn Design.verdict(self) -> Text {
+  miss = @landing.miss()
+  warning = if miss > bad_miss { " That's a BAD MISS." } else { "" }
+  "In simulation it landed {miss.to_fixed(1)} m from the thrower.{warning}"
+}
+
+// A few lines on what was asked for, and how it flew.
+pub fn Design.summary(self) -> List<Text> {
+  (throw, plywood) = (@brief.throw, @shape.plywood)
+  grams = Mass(@shape).kilograms * 1000.0
+  height = @path().map(at => at.position.z).max() else panic("a path starts at the hand")
+  var lines: List<Text> = [
+    "Throw: {throw.hand.name}-handed, {throw.speed} m/s, {throw.spin} turns a second, "
+      + "tilted {throw.tilt} degrees, aimed {throw.aim} degrees up.",
+    "Wood: {plywood.thickness} mm plywood at {plywood.density} kg/m3, "
+      + "which weighs {grams.to_fixed(0)} g once it's carved.",
+    "Flight: {@landing.time.to_fixed(1)} s in still air, "
+      + "{@landing.reach.to_fixed(1)} m out and {height.to_fixed(1)} m up.",
+  ]
+
+  if F64(@landing.reach).round_to(1) < @brief.reach {
+    lines.push("That's short of the {@brief.reach} m reach that was asked for.")
+  }
+
+  lines
+}

@@ -1,0 +1,23 @@
+import ./samples { middling, usual_brief, usual_throw }
+import ./throw { Throw }
+
+test "a shape that flies off is reported as a bad miss" {
+  brief = Brief { ..usual_brief, throw: Throw { ..usual_throw, spin: 0.0 } }
+  design = Design.flown(brief, middling) else panic("it lands")
+  expect design.landing.miss() > 10.0
+  expect design.verdict()
+    .ends_with("{design.landing.miss().to_fixed(1)} m from the thrower. That's a BAD MISS.")
+}
+
+test "the summary says if it didn't fly as far out as was asked" {
+  design = Design.flown(usual_brief, middling) else panic("it lands")
+  expect design.summary() == [
+    "Throw: right-handed, 24 m/s, 10 turns a second, tilted 20 degrees, aimed 10 degrees up.",
+    "Wood: 6 mm plywood at 680 kg/m3, which weighs 75 g once it's carved.",
+    "Flight: 2.8 s in still air, 13.4 m out and 7.1 m up.",
+    "That's short of the 15 m reach that was asked for.",
+  ]
+
+  modest = Design.flown(Brief { ..usual_brief, reach: 13.0 }, middling) else panic("it lands")
+  expect modest.summary() == design.summary()[..3]
+}

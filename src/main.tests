@@ -1,0 +1,58 @@
+// These tests run the real main on a simulated machine.
+import server/scenarios { run_command }
+import ./evolution { Candidate }
+import ./samples { middling }
+
+fn with_tool(scene: fn()) { scenarios.run(main, autostart: false, scene) }
+
+const every_option = "--speed 21 --spin 9 --tilt 25 --hand left --aim 8 --reach 12 --thickness 5"
+  + " --density 600 --generations 1 --seed 7"
+
+// What `every_option` should give.
+fn expected_design() -> Design {
+  brief = Brief {
+    throw: Throw { speed: 21.0, spin: 9.0, tilt: 25.0, aim: 8.0, hand: :left },
+    plywood: Plywood { thickness: 5.0, density: 600.0 },
+    reach: 12.0,
+  }
+
+  outcome = evolve(7, 1, genomes => brief.scores(genomes))
+  Design.flown(brief, outcome.winner.genome) else panic("it lands")
+}
+
+test "it reports the winner for the options that were given" with scenarios {
+  design = expected_design()
+  with_tool(() => {
+    run = run_command(every_option)
+    expect run.exit_code == 0 and run.stderr == ""
+    expect run.stdout.contains("192 flights")
+    expect run.stdout.contains(design.summary().join("\n") + "\n" + design.verdict())
+  })
+}
+
+test "a number that's out of range is refused by its option's name" with scenarios {
+  with_tool(() => {
+    for arguments in [
+      "--speed -1", "--speed NaN", "--spin 51", "--tilt 91", "--aim Infinity", "--hand both",
+      "--thickness 1", "--density 0", "--reach -1", "--generations -1",
+    ] {
+      run = run_command(arguments)
+      expect run.exit_code == 2 and run.stdout == ""
+      expect run.stderr.contains(arguments.cut(' ').0)
+    }
+  })
+}
+
+test "the search's report has the first and last generations, and each that changed" {
+  outcome = Outcome {
+    winner: Candidate { genome: middling, score: 450 },
+    best_scores: [score.worst, 2000, 2000, 450, 450, 450],
+  }
+
+  expect search_report(outcome).lines()[2..] == [
+    "         0  no landing",
+    "         1       2.000",
+    "         3       0.450",
+    "         5       0.450",
+  ]
+}
