@@ -2,6 +2,7 @@ import cli
 import io
 import ./design { Design }
 import ./evolution { Outcome, evolve, population_size }
+import ./plot
 import ./score { Brief, Reach, Score, flights_per_shape }
 import ./shape { Density, Hand, Plywood, Thickness }
 import ./throw { Angle, Speed, Spin, Throw }
@@ -57,6 +58,7 @@ fn main() -> u8 {
     else return io.report(1, "boomerang: no shape's flight could be followed to the ground")
 
   Console.print(search_report(outcome))
+  Console.print(plot.path_text(design.path()))
   Console.print(design.summary().join("\n"))
   Console.print(design.verdict())
   0

@@ -26,6 +26,7 @@ test "it reports the winner for the options that were given" with scenarios {
     run = run_command(every_option)
     expect run.exit_code == 0 and run.stderr == ""
     expect run.stdout.contains("192 flights")
+    expect run.stdout.contains(plot.path_text(design.path()))
     expect run.stdout.contains(design.summary().join("\n") + "\n" + design.verdict())
   })
 }

@@ -1,0 +1,32 @@
+import vectors { vec2 }
+import ./shape { Point }
+
+// An upright rectangle.
+pub data Bounds { low: Point, high: Point }
+
+pub fn Bounds.around(points: [Point]) -> Bounds {
+  require points.size > 0
+
+  var low = points[0], high = points[0]
+  for point in points {
+    low = vec2(min(low.x, point.x), min(low.y, point.y))
+    high = vec2(max(high.x, point.x), max(high.y, point.y))
+  }
+
+  Bounds { low, high }
+}
+
+pub fn Bounds.extent(self) -> Point { @high - @low }
+pub fn Bounds.middle(self) -> Point { (@low + @high) / 2.0 }
+
+pub fn Bounds.padded(self, by: F64) -> Bounds {
+  Bounds { low: @low - vec2(by, by), high: @high + vec2(by, by) }
+}
+
+// The largest scale at which it fits in `room`.
+pub fn Bounds.scale_into(self, room: Point) -> F64 {
+  min(room.x / @extent().x, room.y / @extent().y)
+}
+
+expect Bounds.around([vec2(1.0, 5.0), vec2(3.0, -1.0)]).padded(1.0)
+  == Bounds { low: vec2(0.0, -2.0), high: vec2(4.0, 6.0) }

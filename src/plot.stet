@@ -1,0 +1,79 @@
+// Shows a flight's path in the terminal.
+import vectors { vec2 }
+import ./bounds { Bounds }
+import ./flight { Waypoint }
+import ./shape { Point }
+
+// A place on a map on which the thrower faces up the page, in metres.
+pub fn from_above(at: Waypoint) -> Point { vec2(-at.position.y, at.position.x).to_f64() }
+
+// Up to nine waypoints at round times, for numbering a path by.
+pub fn milestones(path: [Waypoint]) -> List<Waypoint> {
+  require path.size > 0
+
+  var interval: F32 = 0.5
+  while path[path.size - 1].time > 10.0 * interval { interval *= 2.0 }
+
+  var marks = List<Waypoint>(), time = interval
+  for i in 1..path.size {
+    (from, to) = (path[i - 1], path[i])
+    while time < to.time {
+      share = (time - from.time) / (to.time - from.time)
+      marks.push(Waypoint { time, position: from.position.mix(to.position, share) })
+      time += interval
+    }
+  }
+
+  marks
+}
+
+pub fn path_text(path: [Waypoint]) -> Text {
+  require path.size > 0
+
+  var marks: List<(Text, Waypoint)> = [("T", path[0])]
+  for i, at in milestones(path) { marks.push(("{i + 1}", at)) }
+  marks.push(("X", path[path.size - 1]))
+
+  "From above, you stand at T and throw up the page. It lands at X.\n\n{map(path, marks)}\n{legend(marks)}"
+}
+
+// The most room that a map takes, in widths of a character. A character is two of those tall.
+const map_room = vec2(70.0, 40.0)
+
+fn map(path: [Waypoint], marks: [(Text, Waypoint)]) -> Text {
+  // The padding gives a flight that goes nowhere some size.
+  bounds = Bounds.around(path.map(from_above)).padded(0.1)
+  scale = bounds.scale_into(map_room)
+  (last_column, last_row) = cell(bounds, scale, vec2(bounds.high.x, bounds.low.y))
+  var rows = List.filled(last_row + 1, List.filled(last_column + 2, Text(" ")))
+  for at in path {
+    (column, row) = cell(bounds, scale, from_above(at))
+    rows[row][column] = "."
+  }
+
+  for (name, at) in marks {
+    (column, row) = cell(bounds, scale, from_above(at))
+
+    // A mark that would hide the thrower goes beside them.
+    rows[row][column + Int(rows[row][column] == "T")] = name
+  }
+
+  rows.map(row => "{"    {row.join("")}".trim_end()}\n").join("")
+}
+
+fn cell(bounds: Bounds, scale: F64, place: Point) -> (Int, Int) {
+  (
+    Int(((place.x - bounds.low.x) * scale).round()),
+    Int(((bounds.high.y - place.y) * scale / 2.0).round()),
+  )
+}
+
+fn legend(marks: [(Text, Waypoint)]) -> Text {
+  var lines = "    seconds   m ahead    m left      m up\n"
+  for (name, at) in marks {
+    numbers = [at.time, at.position.x, at.position.y, at.position.z]
+    lines.add("{name}{numbers.map(number => number.to_fixed(1).pad_start(10)).join("")}\n")
+  }
+
+  lines
+}
