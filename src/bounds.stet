@@ -19,6 +19,10 @@ pub fn Bounds.around(points: [Point]) -> Bounds {
 pub fn Bounds.extent(self) -> Point { @high - @low }
 pub fn Bounds.middle(self) -> Point { (@low + @high) / 2.0 }
 
+pub fn Bounds.corners(self) -> [Point; 4] {
+  [@low, vec2(@high.x, @low.y), @high, vec2(@low.x, @high.y)]
+}
+
 pub fn Bounds.padded(self, by: F64) -> Bounds {
   Bounds { low: @low - vec2(by, by), high: @high + vec2(by, by) }
 }

@@ -2,13 +2,16 @@ import cli
 import io
 import ./design { Design }
 import ./evolution { Outcome, evolve, population_size }
+import ./pdf
 import ./plot
 import ./score { Brief, Reach, Score, flights_per_shape }
 import ./shape { Density, Hand, Plywood, Thickness }
+import ./templates { Paper }
 import ./throw { Angle, Speed, Spin, Throw }
 
 // Breeds a plywood boomerang to suit your throw, and makes full-size templates for carving it.
 data Options {
+  file: cli.File,              // the PDF to save the templates in
   speed: Speed = 24.0,         // how fast you throw, in metres a second
   spin: Spin = 10.0,           // turns a second as it leaves your hand
   tilt: Angle = 20.0,          // degrees from upright, leaning away from your head
@@ -19,9 +22,10 @@ data Options {
   density: Density = 680.0,    // of your plywood, in kg/m3
   generations: Size = 40,      // how long to breed
   seed: Int = 1,               // another number gives another boomerang
+  paper: Paper = :a4,          // the size of your printer's pages
 }
 
-Options is cli.Cli { hand as "--hand" }
+Options is cli.Cli { file as "FILE", hand as "--hand", paper as "--paper" }
 
 fn Options.brief(self) -> Brief {
   Brief {
@@ -57,9 +61,15 @@ fn main() -> u8 {
   design = Design.flown(brief, outcome.winner.genome)
     else return io.report(1, "boomerang: no shape's flight could be followed to the ground")
 
+  pages = templates.pages(design, options.paper)
+  io.save(options.file.path(), pdf.document(options.paper.size, pages)) catch e {
+    return io.report(1, "boomerang: the templates weren't saved: {e}")
+  }
+
   Console.print(search_report(outcome))
   Console.print(plot.path_text(design.path()))
   Console.print(design.summary().join("\n"))
   Console.print(design.verdict())
+  Console.print("\nThe PDF has {pages.size} pages. Print them at actual size.")
   0
 }

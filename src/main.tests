@@ -1,12 +1,12 @@
 // These tests run the real main on a simulated machine.
-import server/scenarios { run_command }
+import server/scenarios { read_file, run_command }
 import ./evolution { Candidate }
 import ./samples { middling }
 
 fn with_tool(scene: fn()) { scenarios.run(main, autostart: false, scene) }
 
 const every_option = "--speed 21 --spin 9 --tilt 25 --hand left --aim 8 --reach 12 --thickness 5"
-  + " --density 600 --generations 1 --seed 7"
+  + " --density 600 --generations 1 --seed 7 --paper letter mine.pdf"
 
 // What `every_option` should give.
 fn expected_design() -> Design {
@@ -20,7 +20,7 @@ fn expected_design() -> Design {
   Design.flown(brief, outcome.winner.genome) else panic("it lands")
 }
 
-test "it reports the winner for the options that were given" with scenarios {
+test "it reports and draws the winner for the options that were given" with scenarios {
   design = expected_design()
   with_tool(() => {
     run = run_command(every_option)
@@ -28,6 +28,16 @@ test "it reports the winner for the options that were given" with scenarios {
     expect run.stdout.contains("192 flights")
     expect run.stdout.contains(plot.path_text(design.path()))
     expect run.stdout.contains(design.summary().join("\n") + "\n" + design.verdict())
+    expect read_file("mine.pdf")
+      == pdf.document(Paper.letter.size, templates.pages(design, :letter))
+  })
+}
+
+test "it fails if the templates can't be saved" with scenarios {
+  with_tool(() => {
+    run = run_command("--generations 0 missing/mine.pdf")
+    expect run.exit_code == 1 and run.stdout == ""
+    expect run.stderr.contains("the templates weren't saved")
   })
 }
 
@@ -37,9 +47,10 @@ test "a number that's out of range is refused by its option's name" with scenari
       "--speed -1", "--speed NaN", "--spin 51", "--tilt 91", "--aim Infinity", "--hand both",
       "--thickness 1", "--density 0", "--reach -1", "--generations -1",
     ] {
-      run = run_command(arguments)
+      run = run_command("{arguments} mine.pdf")
       expect run.exit_code == 2 and run.stdout == ""
       expect run.stderr.contains(arguments.cut(' ').0)
+      expect read_file("mine.pdf") is none
     }
   })
 }

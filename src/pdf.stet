@@ -38,7 +38,7 @@ pub fn Page.shade(edit self, corners: [Point]) { @operators.add("0.9 g\n{path(co
 
 // The text's baseline starts at `at`, and runs along a unit vector.
 pub fn Page.write(edit self, at: Point, font: Font, text: Str, along: Point = vec2(1.0, 0.0)) {
-  require text.is_ascii()
+  if not text.is_ascii() { panic("the pages only have our own words, which are ASCII") }
 
   escaped = text.replace("\\", "\\\\").replace("(", "\\(").replace(")", "\\)")
   matrix = "{pair(along)} {pair(vec2(-along.y, along.x))} {pair(at)}"
