@@ -27,6 +27,18 @@ pub fn Bounds.padded(self, by: F64) -> Bounds {
   Bounds { low: @low - vec2(by, by), high: @high + vec2(by, by) }
 }
 
+// The lines across it at each multiple of `spacing`.
+pub fn Bounds.grid(self, spacing: F64) -> List<[Point; 2]> {
+  multiples(spacing, @low.x, @high.x).map(x => [vec2(x, @low.y), vec2(x, @high.y)])
+    + multiples(spacing, @low.y, @high.y).map(y => [vec2(@low.x, y), vec2(@high.x, y)])
+}
+
+fn multiples(unit: F64, low: F64, high: F64) -> List<F64> {
+  var found = List<F64>()
+  for i in Int((low / unit).ceil())..=Int((high / unit).floor()) { found.push(F64(i) * unit) }
+  found
+}
+
 // The largest scale at which it fits in `room`.
 pub fn Bounds.scale_into(self, room: Point) -> F64 {
   min(room.x / @extent().x, room.y / @extent().y)
@@ -34,3 +46,5 @@ pub fn Bounds.scale_into(self, room: Point) -> F64 {
 
 expect Bounds.around([vec2(1.0, 5.0), vec2(3.0, -1.0)]).padded(1.0)
   == Bounds { low: vec2(0.0, -2.0), high: vec2(4.0, 6.0) }
+
+expect multiples(5.0, -6.0, 10.0) == [-5.0, 0.0, 5.0, 10.0]

@@ -1,5 +1,6 @@
 import cli
 import io
+import ./booklet
 import ./design { Design }
 import ./evolution { Outcome, evolve, population_size }
 import ./pdf
@@ -61,7 +62,7 @@ fn main() -> u8 {
   design = Design.flown(brief, outcome.winner.genome)
     else return io.report(1, "boomerang: no shape's flight could be followed to the ground")
 
-  pages = templates.pages(design, options.paper)
+  pages = booklet.pages(design, options.paper)
   io.save(options.file.path(), pdf.document(options.paper.size, pages)) catch e {
     return io.report(1, "boomerang: the templates weren't saved: {e}")
   }

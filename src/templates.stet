@@ -39,6 +39,9 @@ pub fn Tiling.window(self, row: Int, column: Int) -> Bounds {
   Bounds { low, high: low + @tile }
 }
 
+// A grid runs on from page to page, to line them up by.
+const grid_spacing = 25.0
+
 pub fn pages(design: Design, paper: Paper) -> List<Page> {
   tiling = Tiling(design.shape, paper)
   frame = paper.frame()
@@ -46,9 +49,10 @@ pub fn pages(design: Design, paper: Paper) -> List<Page> {
   for row in 0..tiling.rows {
     for column in 0..tiling.columns {
       window = tiling.window(row, column)
+      shift = frame.low - window.low
       var drawing = Page()
-      draw_grid(edit drawing, window, frame.low - window.low)
-      draw_shape(edit drawing, design.shape, frame.low - window.low)
+      for line in window.grid(grid_spacing) { drawing.line(line.map(end => end + shift), :faint) }
+      draw_shape(edit drawing, design.shape, shift)
 
       name = "Row {row + 1} of {tiling.rows}, column {column + 1} of {tiling.columns}"
       var page = framed_page(design, frame, name)
@@ -77,29 +81,6 @@ fn framed_page(design: Design, frame: Bounds, name: Str) -> Page {
 
   page.write(vec2(margin + 103.0, margin), :small, "This is 100 mm if it's printed at actual size.")
   page
-}
-
-const grid_spacing = 25
-
-// The grid runs on from page to page, to line them up by.
-fn draw_grid(edit page: Page, window: Bounds, shift: Point) {
-  Bounds { low, high } = window
-  for x in grid_lines(low.x, high.x) {
-    page.line([vec2(x, low.y) + shift, vec2(x, high.y) + shift], :faint)
-  }
-
-  for y in grid_lines(low.y, high.y) {
-    page.line([vec2(low.x, y) + shift, vec2(high.x, y) + shift], :faint)
-  }
-}
-
-fn grid_lines(low: F64, high: F64) -> List<F64> {
-  var lines = List<F64>()
-  for i in Int((low / grid_spacing).ceil())..=Int((high / grid_spacing).floor()) {
-    lines.push(F64(i) * grid_spacing)
-  }
-
-  lines
 }
 
 pub const arm_names = ["A", "B"]

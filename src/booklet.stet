@@ -1,0 +1,155 @@
+// The whole PDF: a page on the flight, a page on carving, and then the templates.
+import vectors { vec2 }
+import ./bounds { Bounds }
+import ./design { Design }
+import ./flight { Waypoint }
+import ./pdf { Page }
+import ./plot
+import ./section { Section, edge_thickness }
+import ./shape { Point }
+import ./templates { Paper, Tiling, arm_names, margin, stations }
+
+pub fn pages(design: Design, paper: Paper) -> List<Page> {
+  [flight_page(design, paper), carving_page(design, paper)] + templates.pages(design, paper)
+}
+
+// A place that's measured right and down from the top left corner of the margins.
+fn place(paper: Paper, right: F64, down: F64) -> Point {
+  vec2(margin + right, paper.size.y - margin - down)
+}
+
+fn text_page(design: Design, paper: Paper, title: Str, lines: [Text]) -> Page {
+  var page = Page()
+  page.write(place(paper, 0.0, 5.0), :title, title)
+  page.write(place(paper, 0.0, 12.0), :strong, design.verdict())
+  for i, line in lines {
+    page.write(place(paper, 0.0, 19.0 + 5.0 * F64(i)), :body, line)
+  }
+
+  page
+}
+
+fn flight_page(design: Design, paper: Paper) -> Page {
+  var page = text_page(design, paper, "Your boomerang, and its predicted flight", design.summary())
+  path = design.path()
+
+  page.write(
+    place(paper, 0.0, 44.0),
+    :strong,
+    "From above. You stand at T and throw up the page. It lands at X.",
+  )
+  above = Bounds { low: place(paper, 0.0, 155.0), high: place(paper, 186.0, 48.0) }
+  draw_path(edit page, above, path, plot.from_above)
+
+  page.write(place(paper, 0.0, 168.0), :strong, "From behind you")
+  behind = Bounds { low: place(paper, 0.0, 248.0), high: place(paper, 110.0, 172.0) }
+  draw_path(edit page, behind, path, at => vec2(-at.position.y, at.position.z).to_f64())
+
+  page.write(place(paper, 120.0, 168.0), :strong, "How the templates fit together")
+  key = Bounds { low: place(paper, 120.0, 248.0), high: place(paper, 186.0, 172.0) }
+  draw_tiling(edit page, key, design, paper)
+  page
+}
+
+// Shows `subject` as large as it fits, in the top left of `room`.
+data View { subject: Bounds, room: Bounds }
+
+fn View.on_page(self, point: Point) -> Point {
+  offset = point - vec2(@subject.low.x, @subject.high.y)
+  vec2(@room.low.x, @room.high.y) + offset * @subject.scale_into(@room.extent())
+}
+
+fn View.all_on_page(self, points: [Point]) -> List<Point> { points.map(point => @on_page(point)) }
+
+fn draw_path(edit page: Page, room: Bounds, path: [Waypoint], project: fn(Waypoint) -> Point) {
+  points = path.map(project)
+  view = View { subject: Bounds.around(points).padded(2.0), room }
+  var spacing = 1.0
+  while spacing * view.subject.scale_into(room.extent()) < 3.0 { spacing *= 5.0 }
+
+  for line in view.subject.grid(spacing) { page.line(view.all_on_page(line), :faint) }
+  page.outline(view.all_on_page(view.subject.corners()), :fine)
+  page.write(view.on_page(view.subject.low) - vec2(0.0, 4.0), :small, "Each square is {spacing} m.")
+  page.line(view.all_on_page(points), :heavy)
+
+  for at in plot.milestones(path) {
+    draw_mark(edit page, view.on_page(project(at)), "{at.time} s", vec2(1.5, 1.2))
+  }
+
+  draw_mark(edit page, view.on_page(points[0]), "T", vec2(1.5, 1.2))
+  draw_mark(edit page, view.on_page(points[points.size - 1]), "X", vec2(1.5, -3.2))
+}
+
+fn draw_mark(edit page: Page, at: Point, label: Str, label_offset: Point) {
+  page.outline(Bounds.around([at]).padded(0.5).corners(), :heavy)
+  page.write(at + label_offset, :small, label)
+}
+
+fn draw_tiling(edit page: Page, room: Bounds, design: Design, paper: Paper) {
+  tiling = Tiling(design.shape, paper)
+  last = tiling.window(tiling.rows - 1, tiling.columns - 1)
+  view = View { subject: Bounds.around([tiling.corner, last.low, last.high]), room }
+  page.shade(view.all_on_page(design.shape.outline()))
+  page.outline(view.all_on_page(design.shape.outline()), :heavy)
+  for row in 0..tiling.rows {
+    for column in 0..tiling.columns {
+      page.outline(view.all_on_page(tiling.window(row, column).corners()), :fine)
+    }
+  }
+}
+
+fn carving_page(design: Design, paper: Paper) -> Page {
+  steps: List<Text> = [
+    "1. Print at actual size, and check the ruler at the foot of each template.",
+    "2. Trim the templates to their frames, and tape them edge to edge so that the grid lines meet.",
+    "3. Lay them face up on flat plywood, prick the bevel lines through, and saw along the heavy line.",
+    "4. Copy the dotted lines to the underside. Bevel the underside from them out to the leading edges.",
+    "5. On top, bevel each shaded band from its dashed line, until {edge_thickness} mm is left at the edge.",
+    "6. Sand off the splinters. Throw it in an empty field, with its top face toward your head.",
+    "The simulation is a rough one, so a real boomerang may fly well outside the predicted path.",
+  ]
+
+  var page = text_page(design, paper, "How to carve it", steps)
+  page.write(
+    place(paper, 0.0, 60.0),
+    :strong,
+    "Sections at full size, with the leading edge on the left",
+  )
+  page.write(
+    place(paper, 0.0, 65.0),
+    :body,
+    "Bevels are given as width x depth. Blend them evenly from one section to the next.",
+  )
+  for column, arm in design.shape.arms {
+    for row, station in stations {
+      down = 76.0 + F64(row) * (design.shape.plywood.thickness + 34.0)
+      name = "{arm_names[column]}{row + 1}"
+      draw_section(
+        edit page,
+        place(paper, 95.0 * F64(column), down),
+        name,
+        arm.ribs[station].section,
+      )
+    }
+  }
+
+  page
+}
+
+fn draw_section(edit page: Page, top_left: Point, name: Str, section: Section) {
+  page.write(top_left, :strong, "{name}: {section.chord.to_fixed(1)} mm wide")
+  base = top_left - vec2(0.0, 3.0 + section.thickness)
+  corners = section.corners().map(((x, y)) => base + vec2(x, y))
+  page.shade(corners)
+  page.outline(corners, :fine)
+
+  bevels = [
+    ("Leading edge, top", section.nose),
+    ("Leading edge, underside", section.undercut),
+    ("Trailing edge, top", section.tail),
+  ]
+  for i, (label, bevel) in bevels {
+    size = "{bevel.width.to_fixed(1)} x {bevel.depth.to_fixed(1)} mm"
+    page.write(base - vec2(0.0, 6.0 + 4.5 * F64(i)), :body, "{label}: {size}")
+  }
+}
