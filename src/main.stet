@@ -62,6 +62,11 @@ fn main() -> u8 {
   design = Design.flown(brief, outcome.winner.genome)
     else return io.report(1, "boomerang: no shape's flight could be followed to the ground")
 
+  // This checks the winner's flights against this processor's own vector instructions.
+  if brief.score_alone(design.shape) != outcome.winner.score {
+    panic("the winner flew differently in a batch than it does alone")
+  }
+
   pages = booklet.pages(design, options.paper)
   io.save(options.file.path(), pdf.document(options.paper.size, pages)) catch e {
     return io.report(1, "boomerang: the templates weren't saved: {e}")

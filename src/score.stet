@@ -22,13 +22,22 @@ pub fn Brief.shape(self, genome: Genome) -> Shape { Shape(genome, @plywood, @thr
 
 pub const flights_per_shape = 3
 
+fn Brief.throws(self) -> [Throw; flights_per_shape] {
+  [@throw, @throw.varied(0.95, -3.0), @throw.varied(1.05, 3.0)]
+}
+
 pub fn Brief.scores(self, genomes: [Genome]) -> List<Score> {
   claim result.size == genomes.size
 
   bodies = parallel.map(genomes, genome => Body(@shape(genome)))
-  throws = [@throw, @throw.varied(0.95, -3.0), @throw.varied(1.05, 3.0)]
-  landings = parallel.map(throws, throw => batch.fly_all(bodies, throw))
+  landings = parallel.map(@throws(), throw => batch.fly_all(bodies, throw))
   List.filled_by(genomes.size, i => score(landings[0][i], landings[1][i], landings[2][i], @reach))
+}
+
+// The same score, from the plain version's flights.
+pub fn Brief.score_alone(self, shape: Shape) -> Score {
+  landings = @throws().map(throw => flight.fly(Body(shape), throw))
+  score(landings[0], landings[1], landings[2], @reach)
 }
 
 fn score(usual: Landing?, softer: Landing?, harder: Landing?, reach: Reach) -> Score {
