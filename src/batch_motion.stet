@@ -3,7 +3,7 @@
 import ./airfoil { lift_slope }
 import ./body { Body, Element, Mobility, element_count }
 import ./motion { Attitude, State, gravity, induced_drag, plate_drag }
-import ./rows { Lane, Row, Vectors, if_less, splat, zero_vectors, zeros }
+import ./rows { Lane, Row, Vectors, if_less, lane_count, splat, zero_vectors, zeros }
 
 // With an array here, the loop over the elements is unrolled, spills its registers and runs slower.
 pub data Bodies { mobility: Mobility<Row>, elements: List<Element<Row>> }
@@ -28,7 +28,47 @@ pub const no_bodies = Bodies {
   elements: List.filled(element_count, no_elements),
 }
 
+fn element_lane(all: Element<Row>, k: Lane) -> Element<F32> {
+  Element {
+    x: all.x.lanes[k],
+    y: all.y.lanes[k],
+    forward_x: all.forward_x.lanes[k],
+    forward_y: all.forward_y.lanes[k],
+    air_load: all.air_load.lanes[k],
+    chord: all.chord.lanes[k],
+    lift: all.lift.lanes[k],
+    reverse_lift: all.reverse_lift.lanes[k],
+    drag: all.drag.lanes[k],
+    reverse_drag: all.reverse_drag.lanes[k],
+    moment: all.moment.lanes[k],
+  }
+}
+
+fn mobility_lane(all: Mobility<Row>, k: Lane) -> Mobility<F32> {
+  Mobility {
+    linear: all.linear.lanes[k],
+    xx: all.xx.lanes[k],
+    xy: all.xy.lanes[k],
+    yy: all.yy.lanes[k],
+    zz: all.zz.lanes[k],
+  }
+}
+
+pub fn Bodies.lane(self, k: Lane) -> Body {
+  claim identical(result.mobility, mobility_lane(@mobility, k))
+  claim every i in 0..element_count { identical(result.elements[i], element_lane(@elements[i], k)) }
+
+  var elements = [element_lane(@elements[0], k); element_count]
+  for i in 0..element_count { elements[i] = element_lane(@elements[i], k) }
+  Body { mobility: mobility_lane(@mobility, k), elements }
+}
+
 pub fn Bodies.set_lane(edit self, k: Lane, body: Body) {
+  claim identical(@lane(k), body)
+  claim every other in 0..lane_count {
+    other == k or identical(@lane(other), (old self).lane(other))
+  }
+
   @mobility.linear.lanes[k] = body.mobility.linear
   @mobility.xx.lanes[k] = body.mobility.xx
   @mobility.xy.lanes[k] = body.mobility.xy
@@ -54,7 +94,11 @@ fn set_element(edit elements: Element<Row>, k: Lane, element: Element<F32>) {
 pub data Attitudes { w: Row, axis: Vectors }
 pub Attitudes is vector
 
+fn Attitudes.lane(self, k: Lane) -> Attitude { Attitude { w: @w.lanes[k], axis: @axis.lane(k) } }
+
 inline fn Attitudes.to_world(self, v: Vectors) -> Vectors {
+  claim every k in 0..lane_count { identical(result.lane(k), @lane(k).to_world(v.lane(k))) }
+
   twist = @axis.cross(v).scale(splat(2.0) / (@w * @w + @axis.dot(@axis)))
   v + twist.scale(@w) + @axis.cross(twist)
 }
@@ -74,6 +118,8 @@ pub const at_rest = States {
 }
 
 pub inline fn States.scale(self, by: Row) -> States {
+  claim every k in 0..lane_count { identical(result.lane(k), @lane(k) * by.lanes[k]) }
+
   States {
     position: @position.scale(by),
     velocity: @velocity.scale(by),
@@ -83,6 +129,10 @@ pub inline fn States.scale(self, by: Row) -> States {
 }
 
 pub inline fn States.if_less(a: Row, b: Row, yes: States, no: States) -> States {
+  claim every k in 0..lane_count {
+    identical(result.lane(k), if a.lanes[k] < b.lanes[k] { yes.lane(k) } else { no.lane(k) })
+  }
+
   States {
     position: Vectors.if_less(a, b, yes.position, no.position),
     velocity: Vectors.if_less(a, b, yes.velocity, no.velocity),
@@ -98,7 +148,7 @@ pub fn States.lane(self, k: Lane) -> State {
   State {
     position: @position.lane(k),
     velocity: @velocity.lane(k),
-    attitude: Attitude { w: @attitude.w.lanes[k], axis: @attitude.axis.lane(k) },
+    attitude: @attitude.lane(k),
     momentum: @momentum.lane(k),
   }
 }
@@ -112,6 +162,10 @@ pub fn States.set_lane(edit self, k: Lane, state: State) {
 }
 
 pub inline fn rates_of_change(bodies: Bodies, states: States) -> States {
+  claim every k in 0..lane_count {
+    identical(result.lane(k), motion.rate_of_change(bodies.lane(k), states.lane(k)))
+  }
+
   States { velocity, attitude, momentum, .. } = states
   mobility = bodies.mobility
   spin = Vectors {
@@ -121,9 +175,7 @@ pub inline fn rates_of_change(bodies: Bodies, states: States) -> States {
   }
 
   airspeed = attitude.to_body(velocity)
-  var load = Loads { force: zero_vectors, torque: zero_vectors }
-  for element in bodies.elements { load += air_loads(element, airspeed, spin) }
-
+  load = total_loads(bodies, airspeed, spin)
   pushed = attitude.to_world(load.force).scale(mobility.linear)
   turned = Attitudes {
     w: -attitude.axis.dot(spin),
@@ -141,7 +193,41 @@ pub inline fn rates_of_change(bodies: Bodies, states: States) -> States {
 data Loads { force: Vectors, torque: Vectors }
 Loads is vector
 
+fn Loads.lane(self, k: Lane) -> motion.Load {
+  motion.Load { force: @force.lane(k), torque: @torque.lane(k) }
+}
+
+inline fn total_loads(bodies: Bodies, airspeed: Vectors, spin: Vectors) -> Loads {
+  claim every k in 0..lane_count {
+    identical(
+      result.lane(k),
+      motion.load_on_first(element_count, bodies.lane(k), airspeed.lane(k), spin.lane(k)),
+    )
+  }
+
+  var load = Loads { force: zero_vectors, torque: zero_vectors }
+  for i, element in bodies.elements {
+    invariant every k in 0..lane_count {
+      identical(
+        load.lane(k),
+        motion.load_on_first(i, bodies.lane(k), airspeed.lane(k), spin.lane(k)),
+      )
+    }
+
+    load += air_loads(element, airspeed, spin)
+  }
+
+  load
+}
+
 inline fn air_loads(element: Element<Row>, airspeed: Vectors, spin: Vectors) -> Loads {
+  claim every k in 0..lane_count {
+    identical(
+      result.lane(k),
+      motion.air_load(element_lane(element, k), airspeed.lane(k), spin.lane(k)),
+    )
+  }
+
   Element { x, y, forward_x, forward_y, .. } = element
   ahead = (airspeed.x - spin.z * y) * forward_x + (airspeed.y + spin.z * x) * forward_y
   sinking = spin.y * x - spin.x * y - airspeed.z

@@ -39,9 +39,7 @@ pub fn rate_of_change(body: Body, state: State) -> State {
   )
 
   airspeed = attitude.to_body(velocity)
-  var load = Load { force: Vec3.zero(), torque: Vec3.zero() }
-  for element in body.elements { load += air_load(element, airspeed, spin) }
-
+  load = total_load(body, airspeed, spin)
   pushed = attitude.to_world(load.force) * mobility.linear
   turned = Attitude {
     w: -attitude.axis.dot(spin),
@@ -56,11 +54,35 @@ pub fn rate_of_change(body: Body, state: State) -> State {
   }
 }
 
-data Load { force: Vector, torque: Vector }
-Load is vector
+pub data Load { force: Vector, torque: Vector }
+pub Load is vector
+
+const no_load = Load { force: Vec3.zero(), torque: Vec3.zero() }
+
+// The load on the first `count` elements. The order of a sum of floats matters.
+pub spec fn load_on_first(count: Int, body: Body, airspeed: Vector, spin: Vector) -> Load {
+  require 0 <= count <= body.elements.size
+
+  if count == 0 { return no_load }
+  load_on_first(count - 1, body, airspeed, spin)
+    + air_load(body.elements[count - 1], airspeed, spin)
+}
+
+fn total_load(body: Body, airspeed: Vector, spin: Vector) -> Load {
+  claim identical(result, load_on_first(body.elements.size, body, airspeed, spin))
+
+  var load = no_load
+  for i, element in body.elements {
+    invariant identical(load, load_on_first(i, body, airspeed, spin))
+
+    load += air_load(element, airspeed, spin)
+  }
+
+  load
+}
 
 // The lift and drag on one blade element, in the body's axes. Flow along the arm is ignored.
-fn air_load(element: Element<F32>, airspeed: Vector, spin: Vector) -> Load {
+pub fn air_load(element: Element<F32>, airspeed: Vector, spin: Vector) -> Load {
   Element { x, y, forward_x, forward_y, .. } = element
   ahead = (airspeed.x - spin.z * y) * forward_x + (airspeed.y + spin.z * x) * forward_y
   sinking = spin.y * x - spin.x * y - airspeed.z

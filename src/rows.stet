@@ -30,12 +30,20 @@ pub data Vectors { x: Row, y: Row, z: Row }
 pub Vectors is vector
 
 pub inline fn Vectors.scale(self, by: Row) -> Vectors {
+  claim every k in 0..lane_count { identical(result.lane(k), @lane(k) * by.lanes[k]) }
+
   Vectors { x: @x * by, y: @y * by, z: @z * by }
 }
 
-pub inline fn Vectors.dot(self, b: Vectors) -> Row { @x * b.x + @y * b.y + @z * b.z }
+pub inline fn Vectors.dot(self, b: Vectors) -> Row {
+  claim every k in 0..lane_count { identical(result.lanes[k], @lane(k).dot(b.lane(k))) }
+
+  @x * b.x + @y * b.y + @z * b.z
+}
 
 pub inline fn Vectors.cross(self, b: Vectors) -> Vectors {
+  claim every k in 0..lane_count { identical(result.lane(k), @lane(k).cross(b.lane(k))) }
+
   Vectors { x: @y * b.z - @z * b.y, y: @z * b.x - @x * b.z, z: @x * b.y - @y * b.x }
 }
 
