@@ -4,9 +4,10 @@
 import ./batch_motion { Bodies, States, at_rest, no_bodies, rates_of_change }
 import ./body { Body }
 import ./flight {
-  Flight, Landing, Waypoint, error_weights, longest_step, spin_error_time, stage_weights, tolerance,
+  Flight, Landing, Waypoint, error_weights, longest_step, spin_error_time, tolerance,
   usual_max_tries,
 }
+import ./motion { State }
 import ./rows { Lane, Row, Vectors, if_less, lane_count, splat, zero_vectors, zeros }
 import ./throw { Throw }
 
@@ -90,31 +91,83 @@ fn Flights.set_lane(edit self, k: Lane, one: Flight) {
 }
 
 simd fn Flights.try_step(edit self, bodies: Bodies) {
-  var rates = [@rate; 7], next = @state
-  for stage in 0..6 {
-    next = @state
-    for i in 0..=stage { next += rates[i].scale(@step * stage_weights[stage][i]) }
-    rates[stage + 1] = rates_of_change(bodies, next)
+  claim every k in 0..lane_count {
+    identical(@lane(k), (old self).lane(k).after_try(bodies.lane(k)))
   }
 
-  var slip = rates[0].scale(@step * error_weights[0])
-  for i in 1..7 { slip += rates[i].scale(@step * error_weights[i]) }
+  Attempts { state, rate, error } = attempts(bodies, @state, @rate, @step)
 
   // A lane only moves on if its own error is small enough.
-  error = squared_errors(slip, bodies.mobility.zz)
   limit = splat(1.0)
   Vectors { x, y, .. } = @state.position
   distance = (x * x + y * y).sqrt()
   @reach = if_less(error, limit, if_less(@reach, distance, distance, @reach), @reach)
   @time_before = if_less(error, limit, @time, @time_before)
   @position_before = Vectors.if_less(error, limit, @state.position, @position_before)
-  @state = States.if_less(error, limit, next, @state)
-  @rate = States.if_less(error, limit, rates[6], @rate)
+  @state = States.if_less(error, limit, state, @state)
+  @rate = States.if_less(error, limit, rate, @rate)
   @time = if_less(error, limit, @time + @step, @time)
   @step = next_steps(@step, error)
 }
 
+data Attempts { state: States, rate: States, error: Row }
+
+fn Attempts.lane(self, k: Lane) -> flight.Attempt {
+  flight.Attempt { state: @state.lane(k), rate: @rate.lane(k), error: @error.lanes[k] }
+}
+
+inline fn attempts(bodies: Bodies, start: States, k1: States, step: Row) -> Attempts {
+  claim every k in 0..lane_count {
+    identical(
+      result.lane(k),
+      flight.attempt(bodies.lane(k), start.lane(k), k1.lane(k), step.lanes[k]),
+    )
+  }
+
+  k2 = rates_of_change(bodies, start + changes([k1], flight.to_stage_2, step))
+  k3 = rates_of_change(bodies, start + changes([k1, k2], flight.to_stage_3, step))
+  k4 = rates_of_change(bodies, start + changes([k1, k2, k3], flight.to_stage_4, step))
+  k5 = rates_of_change(bodies, start + changes([k1, k2, k3, k4], flight.to_stage_5, step))
+  k6 = rates_of_change(bodies, start + changes([k1, k2, k3, k4, k5], flight.to_stage_6, step))
+  state = start + changes([k1, k2, k3, k4, k5, k6], flight.to_result, step)
+  rate = rates_of_change(bodies, state)
+  slip = changes([k1, k2, k3, k4, k5, k6, rate], error_weights, step)
+  Attempts { state, rate, error: squared_errors(slip, bodies.mobility.zz) }
+}
+
+fn lane_of_each<n>(rates: [States; n], k: Lane) -> [State; n] {
+  claim every i in 0..n { identical(result[i], rates[i].lane(k)) }
+
+  var lanes = [rates[0].lane(k); n]
+  for i in 0..n { lanes[i] = rates[i].lane(k) }
+  lanes
+}
+
+inline fn changes<n>(rates: [States; n], weights: [F32; n], step: Row) -> States {
+  claim every k in 0..lane_count {
+    identical(result.lane(k), flight.change(lane_of_each(rates, k), weights, step.lanes[k]))
+  }
+
+  var total = rates[0].scale(step * weights[0])
+  for i in 1..n {
+    invariant every k in 0..lane_count {
+      identical(
+        total.lane(k),
+        flight.change_by_first(i, lane_of_each(rates, k), weights, step.lanes[k]),
+      )
+    }
+
+    total += rates[i].scale(step * weights[i])
+  }
+
+  total
+}
+
 inline fn squared_errors(slip: States, spin_mobility: Row) -> Row {
+  claim every k in 0..lane_count {
+    identical(result.lanes[k], flight.squared_error(slip.lane(k), spin_mobility.lanes[k]))
+  }
+
   States { position, velocity, attitude, momentum } = slip
   turn = momentum.scale(spin_mobility * spin_error_time)
   total = position.dot(position)
@@ -126,6 +179,10 @@ inline fn squared_errors(slip: States, spin_mobility: Row) -> Row {
 }
 
 inline fn next_steps(step: Row, error: Row) -> Row {
+  claim every k in 0..lane_count {
+    identical(result.lanes[k], flight.next_step(step.lanes[k], error.lanes[k]))
+  }
+
   ideal = splat(0.8) / error.sqrt().sqrt().sqrt()
   floored = if_less(splat(0.2), ideal, ideal, splat(0.2))
   scaled = step * if_less(floored, splat(4.0), floored, splat(4.0))

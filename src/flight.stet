@@ -14,7 +14,7 @@ pub fn Landing.miss(self) -> F64 { F64(@x).hypot(@y) }
 pub fn fly(body: Body, throw: Throw, max_tries: u16 = usual_max_tries) -> Landing? {
   var flight = Flight(body, throw)
   for _ in 0..max_tries {
-    flight.try_step(body)
+    flight = flight.after_try(body)
     if flight.is_down() { return flight.landing() }
   }
 
@@ -33,7 +33,7 @@ pub fn path(body: Body, throw: Throw) -> List<Waypoint> {
   var flight = Flight(body, throw), waypoints = List<Waypoint>()
   for _ in 0..usual_max_tries {
     waypoints.push(flight.here())
-    flight.try_step(body)
+    flight = flight.after_try(body)
     if flight.is_down() {
       Landing { x, y, time, .. } = flight.landing()
       waypoints.push(Waypoint { time, position: Vector { x, y, z: 0.0 } })
@@ -52,14 +52,33 @@ pub const first_step = 0.002
 // Steps are kept short enough to count as straight where they meet the ground.
 pub const longest_step = 0.02
 
-// Each row weighs the rates so far to reach the next stage. The last row's is the step's result.
-pub const stage_weights: [[F32; 6]; 6] = [
-  [1.0 / 5.0, 0.0, 0.0, 0.0, 0.0, 0.0],
-  [3.0 / 40.0, 9.0 / 40.0, 0.0, 0.0, 0.0, 0.0],
-  [44.0 / 45.0, -56.0 / 15.0, 32.0 / 9.0, 0.0, 0.0, 0.0],
-  [19372.0 / 6561.0, -25360.0 / 2187.0, 64448.0 / 6561.0, -212.0 / 729.0, 0.0, 0.0],
-  [9017.0 / 3168.0, -355.0 / 33.0, 46732.0 / 5247.0, 49.0 / 176.0, -5103.0 / 18656.0, 0.0],
-  [35.0 / 384.0, 0.0, 500.0 / 1113.0, 125.0 / 192.0, -2187.0 / 6784.0, 11.0 / 84.0],
+// Each of these weighs the rates so far to reach the next stage. The last gives the step's result.
+pub const to_stage_2: [F32; 1] = [1.0 / 5.0]
+pub const to_stage_3: [F32; 2] = [3.0 / 40.0, 9.0 / 40.0]
+pub const to_stage_4: [F32; 3] = [44.0 / 45.0, -56.0 / 15.0, 32.0 / 9.0]
+
+pub const to_stage_5: [F32; 4] = [
+  19372.0 / 6561.0,
+  -25360.0 / 2187.0,
+  64448.0 / 6561.0,
+  -212.0 / 729.0,
+]
+
+pub const to_stage_6: [F32; 5] = [
+  9017.0 / 3168.0,
+  -355.0 / 33.0,
+  46732.0 / 5247.0,
+  49.0 / 176.0,
+  -5103.0 / 18656.0,
+]
+
+pub const to_result: [F32; 6] = [
+  35.0 / 384.0,
+  0.0,
+  500.0 / 1113.0,
+  125.0 / 192.0,
+  -2187.0 / 6784.0,
+  11.0 / 84.0,
 ]
 
 // These give the difference between the fifth-order result and the fourth-order one.
@@ -108,33 +127,55 @@ pub fn Flight.landing(self) -> Landing {
 }
 
 // Takes a step unless its error is too large, and either way chooses the size of the next.
-fn Flight.try_step(edit self, body: Body) {
-  var rates = [@rate; 7], next = @state
-  for stage in 0..6 {
-    next = @state
-    for i in 0..=stage { next += rates[i] * (@step * stage_weights[stage][i]) }
-    rates[stage + 1] = rate_of_change(body, next)
+pub fn Flight.after_try(self, body: Body) -> Flight {
+  Attempt { state, rate, error } = attempt(body, @state, @rate, @step)
+  step = next_step(@step, error)
+  if not (error < 1.0) { return Flight { ..self, step } }
+
+  Vector { x, y, .. } = @state.position
+  distance = (x * x + y * y).sqrt()
+  reach = if @reach < distance { distance } else { @reach }
+  Flight { state, rate, time: @time + @step, step, before: @here(), reach }
+}
+
+// Where a step would end, the rate of change there, and the step's squared error.
+pub data Attempt { state: State, rate: State, error: F32 }
+
+pub fn attempt(body: Body, start: State, k1: State, step: F32) -> Attempt {
+  k2 = rate_of_change(body, start + change([k1], to_stage_2, step))
+  k3 = rate_of_change(body, start + change([k1, k2], to_stage_3, step))
+  k4 = rate_of_change(body, start + change([k1, k2, k3], to_stage_4, step))
+  k5 = rate_of_change(body, start + change([k1, k2, k3, k4], to_stage_5, step))
+  k6 = rate_of_change(body, start + change([k1, k2, k3, k4, k5], to_stage_6, step))
+  state = start + change([k1, k2, k3, k4, k5, k6], to_result, step)
+  rate = rate_of_change(body, state)
+  slip = change([k1, k2, k3, k4, k5, k6, rate], error_weights, step)
+  Attempt { state, rate, error: squared_error(slip, body.mobility.zz) }
+}
+
+pub spec fn change_by_first(count: Int, rates: [State], weights: [F32], step: F32) -> State {
+  require 1 <= count <= rates.size, count <= weights.size
+
+  last = rates[count - 1] * (step * weights[count - 1])
+  if count == 1 { last } else { change_by_first(count - 1, rates, weights, step) + last }
+}
+
+// The change over one step, at a weighted sum of rates.
+pub fn change<n>(rates: [State; n], weights: [F32; n], step: F32) -> State {
+  claim identical(result, change_by_first(n, rates, weights, step))
+
+  var total = rates[0] * (step * weights[0])
+  for i in 1..n {
+    invariant identical(total, change_by_first(i, rates, weights, step))
+
+    total += rates[i] * (step * weights[i])
   }
 
-  var slip = rates[0] * (@step * error_weights[0])
-  for i in 1..7 { slip += rates[i] * (@step * error_weights[i]) }
-
-  error = squared_error(slip, body.mobility.zz)
-  if error < 1.0 {
-    Vector { x, y, .. } = @state.position
-    distance = (x * x + y * y).sqrt()
-    if @reach < distance { @reach = distance }
-    @before = @here()
-    @state = next
-    @rate = rates[6]
-    @time += @step
-  }
-
-  @step = next_step(@step, error)
+  total
 }
 
 // This is 1 at the tolerance.
-fn squared_error(slip: State, spin_mobility: F32) -> F32 {
+pub fn squared_error(slip: State, spin_mobility: F32) -> F32 {
   State { position, velocity, attitude, momentum } = slip
   turn = momentum * (spin_mobility * spin_error_time)
   total = position.dot(position)
@@ -147,7 +188,7 @@ fn squared_error(slip: State, spin_mobility: F32) -> F32 {
 
 // The textbook scales a step by the fifth root of its error. The fourth does nearly as well, and
 // only needs square roots. An error that isn't a number shrinks the step as far as it may go.
-fn next_step(step: F32, error: F32) -> F32 {
+pub fn next_step(step: F32, error: F32) -> F32 {
   ideal = 0.8 / error.sqrt().sqrt().sqrt()
   floored = if 0.2 < ideal { ideal } else { 0.2 }
   scaled = step * if floored < 4.0 { floored } else { 4.0 }

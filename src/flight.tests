@@ -5,7 +5,7 @@ fn middling_body() -> Body { Body(Shape(middling, birch, :right)) }
 
 fn flown_to_ground(body: Body, throw: Throw) -> Flight {
   var flight = Flight(body, throw)
-  while not flight.is_down() { flight.try_step(body) }
+  while not flight.is_down() { flight = flight.after_try(body) }
   flight
 }
 
