@@ -11,41 +11,108 @@ import ./motion { State }
 import ./rows { Lane, Row, Vectors, if_less, lane_count, splat, zero_vectors, zeros }
 import ./throw { Throw }
 
-// Which body a lane is flying, and how many steps it has tried.
-data Job { index: Size, tries: Int }
-
 pub fn fly_all(bodies: [Body], throw: Throw, max_tries: u16 = usual_max_tries) -> List<Landing?> {
+  claim result.size == bodies.size
+  claim every i, body in bodies { identical(result[i], flight.fly(body, throw, max_tries)) }
   tested claim same as flight.fly_each
 
-  var landings: List<Landing?> = List.filled(bodies.size, none)
-  if max_tries == 0 { return landings }
+  if max_tries == 0 { return List.filled(bodies.size, none) }
 
-  var flights = no_flights, flown = no_bodies, started = 0
-  var jobs: [Job?; lane_count] = [none; lane_count]
-  loop {
+  var batch = Batch {}
+  while batch.landings.size < bodies.size or batch.jobs.any(job => job is not none) {
+    invariant batch.is_faithful(bodies, throw, max_tries, lane_count)
+
     for k in 0..lane_count {
-      if jobs[k] is none and started < bodies.size {
-        flown.set_lane(k, bodies[started])
-        flights.set_lane(k, Flight(bodies[started], throw))
-        jobs[k] = Job { index: started, tries: 0 }
-        started += 1
-      }
-    }
+      invariant batch.is_faithful(bodies, throw, max_tries, lane_count)
 
-    if jobs.all(job => job is none) { return landings }
+      batch.launch_if_free(k, bodies, throw, max_tries)
+    }
 
     // A lane with no job is stepped too, but nothing reads it.
-    flights.try_step(flown)
+    batch.flights.try_step(batch.bodies)
     for k in 0..lane_count {
-      Job { index, tries } = jobs[k] else continue
-      if flights.state.position.z.lanes[k] < 0.0 {
-        landings[index] = flights.lane(k).landing()
-        jobs[k] = none
-      } else {
-        jobs[k] = if tries + 1 < max_tries { Job { index, tries: tries + 1 } } else { none }
-      }
+      invariant batch.is_faithful(bodies, throw, max_tries, k)
+
+      batch.settle(k)
     }
   }
+
+  batch.landings
+}
+
+// Which body a lane is flying.
+data Job { index: Size, tries_left: Int }
+
+// `landings` has a place for each body that has been launched.
+data Batch {
+  bodies: Bodies = no_bodies,
+  flights: Flights = no_flights,
+  jobs: [Job?; lane_count] = [none; lane_count],
+  landings: List<Landing?> = [],
+}
+
+fn Batch.launch_if_free(edit self, k: Lane, bodies: [Body], throw: Throw, max_tries: u16) {
+  proved require max_tries > 0, @is_faithful(bodies, throw, max_tries, lane_count)
+  claim @is_faithful(bodies, throw, max_tries, lane_count)
+
+  index = @landings.size
+  if @jobs[k] is not none or index == bodies.size { return }
+
+  @bodies.set_lane(k, bodies[index])
+  @flights.set_lane(k, Flight(bodies[index], throw))
+  @jobs[k] = Job { index, tries_left: max_tries }
+  @landings.push(none)
+}
+
+// Counts the try that a lane has just made, and frees the lane if that ended its flight.
+fn Batch.settle(edit self, k: Lane) {
+  Job { index, tries_left } = @jobs[k] else return
+  is_down = @flights.state.position.z.lanes[k] < 0.0
+  if is_down or tries_left == 1 {
+    @landings[index] = if is_down { @flights.lane(k).landing() } else { none }
+    @jobs[k] = none
+  } else {
+    @jobs[k] = Job { index, tries_left: tries_left - 1 }
+  }
+}
+
+// Each body that has been launched either has the landing that it would have alone, or is in a lane
+// and on course for it. The lanes from `settled` on have made a try that isn't counted yet.
+spec fn Batch.is_faithful(
+  self,
+  bodies: [Body],
+  throw: Throw,
+  max_tries: u16,
+  settled: Int,
+) -> Bool {
+  @landings.size <= bodies.size
+    and every i, landing in @landings {
+      identical(landing, alone(bodies[i], throw, max_tries)) or @is_flying(i)
+    }
+    and every k in 0..lane_count {
+      if @jobs[k] is some(job) {
+        job.index < @landings.size
+          and job.tries_left > 0
+          and identical(@bodies.lane(k), bodies[job.index])
+          and identical(
+            course(bodies[job.index], @flights.lane(k), job.tries_left, k < settled),
+            alone(bodies[job.index], throw, max_tries),
+          )
+      }
+    }
+}
+
+spec fn Batch.is_flying(self, index: Int) -> Bool {
+  any k in 0..lane_count { @jobs[k] is some(job) and job.index == index }
+}
+
+spec fn alone(body: Body, throw: Throw, max_tries: u16) -> Landing? {
+  flight.ending(body, Flight(body, throw), max_tries)
+}
+
+spec fn course(body: Body, now: Flight, tries_left: Int, is_settled: Bool) -> Landing? {
+  if is_settled { return flight.ending(body, now, tries_left) }
+  if now.is_down() { now.landing() } else { flight.ending(body, now, tries_left - 1) }
 }
 
 // A Flight in each lane.
@@ -81,6 +148,11 @@ fn Flights.lane(self, k: Lane) -> Flight {
 }
 
 fn Flights.set_lane(edit self, k: Lane, one: Flight) {
+  claim identical(@lane(k), one)
+  claim every other in 0..lane_count {
+    other == k or identical(@lane(other), (old self).lane(other))
+  }
+
   @state.set_lane(k, one.state)
   @rate.set_lane(k, one.rate)
   @time.lanes[k] = one.time

@@ -10,10 +10,25 @@ pub data Landing { x: F32, y: F32, time: F32, reach: F32 }
 // How far from the thrower it came down.
 pub fn Landing.miss(self) -> F64 { F64(@x).hypot(@y) }
 
+// How a flight that's under way will end, if it has this many tries left.
+pub spec fn ending(body: Body, flight: Flight, tries_left: Int) -> Landing? {
+  if tries_left <= 0 { return none }
+
+  next = flight.after_try(body)
+  if next.is_down() { next.landing() } else { ending(body, next, tries_left - 1) }
+}
+
 // Returns none if it's still in the air after `max_tries` steps.
 pub fn fly(body: Body, throw: Throw, max_tries: u16 = usual_max_tries) -> Landing? {
+  claim identical(result, ending(body, Flight(body, throw), max_tries))
+
   var flight = Flight(body, throw)
-  for _ in 0..max_tries {
+  for tries in 0..max_tries {
+    invariant identical(
+      ending(body, flight, max_tries - tries),
+      ending(body, Flight(body, throw), max_tries),
+    )
+
     flight = flight.after_try(body)
     if flight.is_down() { return flight.landing() }
   }
@@ -115,7 +130,7 @@ pub fn Flight.new(body: Body, throw: Throw) -> Flight {
 
 fn Flight.here(self) -> Waypoint { Waypoint { time: @time, position: @state.position } }
 
-fn Flight.is_down(self) -> Bool { @state.position.z < 0.0 }
+pub fn Flight.is_down(self) -> Bool { @state.position.z < 0.0 }
 
 // Where the last step crossed the ground.
 pub fn Flight.landing(self) -> Landing {
