@@ -11,3 +11,15 @@
 3. The templates show the very shape that was flown, at full size, with no part of it missing.
 4. Every page says how far from me that shape landed, even if it was a bad miss.
 5. If I'm left-handed, I get a boomerang that's shaped and flown for my left hand.
+
+## Other rules
+- The boomerang leaves the hand 1.8 m up. It has landed when its balance point reaches the ground,
+  and the miss is measured from there to the thrower's feet. Over 5 m is called a bad miss.
+- The softer throw has 5% less speed and spin and 3 degrees less tilt, and the harder one as much
+  more, as far as the ranges below allow. The path and the landing that are shown are the user's own throw's.
+- The model takes speeds of 0 to 100 m/s, spins of 0 to 50 turns a second, angles of -90 to 90
+  degrees, a reach of 0 to 1000 m, and plywood of 2 to 25 mm and 100 to 1500 kg/m3. Anything else
+  is refused with exit code 2.
+- A flight that hasn't landed after 50,000 tried steps gives its shape the worst score. If the
+  winner's own flight is one of those, or the PDF can't be saved, the exit code is 1.
+- The PDF replaces any file of the same name. The same options always give the same PDF.
