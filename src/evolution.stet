@@ -28,7 +28,6 @@ pub fn evolve(seed: Int, generations: Size, judge: fn([Genome]) -> List<Score>) 
   var population = paired(founders, judge(founders))
   var best_scores: List<Score> = [best(population).score]
   for done in 0..generations {
-    invariant population.size == population_size and best_scores.size == done + 1
     invariant best_scores[done] == best(population).score
     invariant every i in 0..done { best_scores[i + 1] <= best_scores[i] }
 

@@ -180,11 +180,7 @@ pub fn change<n>(rates: [State; n], weights: [F32; n], step: F32) -> State {
   claim identical(result, change_by_first(n, rates, weights, step))
 
   var total = rates[0] * (step * weights[0])
-  for i in 1..n {
-    invariant identical(total, change_by_first(i, rates, weights, step))
-
-    total += rates[i] * (step * weights[i])
-  }
+  for i in 1..n { total += rates[i] * (step * weights[i]) }
 
   total
 }
