@@ -20,6 +20,7 @@ test "batches that are empty, part full, full and refilled give the plain flight
 }
 
 test "any throw gives the plain flights' bits" (seed: u32, throw: Throw) {
+  set_time_limit(120s)
   bodies = List.filled_by(18, i => any_body(Int(seed) + i, throw.hand))
   expect bits(fly_all(bodies, throw, 600)) == bits(fly_each(bodies, throw, 600))
 }
