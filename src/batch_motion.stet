@@ -1,19 +1,19 @@
 // The equations of motion.stet, for a different body in each lane. They're explained there. Each
 // lane has to get the very same bits, so keep the operations in the same order in both files.
+import hint
 import ./airfoil { lift_slope }
 import ./body { Body, Element, Mobility, element_count }
 import ./motion { Attitude, State, gravity, induced_drag, plate_drag }
 import ./rows { Lane, Row, Vectors, if_less, lane_count, splat, zero_vectors, zeros }
 
-// With an array here, the loop over the elements is unrolled, spills its registers and runs slower.
-pub data Bodies { mobility: Mobility<Row>, elements: List<Element<Row>> }
-  where elements.size == element_count
+pub data Bodies { mobility: Mobility<Row>, elements: [Element<Row>; element_count] }
 
 const no_elements = Element {
   x: zeros,
   y: zeros,
   forward_x: zeros,
   forward_y: zeros,
+  lever: zeros,
   air_load: zeros,
   chord: zeros,
   lift: zeros,
@@ -25,7 +25,7 @@ const no_elements = Element {
 
 pub const no_bodies = Bodies {
   mobility: Mobility { linear: zeros, xx: zeros, xy: zeros, yy: zeros, zz: zeros },
-  elements: List.filled(element_count, no_elements),
+  elements: [no_elements; element_count],
 }
 
 fn element_lane(all: Element<Row>, k: Lane) -> Element<F32> {
@@ -34,6 +34,7 @@ fn element_lane(all: Element<Row>, k: Lane) -> Element<F32> {
     y: all.y.lanes[k],
     forward_x: all.forward_x.lanes[k],
     forward_y: all.forward_y.lanes[k],
+    lever: all.lever.lanes[k],
     air_load: all.air_load.lanes[k],
     chord: all.chord.lanes[k],
     lift: all.lift.lanes[k],
@@ -82,6 +83,7 @@ fn set_element(edit elements: Element<Row>, k: Lane, element: Element<F32>) {
   elements.y.lanes[k] = element.y
   elements.forward_x.lanes[k] = element.forward_x
   elements.forward_y.lanes[k] = element.forward_y
+  elements.lever.lanes[k] = element.lever
   elements.air_load.lanes[k] = element.air_load
   elements.chord.lanes[k] = element.chord
   elements.lift.lanes[k] = element.lift
@@ -161,11 +163,13 @@ pub fn States.set_lane(edit self, k: Lane, state: State) {
   @momentum.set_lane(k, state.momentum)
 }
 
-pub inline fn rates_of_change(bodies: Bodies, states: States) -> States {
+// A step calls this six times, and six copies would overflow the processor's cache for code.
+pub simd fn rates_of_change(bodies: Bodies, states: States) -> States {
   claim every k in 0..lane_count {
     identical(result.lane(k), motion.rate_of_change(bodies.lane(k), states.lane(k)))
   }
 
+  hint.no_inline()
   States { velocity, attitude, momentum, .. } = states
   mobility = bodies.mobility
   spin = Vectors {
@@ -197,43 +201,67 @@ fn Loads.lane(self, k: Lane) -> motion.Load {
   motion.Load { force: @force.lane(k), torque: @torque.lane(k) }
 }
 
+// This is `motion.air_load` as an assembly line. Each part of it has to wait for the one before, so
+// a round does each part for a different element, and the processor always has work that's ready.
+// The loop is unrolled, so the arrays are only names for registers.
 inline fn total_loads(bodies: Bodies, airspeed: Vectors, spin: Vectors) -> Loads {
-  claim every k in 0..lane_count {
+  tested claim every k in 0..lane_count {
     identical(
       result.lane(k),
       motion.load_on_first(element_count, bodies.lane(k), airspeed.lane(k), spin.lane(k)),
     )
   }
 
+  var flows = [no_flows; element_count], speeds = [zeros; element_count]
+  var slownesses = [zeros; element_count], wings = [no_wings; element_count]
+  var pushes = [no_pushes; element_count]
   var load = Loads { force: zero_vectors, torque: zero_vectors }
-  for i, element in bodies.elements {
-    invariant every k in 0..lane_count {
-      identical(
-        load.lane(k),
-        motion.load_on_first(i, bodies.lane(k), airspeed.lane(k), spin.lane(k)),
-      )
-    }
+  for round in 0..element_count + 5 {
+    on_element(round, i => { flows[i] = flows_past(bodies.elements[i], airspeed, spin) })
+    on_element(round - 1, i => { speeds[i] = flows[i].speed_squared.sqrt() })
+    on_element(round - 2, i => { slownesses[i] = splat(1.0) / speeds[i] })
+    on_element(round - 3, i => {
+      wings[i] = as_wings(bodies.elements[i], flows[i], slownesses[i])
+    })
 
-    load += air_loads(element, airspeed, spin)
+    on_element(round - 4, i => {
+      pushes[i] = pushes_on(bodies.elements[i], flows[i], wings[i])
+    })
+
+    on_element(round - 5, i => { load += loads_from(bodies.elements[i], pushes[i]) })
   }
 
   load
 }
 
-inline fn air_loads(element: Element<Row>, airspeed: Vectors, spin: Vectors) -> Loads {
-  claim every k in 0..lane_count {
-    identical(
-      result.lane(k),
-      motion.air_load(element_lane(element, k), airspeed.lane(k), spin.lane(k)),
-    )
-  }
+inline fn on_element(i: Int, work: fn(Int)) {
+  if 0 <= i < element_count { work(i) }
+}
 
+data Flows { ahead: Row, sinking: Row, speed_squared: Row }
+
+const no_flows = Flows { ahead: zeros, sinking: zeros, speed_squared: zeros }
+
+inline fn flows_past(element: Element<Row>, airspeed: Vectors, spin: Vectors) -> Flows {
   Element { x, y, forward_x, forward_y, .. } = element
   ahead = (airspeed.x - spin.z * y) * forward_x + (airspeed.y + spin.z * x) * forward_y
   sinking = spin.y * x - spin.x * y - airspeed.z
+  Flows { ahead, sinking, speed_squared: ahead * ahead + sinking * sinking + 1e-6 }
+}
 
-  speed_squared = ahead * ahead + sinking * sinking + 1e-6
-  slowness = splat(1.0) / speed_squared.sqrt()
+data Wings { cos: Row, sin: Row, attached: Row, attack_lift: Row, lift: Row, drag: Row }
+
+const no_wings = Wings {
+  cos: zeros,
+  sin: zeros,
+  attached: zeros,
+  attack_lift: zeros,
+  lift: zeros,
+  drag: zeros,
+}
+
+inline fn as_wings(element: Element<Row>, flows: Flows, slowness: Row) -> Wings {
+  Flows { ahead, sinking, .. } = flows
   cos = ahead * slowness
   sin = sinking * slowness
 
@@ -243,18 +271,32 @@ inline fn air_loads(element: Element<Row>, airspeed: Vectors, spin: Vectors) -> 
   lift = attached * (attack_lift + if_less(ahead, zeros, element.reverse_lift, element.lift))
   drag = cos_squared * if_less(ahead, zeros, element.reverse_drag, element.drag)
     + lift * lift * induced_drag
+  Wings { cos, sin, attached, attack_lift, lift, drag }
+}
 
-  pressure = element.air_load * speed_squared
-  thrust = pressure * (lift * sin - drag * cos)
-  normal = pressure * (lift * cos + (drag + sin.abs() * plate_drag) * sin)
+data Pushes { thrust: Row, normal: Row, pitch: Row }
 
-  pitch = pressure * element.chord * attached * (element.moment * cos + attack_lift * 0.25)
+const no_pushes = Pushes { thrust: zeros, normal: zeros, pitch: zeros }
+
+inline fn pushes_on(element: Element<Row>, flows: Flows, wings: Wings) -> Pushes {
+  Wings { cos, sin, attached, attack_lift, lift, drag } = wings
+  pressure = element.air_load * flows.speed_squared
+  Pushes {
+    thrust: pressure * (lift * sin - drag * cos),
+    normal: pressure * (lift * cos + (drag + sin.abs() * plate_drag) * sin),
+    pitch: pressure * element.chord * attached * (element.moment * cos + attack_lift * 0.25),
+  }
+}
+
+inline fn loads_from(element: Element<Row>, pushes: Pushes) -> Loads {
+  Element { x, y, forward_x, forward_y, .. } = element
+  Pushes { thrust, normal, pitch } = pushes
   Loads {
     force: Vectors { x: thrust * forward_x, y: thrust * forward_y, z: normal },
     torque: Vectors {
       x: normal * y + pitch * forward_y,
       y: -(normal * x + pitch * forward_x),
-      z: thrust * (x * forward_y - y * forward_x),
+      z: thrust * element.lever,
     },
   }
 }

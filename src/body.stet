@@ -17,6 +17,7 @@ pub data Element<T> {
   y: T,
   forward_x: T,  // These are a unit vector toward the leading edge.
   forward_y: T,
+  lever: T,     // The torque about z of a unit push toward the leading edge.
   air_load: T,  // Half of the air's density, times the element's area.
   chord: T,
   lift: T,  // From here on, these are an Airfoil's coefficients.
@@ -69,11 +70,14 @@ fn element_at(arm: Arm, index: Int, centre: Point) -> Element<F32> {
   place = (weighted / area - centre) * metres_per_mm
   rib = arm.ribs[first + element_strips / 2]
   foil = Airfoil(rib.section)
+  (x, y) = (F32(place.x), F32(place.y))
+  (forward_x, forward_y) = (F32(rib.forward.x), F32(rib.forward.y))
   Element {
-    x: F32(place.x),
-    y: F32(place.y),
-    forward_x: F32(rib.forward.x),
-    forward_y: F32(rib.forward.y),
+    x,
+    y,
+    forward_x,
+    forward_y,
+    lever: x * forward_y - y * forward_x,
     air_load: F32(air_density / 2.0 * area * metres_per_mm * metres_per_mm),
     chord: F32(rib.section.chord * metres_per_mm),
     lift: F32(foil.lift),

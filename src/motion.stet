@@ -112,7 +112,7 @@ pub fn air_load(element: Element<F32>, airspeed: Vector, spin: Vector) -> Load {
     torque: vec3(
       normal * y + pitch * forward_y,
       -(normal * x + pitch * forward_x),
-      thrust * (x * forward_y - y * forward_x),
+      thrust * element.lever,
     ),
   }
 }
