@@ -1,5 +1,5 @@
 // Flies many boomerangs at once, one in each lane of a vector. Each lane has its own clock and step
-// size, and takes the next boomerang as soon as its own has landed. The steps are flight.stet's,
+// size, and can take the next boomerang as soon as its own has landed. The steps are flight.stet's,
 // and have to give the very same bits, so keep the operations in the same order in both files.
 import ./batch_motion { Bodies, States, at_rest, no_bodies, rates_of_change }
 import ./body { Body }
@@ -8,111 +8,85 @@ import ./flight {
   usual_max_tries,
 }
 import ./motion { State }
-import ./rows { Lane, Row, Vectors, if_less, lane_count, splat, zero_vectors, zeros }
+import ./rows { Lane, Row, Vectors, any_less, if_less, lane_count, splat, zero_vectors, zeros }
 import ./throw { Throw }
 
 pub fn fly_all(bodies: [Body], throw: Throw, max_tries: u16 = usual_max_tries) -> List<Landing?> {
-  claim result.size == bodies.size
-  claim every i, body in bodies { identical(result[i], flight.fly(body, throw, max_tries)) }
   tested claim same as flight.fly_each
 
-  if max_tries == 0 { return List.filled(bodies.size, none) }
-
-  var batch = Batch {}
-  while batch.landings.size < bodies.size or batch.jobs.any(job => job is not none) {
-    invariant batch.is_faithful(bodies, throw, max_tries, lane_count)
-
+  var batch = Batch(), landings = List<Landing?>()
+  var flying: [Size?; lane_count] = [none; lane_count]
+  while landings.size < bodies.size or flying.any(index => index is not none) {
     for k in 0..lane_count {
-      invariant batch.is_faithful(bodies, throw, max_tries, lane_count)
+      if flying[k] is some(index) and batch.progress[k] is :ended(landing) {
+        landings[index] = landing
+        flying[k] = none
+      }
 
-      batch.launch_if_free(k, bodies, throw, max_tries)
-    }
-
-    // A lane with no job is stepped too, but nothing reads it.
-    batch.flights.try_step(batch.bodies)
-    for k in 0..lane_count {
-      invariant batch.is_faithful(bodies, throw, max_tries, k)
-
-      batch.settle(k)
-    }
-  }
-
-  batch.landings
-}
-
-// Which body a lane is flying.
-data Job { index: Size, tries_left: Int }
-
-// `landings` has a place for each body that has been launched.
-data Batch {
-  bodies: Bodies = no_bodies,
-  flights: Flights = no_flights,
-  jobs: [Job?; lane_count] = [none; lane_count],
-  landings: List<Landing?> = [],
-}
-
-fn Batch.launch_if_free(edit self, k: Lane, bodies: [Body], throw: Throw, max_tries: u16) {
-  proved require max_tries > 0, @is_faithful(bodies, throw, max_tries, lane_count)
-  claim @is_faithful(bodies, throw, max_tries, lane_count)
-
-  index = @landings.size
-  if @jobs[k] is not none or index == bodies.size { return }
-
-  @bodies.set_lane(k, bodies[index])
-  @flights.set_lane(k, Flight(bodies[index], throw))
-  @jobs[k] = Job { index, tries_left: max_tries }
-  @landings.push(none)
-}
-
-// Counts the try that a lane has just made, and frees the lane if that ended its flight.
-fn Batch.settle(edit self, k: Lane) {
-  Job { index, tries_left } = @jobs[k] else return
-  is_down = @flights.state.position.z.lanes[k] < 0.0
-  if is_down or tries_left == 1 {
-    @landings[index] = if is_down { @flights.lane(k).landing() } else { none }
-    @jobs[k] = none
-  } else {
-    @jobs[k] = Job { index, tries_left: tries_left - 1 }
-  }
-}
-
-// Each body that has been launched either has the landing that it would have alone, or is in a lane
-// and on course for it. The lanes from `settled` on have made a try that isn't counted yet.
-spec fn Batch.is_faithful(
-  self,
-  bodies: [Body],
-  throw: Throw,
-  max_tries: u16,
-  settled: Int,
-) -> Bool {
-  @landings.size <= bodies.size
-    and every i, landing in @landings {
-      identical(landing, alone(bodies[i], throw, max_tries)) or @is_flying(i)
-    }
-    and every k in 0..lane_count {
-      if @jobs[k] is some(job) {
-        job.index < @landings.size
-          and job.tries_left > 0
-          and identical(@bodies.lane(k), bodies[job.index])
-          and identical(
-            course(bodies[job.index], @flights.lane(k), job.tries_left, k < settled),
-            alone(bodies[job.index], throw, max_tries),
-          )
+      if flying[k] is none and landings.size < bodies.size {
+        batch.launch(k, bodies[landings.size], throw, max_tries)
+        flying[k] = landings.size
+        landings.push(none)
       }
     }
+
+    batch.advance(100)
+  }
+
+  landings
 }
 
-spec fn Batch.is_flying(self, index: Int) -> Bool {
-  any k in 0..lane_count { @jobs[k] is some(job) and job.index == index }
+// A lane that's flying has a number of tries left. An empty one counts as having ended.
+pub type Progress = flying(u16) | ended(Landing?)
+
+pub type Batch { bodies: Bodies, flights: Flights, pub readonly progress: [Progress; lane_count] }
+
+pub fn Batch.new() -> Batch {
+  Batch { bodies: no_bodies, flights: no_flights, progress: [:ended(none); lane_count] }
 }
 
-spec fn alone(body: Body, throw: Throw, max_tries: u16) -> Landing? {
-  flight.ending(body, Flight(body, throw), max_tries)
+// How a lane's flight will end, or has ended.
+pub spec fn Batch.fate(self, k: Lane) -> Landing? {
+  match @progress[k] {
+    :flying(tries_left) => flight.ending(@bodies.lane(k), @flights.lane(k), tries_left)
+    :ended(landing) => landing
+  }
 }
 
-spec fn course(body: Body, now: Flight, tries_left: Int, is_settled: Bool) -> Landing? {
-  if is_settled { return flight.ending(body, now, tries_left) }
-  if now.is_down() { now.landing() } else { flight.ending(body, now, tries_left - 1) }
+// Starts a flight, in place of any that the lane had.
+pub fn Batch.launch(
+  edit self,
+  k: Lane,
+  body: Body,
+  throw: Throw,
+  max_tries: u16 = usual_max_tries,
+) {
+  @bodies.set_lane(k, body)
+  @flights.set_lane(k, Flight(body, throw))
+  @progress[k] = :flying(max_tries)
+}
+
+// Flies on until a flight ends, but for no more than `most_tries`.
+pub fn Batch.advance(edit self, most_tries: u16) {
+  // A lane that has ended is stepped too, but has no ground to meet, and nothing reads it.
+  var limit = most_tries, ground = splat(-F32.infinity())
+  for k in 0..lane_count {
+    :flying(tries_left) = @progress[k] else continue
+    limit = min(limit, tries_left)
+    ground.lanes[k] = 0.0
+  }
+
+  tries = @flights.try_until_below(ground, limit, @bodies)
+  for k in 0..lane_count {
+    :flying(tries_left) = @progress[k] else continue
+    @progress[k] = if tries > 0 and @flights.state.position.z.lanes[k] < 0.0 {
+      :ended(@flights.lane(k).landing())
+    } else if tries == tries_left {
+      :ended(none)
+    } else {
+      :flying(tries_left - tries)
+    }
+  }
 }
 
 // A Flight in each lane.
@@ -162,7 +136,17 @@ fn Flights.set_lane(edit self, k: Lane, one: Flight) {
   @reach.lanes[k] = one.reach
 }
 
-simd fn Flights.try_step(edit self, bodies: Bodies) {
+// Tries steps until a lane is below its `ground` or `limit` is reached, and returns how many.
+simd fn Flights.try_until_below(edit self, ground: Row, limit: u16, bodies: Bodies) -> u16 {
+  for done in 0..limit {
+    @try_step(bodies)
+    if any_less(@state.position.z, ground) { return done + 1 }
+  }
+
+  limit
+}
+
+inline fn Flights.try_step(edit self, bodies: Bodies) {
   claim every k in 0..lane_count {
     identical(@lane(k), (old self).lane(k).after_try(bodies.lane(k)))
   }

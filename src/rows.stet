@@ -1,5 +1,6 @@
 // Numbers and vectors that have a value for each lane. Each operation is a short loop, which
 // becomes a vector instruction once it's inlined in a `simd fn`.
+import masks
 import vectors { Vec3 }
 
 pub const lane_count = 16
@@ -24,6 +25,10 @@ pub inline fn Row.abs(self) -> Row { row_of(k => @lanes[k].abs()) }
 // In each lane, this is `if a < b { yes } else { no }`.
 pub inline fn if_less(a: Row, b: Row, yes: Row, no: Row) -> Row {
   row_of(k => if a.lanes[k] < b.lanes[k] { yes.lanes[k] } else { no.lanes[k] })
+}
+
+pub inline fn any_less(a: Row, b: Row) -> Bool {
+  masks.bitmask_x16(k => a.lanes[k] < b.lanes[k]) != 0
 }
 
 pub data Vectors { x: Row, y: Row, z: Row }
