@@ -1,13 +1,16 @@
 // Breeds genomes by differential evolution. A `judge` gives each genome of a batch its score.
+import arrays
 import random { Rng }
-import ./score { Score }
+import ./score { Score, worst }
 import ./shape { Genome, Share, gene_count }
 
-// A multiple of the number of lanes, so that a generation's flights fill them.
 pub const population_size = 32
+pub type Place = Int where 0 <= it < population_size
+
+const places: [Place; population_size] = arrays.filled_by(place => Place(place))
 
 // A trial is drawn toward one of this many of the best.
-const leader_count = 6
+pub const leader_count = 6
 
 // The chance that each of a trial's genes differs from its parent's.
 const crossover_chance = 0.9
@@ -18,31 +21,53 @@ pub data Candidate { genome: Genome, score: Score }
 pub data Outcome { winner: Candidate, best_scores: List<Score> }
 
 pub fn evolve(seed: Int, generations: Size, judge: fn([Genome]) -> List<Score>) -> Outcome {
-  claim result.best_scores.size == generations + 1
-  claim every i in 0..generations { result.best_scores[i + 1] <= result.best_scores[i] }
-  claim result.winner.score == result.best_scores[generations]
+  tested claim result.best_scores.size == generations + 1
+  tested claim every i in 0..generations { result.best_scores[i + 1] <= result.best_scores[i] }
+  tested claim result.winner.score == result.best_scores[generations]
 
   var rng = random.new(seed), founders = List<Genome>()
   for _ in 0..population_size { founders.push(random_genome(edit rng)) }
 
-  var population = paired(founders, judge(founders))
-  var best_scores: List<Score> = [best(population).score]
-  for done in 0..generations {
-    invariant best_scores[done] == best(population).score
-    invariant every i in 0..done { best_scores[i + 1] <= best_scores[i] }
-
-    trials = breed(population, edit rng)
-    population = survivors(population, paired(trials, judge(trials)))
-    best_scores.push(best(population).score)
+  var lineage = Lineage(founders)
+  lineage.select(paired(founders, judge(founders)))
+  for _ in 0..generations {
+    ranked = ranking(lineage.population)
+    trials = places.map(place => Recipe.drawn(edit rng).trial(place, lineage.population, ranked))
+    lineage.select(paired(trials, judge(trials)))
   }
 
-  Outcome { winner: best(population), best_scores }
+  lineage.outcome()
 }
 
 fn paired(genomes: [Genome], scores: [Score]) -> List<Candidate> {
   require scores.size == genomes.size
 
   List.filled_by(genomes.size, i => Candidate { genome: genomes[i], score: scores[i] })
+}
+
+// The survivors so far, and the best score of each generation that led to them.
+pub type Lineage { pub readonly population: List<Candidate>, pub readonly best_scores: List<Score> }
+  where population.size == population_size
+
+// Founders have the worst score until they've been flown, as the first generation's trials.
+pub fn Lineage.new(founders: [Genome]) -> Lineage {
+  require founders.size == population_size
+
+  Lineage {
+    population: founders.map(genome => Candidate { genome, score: worst }),
+    best_scores: [],
+  }
+}
+
+pub fn Lineage.select(edit self, trials: [Candidate]) {
+  require trials.size == population_size
+
+  @population = survivors(@population, trials)
+  @best_scores.push(best(@population).score)
+}
+
+pub fn Lineage.outcome(self) -> Outcome {
+  Outcome { winner: best(@population), best_scores: @best_scores }
 }
 
 fn best(population: [Candidate]) -> Candidate {
@@ -71,37 +96,58 @@ fn survivors(parents: [Candidate], trials: [Candidate]) -> List<Candidate> {
   })
 }
 
-fn random_genome(edit rng: Rng) -> Genome {
+pub fn random_genome(edit rng: Rng) -> Genome {
   var shares = [Share(0.0); gene_count]
   for i in 0..gene_count { shares[i] = rng.float() }
   Genome { shares }
 }
 
-// Makes a trial for each parent, by the scheme that's known as current-to-pbest/1/bin.
-fn breed(population: [Candidate], edit rng: Rng) -> List<Genome> {
-  require population.size >= leader_count
+// The population's places, from the best score to the worst.
+pub type Ranking = [Place; population_size]
 
-  ranked = population.sorted_by(candidate => candidate.score)
-  var trials = List<Genome>()
-  for parent in population {
-    leader = ranked[rng.below(leader_count)]
-    pair = rng.sample(population, 2)
-    trials.push(trial(parent.genome, leader.genome, pair[0].genome, pair[1].genome, edit rng))
-  }
+pub fn ranking(population: [Candidate]) -> Ranking {
+  require population.size == population_size
 
-  trials
+  var ranked = places
+  ranked.sort_by(place => population[place].score)
+  ranked
 }
 
-// Moves the parent toward the leader, and along the difference between a and b.
-fn trial(parent: Genome, leader: Genome, a: Genome, b: Genome, edit rng: Rng) -> Genome {
+// The random choices that go into a trial. No score affects them, so they can be drawn in advance.
+pub data Recipe {
+  leader_rank: Place,
+  a: Place,
+  b: Place,
+  weight: F64,
+  is_crossed: [Bool; gene_count],
+}
+
+pub fn Recipe.drawn(edit rng: Rng) -> Recipe {
+  leader_rank = rng.below(leader_count)
+  pair = rng.sample(places, 2)
   weight = 0.4 + 0.5 * rng.float()
   always_crossed = rng.below(gene_count)
-  var child = parent
-  for i, own in parent.shares {
-    if i != always_crossed and not rng.chance(crossover_chance) { continue }
+  var is_crossed = [true; gene_count]
+  for i in 0..gene_count {
+    is_crossed[i] = i == always_crossed or rng.chance(crossover_chance)
+  }
+
+  Recipe { leader_rank, a: pair[0], b: pair[1], weight, is_crossed }
+}
+
+// Moves the parent at `place` toward the leader, and along the difference between a and b. The
+// scheme is known as current-to-pbest/1/bin.
+pub fn Recipe.trial(self, place: Place, population: [Candidate], ranked: Ranking) -> Genome {
+  require population.size == population_size
+
+  leader = population[ranked[@leader_rank]].genome
+  (a, b) = (population[@a].genome, population[@b].genome)
+  var child = population[place].genome
+  for i, own in population[place].genome.shares {
+    if not @is_crossed[i] { continue }
 
     // A gene that would leave its range goes halfway to the end, so that genes don't pile up there.
-    moved = own + weight * (leader.shares[i] - own + a.shares[i] - b.shares[i])
+    moved = own + @weight * (leader.shares[i] - own + a.shares[i] - b.shares[i])
     child.shares[i] = if moved < 0.0 {
       own / 2.0
     } else if moved > 1.0 {

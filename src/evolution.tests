@@ -1,3 +1,5 @@
+import ./plain_search
+
 // A bowl whose bottom is where every gene is at 0.9.
 fn bowl(genome: Genome) -> Score { Int(1e6 * genome.shares.sum(share => (share - 0.9).powi(2))) }
 
@@ -20,6 +22,11 @@ test "the winner is the best of all that were judged, with its own score" (seed:
   expect judged.size == population_size * (generations + 1)
   expect outcome.winner.score == bowl(outcome.winner.genome)
   for i, score in outcome.best_scores { expect judged[..population_size * (i + 1)].min() == score }
+}
+
+test "it has the plain search's outcome" (seed: Int, rounds: u8) {
+  generations = Int(rounds % 16)
+  expect evolve(seed, generations, bowl_scores) == plain_search.evolve(seed, generations, bowl)
 }
 
 expect evolve(1, 3, bowl_scores) == evolve(1, 3, bowl_scores)
