@@ -79,7 +79,7 @@ fn best(population: [Candidate]) -> Candidate {
 }
 
 // Each trial replaces its parent, unless it's worse.
-fn survivors(parents: [Candidate], trials: [Candidate]) -> List<Candidate> {
+pub fn survivors(parents: [Candidate], trials: [Candidate]) -> List<Candidate> {
   require trials.size == parents.size
   claim result.size == parents.size
   claim every i, kept in result { identical(kept, parents[i]) or identical(kept, trials[i]) }

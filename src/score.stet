@@ -22,6 +22,9 @@ pub fn Brief.shape(self, genome: Genome) -> Shape { Shape(genome, @plywood, @thr
 
 pub const flights_per_shape = 3
 
+// One of a brief's `throws`.
+pub type ThrowIndex = Int where 0 <= it < flights_per_shape
+
 fn Brief.throws(self) -> [Throw; flights_per_shape] {
   [@throw, @throw.varied(0.95, -3.0), @throw.varied(1.05, 3.0)]
 }
@@ -40,7 +43,27 @@ pub fn Brief.score_alone(self, shape: Shape) -> Score {
   score(landings[0], landings[1], landings[2], @reach)
 }
 
-fn score(usual: Landing?, softer: Landing?, harder: Landing?, reach: Reach) -> Score {
+const flawless = Landing { x: 0.0, y: 0.0, time: 0.0, reach: F32.infinity() }
+
+// A shape's flights so far. Those that haven't ended count as flawless, so `least` is the lowest
+// score that the shape could still get, and is its score once they've all ended.
+pub type Scorecard {
+  landings: [Landing?; flights_per_shape],
+  pub readonly ended: Size,
+  pub readonly least: Score,
+}
+
+pub fn Scorecard.new() -> Scorecard {
+  Scorecard { landings: [flawless; flights_per_shape], ended: 0, least: 0 }
+}
+
+pub fn Scorecard.record(edit self, throw: ThrowIndex, landing: Landing?, reach: Reach) {
+  @landings[throw] = landing
+  @ended += 1
+  @least = score(@landings[0], @landings[1], @landings[2], reach)
+}
+
+pub fn score(usual: Landing?, softer: Landing?, harder: Landing?, reach: Reach) -> Score {
   (some(main), some(soft), some(hard)) = (usual, softer, harder) else return worst
   miss = (2.0 * main.miss() + soft.miss() + hard.miss()) / 4.0
   shortfall = max(reach - main.reach, 0.0)

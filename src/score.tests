@@ -14,6 +14,16 @@ expect score(home, none, home, 15.0) == worst
 // Dropping it at your feet isn't a return.
 expect score(landed(0.0, 0.0, reach: 0.0), home, home, 15.0) == 7500
 
+test "a scorecard rises to the score, whichever flight ends first" {
+  landings: [Landing?; 3] = [landed(3.0, -4.0, reach: 13.0), landed(0.0, 1.0), landed(2.0, 0.0)]
+  (order, expected) = each(([0, 1, 2], [3500, 3750, 4250]), ([2, 1, 0], [500, 750, 4250]))
+  var card = Scorecard()
+  for i, throw in order {
+    card.record(throw, landings[throw], 15.0)
+    expect card.ended == i + 1 and card.least == expected[i]
+  }
+}
+
 test "each shape is scored by its own three flights" {
   hand = each(Hand.all)
   throw = Throw { ..usual_throw, speed: 20.0, hand }

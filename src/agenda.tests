@@ -1,0 +1,65 @@
+import ./plain_search
+
+// These stand in for flights, and take no time. In a bowl, most trials are close to their parents.
+// On terraces many scores tie, in a fog some flights never end, and on a flat every trial wins.
+type Field = bowl | terraces | fog | flat
+
+fn Field.landing(self, genome: Genome, throw: ThrowIndex) -> Landing? {
+  miss = genome.shares[throw..].sum(share => (share - 0.9).powi(2))
+  if self == :fog and genome.shares[throw] > 0.4 { return none }
+
+  x = match self {
+    :bowl | :fog => miss
+    :terraces => miss.floor()
+    :flat => 1.0
+  }
+
+  reach = if self == :bowl { 20.0 * genome.shares[0] } else { 20.0 }
+  Landing { x: F32(x), y: 0.0, time: 1.0, reach: F32(reach) }
+}
+
+fn Field.score(self, genome: Genome) -> Score {
+  score.score(@landing(genome, 0), @landing(genome, 1), @landing(genome, 2), 15.0)
+}
+
+// Works through an agenda with many flights in the air, which land in a random order. A flight
+// that's no longer wanted may or may not be reported. Returns the outcome, and how many were flown.
+fn Field.search(self, seed: Int, generations: Size, lanes: Int) -> (Outcome?, Int) {
+  var agenda = Agenda(seed, generations, 15.0), rng = random.new(lanes)
+  var flying = List<Order>(), flown = 0
+  loop {
+    while flying.size < lanes { flying.push(agenda.take_order() else break) }
+    if flying.is_empty() { return (agenda.outcome(), flown) }
+
+    Order { ticket, genome, .. } = flying.swap_remove(rng.below(flying.size))
+    if agenda.wants(ticket) or rng.chance(0.5) {
+      agenda.report(ticket, @landing(genome, ticket.throw))
+    }
+
+    flown += 1
+  }
+}
+
+test "any order of landings gives the plain outcome" (
+  field: Field,
+  seed: Int,
+  rounds: u8,
+  lanes: u8,
+) {
+  generations = Int(rounds % 12)
+  expected = plain_search.evolve(seed, generations, genome => field.score(genome))
+  expect field.search(seed, generations, Int(lanes) + 1).0 == expected
+}
+
+test "a longer search gives the plain outcome, in one lane or in more than it can fill" {
+  field = each(Field.all)
+  expect field.search(1, 25, each(1, 64, 1000)).0
+    == plain_search.evolve(1, 25, genome => field.score(genome))
+}
+
+test "a trial is only flown until it has lost" {
+  expect Field.flat.search(1, 10, lanes: 1).1 == 11 * population_size * flights_per_shape
+  expect Field.fog.search(1, 10, lanes: 1).1 < 11 * population_size * flights_per_shape
+}
+
+expect Agenda(1, 0, 15.0).outcome() is none
