@@ -9,7 +9,7 @@ fn Field.landing(self, genome: Genome, throw: ThrowIndex) -> Landing? {
   if self == :fog and genome.shares[throw] > 0.4 { return none }
 
   x = match self {
-    :bowl | :fog => miss
+    :bowl | :fog => 1000.0 * miss
     :terraces => miss.floor()
     :flat => 1.0
   }
@@ -61,5 +61,35 @@ test "a trial is only flown until it has lost" {
   expect Field.flat.search(1, 10, lanes: 1).1 == 11 * population_size * flights_per_shape
   expect Field.fog.search(1, 10, lanes: 1).1 < 11 * population_size * flights_per_shape
 }
+
+fn Field.outcome(self, seed: Int, generations: Size) -> Outcome {
+  @search(seed, generations, lanes: 16).0 else panic("a search ends")
+}
+
+test "it finds the bottom of a bowl" {
+  outcome = Field.bowl.outcome(each(1..5), 60)
+  expect outcome.best_scores[0] > 500_000
+  expect outcome.winner.score < 1000
+}
+
+test "the winner is the best of all that were bred, with its own score" (seed: Int, rounds: u8) {
+  var judged = List<Score>()
+  generations = Int(rounds % 16)
+  _ = plain_search.evolve(seed, generations, genome => {
+    judged.push(Field.bowl.score(genome))
+    Field.bowl.score(genome)
+  })
+
+  outcome = Field.bowl.outcome(seed, generations)
+  expect outcome.best_scores.size == generations + 1
+  expect outcome.winner.score == Field.bowl.score(outcome.winner.genome)
+  for i, best in outcome.best_scores { expect judged[..population_size * (i + 1)].min() == best }
+}
+
+expect Field.bowl.outcome(1, 3) == Field.bowl.outcome(1, 3)
+expect Field.bowl.outcome(1, 3) != Field.bowl.outcome(2, 3)
+
+// Every score may tie.
+expect Field.flat.outcome(1, 2).best_scores == [1000, 1000, 1000]
 
 expect Agenda(1, 0, 15.0).outcome() is none

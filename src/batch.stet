@@ -11,31 +11,6 @@ import ./motion { State }
 import ./rows { Lane, Row, Vectors, any_less, if_less, lane_count, splat, zero_vectors, zeros }
 import ./throw { Throw }
 
-pub fn fly_all(bodies: [Body], throw: Throw, max_tries: u16 = usual_max_tries) -> List<Landing?> {
-  tested claim same as flight.fly_each
-
-  var batch = Batch(), landings = List<Landing?>()
-  var flying: [Size?; lane_count] = [none; lane_count]
-  while landings.size < bodies.size or flying.any(index => index is not none) {
-    for k in 0..lane_count {
-      if flying[k] is some(index) and batch.progress[k] is :ended(landing) {
-        landings[index] = landing
-        flying[k] = none
-      }
-
-      if flying[k] is none and landings.size < bodies.size {
-        batch.launch(k, bodies[landings.size], throw, max_tries)
-        flying[k] = landings.size
-        landings.push(none)
-      }
-    }
-
-    batch.advance(100)
-  }
-
-  landings
-}
-
 // A lane that's flying has a number of tries left. An empty one counts as having ended.
 pub type Progress = flying(u16) | ended(Landing?)
 

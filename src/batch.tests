@@ -1,5 +1,33 @@
-import ./flight { fly_each }
 import ./samples { any_body, usual_throw }
+
+// Each lane takes the next body as soon as its own has landed.
+fn fly_all(bodies: [Body], throw: Throw, max_tries: u16 = usual_max_tries) -> List<Landing?> {
+  var batch = Batch(), landings = List<Landing?>()
+  var flying: [Size?; lane_count] = [none; lane_count]
+  while landings.size < bodies.size or flying.any(index => index is not none) {
+    for k in 0..lane_count {
+      if flying[k] is some(index) and batch.progress[k] is :ended(landing) {
+        landings[index] = landing
+        flying[k] = none
+      }
+
+      if flying[k] is none and landings.size < bodies.size {
+        batch.launch(k, bodies[landings.size], throw, max_tries)
+        flying[k] = landings.size
+        landings.push(none)
+      }
+    }
+
+    batch.advance(100)
+  }
+
+  landings
+}
+
+// What a batch has to give.
+fn fly_each(bodies: [Body], throw: Throw, max_tries: u16) -> List<Landing?> {
+  bodies.map(body => flight.fly(body, throw, max_tries))
+}
 
 fn bits(landings: [Landing?]) -> List<[u32; 4]?> {
   landings.map(landing => landing.map(at => [

@@ -1,4 +1,4 @@
-// Breeds genomes by differential evolution. A `judge` gives each genome of a batch its score.
+// The rules of differential evolution: how a trial is bred, and which candidates survive.
 import arrays
 import random { Rng }
 import ./score { Score, worst }
@@ -20,31 +20,6 @@ pub data Candidate { genome: Genome, score: Score }
 // `best_scores` has the best score of the random founders, and then of each generation.
 pub data Outcome { winner: Candidate, best_scores: List<Score> }
 
-pub fn evolve(seed: Int, generations: Size, judge: fn([Genome]) -> List<Score>) -> Outcome {
-  tested claim result.best_scores.size == generations + 1
-  tested claim every i in 0..generations { result.best_scores[i + 1] <= result.best_scores[i] }
-  tested claim result.winner.score == result.best_scores[generations]
-
-  var rng = random.new(seed), founders = List<Genome>()
-  for _ in 0..population_size { founders.push(random_genome(edit rng)) }
-
-  var lineage = Lineage(founders)
-  lineage.select(paired(founders, judge(founders)))
-  for _ in 0..generations {
-    ranked = ranking(lineage.population)
-    trials = places.map(place => Recipe.drawn(edit rng).trial(place, lineage.population, ranked))
-    lineage.select(paired(trials, judge(trials)))
-  }
-
-  lineage.outcome()
-}
-
-fn paired(genomes: [Genome], scores: [Score]) -> List<Candidate> {
-  require scores.size == genomes.size
-
-  List.filled_by(genomes.size, i => Candidate { genome: genomes[i], score: scores[i] })
-}
-
 // The survivors so far, and the best score of each generation that led to them.
 pub type Lineage { pub readonly population: List<Candidate>, pub readonly best_scores: List<Score> }
   where population.size == population_size
@@ -61,6 +36,7 @@ pub fn Lineage.new(founders: [Genome]) -> Lineage {
 
 pub fn Lineage.select(edit self, trials: [Candidate]) {
   require trials.size == population_size
+  tested claim best(@population).score <= best(old @population).score
 
   @population = survivors(@population, trials)
   @best_scores.push(best(@population).score)

@@ -36,11 +36,6 @@ pub fn fly(body: Body, throw: Throw, max_tries: u16 = usual_max_tries) -> Landin
   none
 }
 
-// What a batch has to give.
-pub fn fly_each(bodies: [Body], throw: Throw, max_tries: u16) -> List<Landing?> {
-  bodies.map(body => fly(body, throw, max_tries))
-}
-
 pub data Waypoint { time: F32, position: Vector }
 
 // Where `fly` takes it, at every step from the hand to the ground.

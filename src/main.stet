@@ -1,11 +1,13 @@
 import cli
+import cores
 import io
 import ./booklet
 import ./design { Design }
-import ./evolution { Outcome, evolve, population_size }
+import ./evolution { Outcome, population_size }
 import ./pdf
 import ./plot
 import ./score { Brief, Reach, Score, flights_per_shape }
+import ./search
 import ./shape { Density, Hand, Plywood, Thickness }
 import ./templates { Paper }
 import ./throw { Angle, Speed, Spin, Throw }
@@ -58,7 +60,7 @@ fn search_report(outcome: Outcome) -> Text {
 fn main() -> u8 {
   options = cli.read<Options>("boomerang") catch e { return cli.report(e) }
   brief = options.brief()
-  outcome = evolve(options.seed, options.generations, genomes => brief.scores(genomes))
+  outcome = search.run(brief, options.seed, options.generations, cores.count())
   design = Design.flown(brief, outcome.winner.genome)
     else return io.report(1, "boomerang: no shape's flight could be followed to the ground")
 

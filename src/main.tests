@@ -1,6 +1,7 @@
 // These tests run the real main on a simulated machine.
 import server/scenarios { read_file, run_command }
 import ./evolution { Candidate }
+import ./plain_search
 import ./samples { middling }
 
 fn with_tool(scene: fn()) { scenarios.run(main, autostart: false, scene) }
@@ -16,7 +17,7 @@ fn expected_design() -> Design {
     reach: 12.0,
   }
 
-  outcome = evolve(7, 1, genomes => brief.scores(genomes))
+  outcome = plain_search.evolve(7, 1, genome => brief.score_alone(brief.shape(genome)))
   Design.flown(brief, outcome.winner.genome) else panic("it lands")
 }
 

@@ -1,7 +1,5 @@
 // Judges how well boomerangs come back. Nobody throws the same way twice, so each is also flown
 // with a softer and a harder throw, which keeps a lucky fluke from winning.
-import parallel
-import ./batch
 import ./body { Body }
 import ./flight { Landing }
 import ./shape { Genome, Plywood, Shape }
@@ -25,19 +23,11 @@ pub const flights_per_shape = 3
 // One of a brief's `throws`.
 pub type ThrowIndex = Int where 0 <= it < flights_per_shape
 
-fn Brief.throws(self) -> [Throw; flights_per_shape] {
+pub fn Brief.throws(self) -> [Throw; flights_per_shape] {
   [@throw, @throw.varied(0.95, -3.0), @throw.varied(1.05, 3.0)]
 }
 
-pub fn Brief.scores(self, genomes: [Genome]) -> List<Score> {
-  claim result.size == genomes.size
-
-  bodies = parallel.map(genomes, genome => Body(@shape(genome)))
-  landings = parallel.map(@throws(), throw => batch.fly_all(bodies, throw))
-  List.filled_by(genomes.size, i => score(landings[0][i], landings[1][i], landings[2][i], @reach))
-}
-
-// The same score, from the plain version's flights.
+// The score from the plain version's flights.
 pub fn Brief.score_alone(self, shape: Shape) -> Score {
   landings = @throws().map(throw => flight.fly(Body(shape), throw))
   score(landings[0], landings[1], landings[2], @reach)

@@ -34,7 +34,8 @@ test "each shape is scored by its own three flights" {
     score(fly(body, throw), fly(body, softer), fly(body, harder), 15.0)
   })
 
-  expect Brief { ..usual_brief, throw }.scores([1, 2, 3].map(any_genome)) == expected
+  brief = Brief { ..usual_brief, throw }
+  expect [1, 2, 3].map(seed => brief.score_alone(brief.shape(any_genome(seed)))) == expected
 }
 
 test "a throw at the ends of the ranges can be varied" {

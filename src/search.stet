@@ -1,0 +1,83 @@
+// Runs a search on all cores. Each has a batch, and returns to the agenda whenever a flight ends.
+// The order in which they do can change how soon the outcome comes, but not what it is.
+import parallel
+import ./agenda { Agenda, Order, Ticket }
+import ./batch { Batch }
+import ./body { Body }
+import ./evolution { Outcome }
+import ./rows { Lane, lane_count }
+import ./score { Brief }
+
+// The agenda has too few flights to keep any more busy.
+const most_crews = 8
+
+// A crew checks in after this many tries even if nothing has landed, to drop any unwanted flights.
+const tries_per_shift = 64
+
+pub fn run(brief: Brief, seed: Int, generations: Size, cores: Int) -> Outcome {
+  require cores > 0
+
+  crew_count = min(cores, most_crews)
+  office = parallel.work_through(
+    Office {
+      agenda: Agenda(seed, generations, brief.reach),
+      crews: List.filled(crew_count, Crew {}),
+    },
+    at_once: crew_count,
+    next: office => office.send_out(),
+    run: crew => crew.after_shift(brief),
+    finish: (office, crew) => office.check_in(crew),
+  )
+
+  office.agenda.outcome() else panic("an open trial has a flight to launch, or one in the air")
+}
+
+// A batch, the flight that's in each of its lanes, and the orders that it has yet to launch.
+data Crew {
+  batch: Box<Batch> = Box.of(Batch()),  // It's too large to move about.
+  tickets: [Ticket?; lane_count] = [none; lane_count],
+  orders: List<(Lane, Order)> = [],
+}
+
+fn Crew.after_shift(take self, brief: Brief) -> Crew {
+  for (k, order) in @orders {
+    @batch.value.launch(k, Body(brief.shape(order.genome)), brief.throws()[order.ticket.throw])
+  }
+
+  @orders.clear()
+  @batch.value.advance(tries_per_shift)
+  self
+}
+
+// All that the cores share. `crews` has those that are between shifts.
+data Office { agenda: Agenda, crews: List<Crew> }
+
+// Fills a crew's lanes, and returns it unless it has nothing to fly. The latest to check in is
+// tried first, so that it stays on its core.
+fn Office.send_out(edit self) -> Crew? {
+  for i in reverse 0..@crews.size {
+    edit crew = @crews[i]
+    for k in 0..lane_count {
+      if crew.tickets[k] is some(ticket) and @agenda.wants(ticket) { continue }
+
+      crew.tickets[k] = none
+      order = @agenda.take_order() else continue
+      crew.tickets[k] = order.ticket
+      crew.orders.push((k, order))
+    }
+
+    if crew.tickets.any(ticket => ticket is not none) { return @crews.swap_remove(i) }
+  }
+
+  none
+}
+
+fn Office.check_in(edit self, take crew: Crew) {
+  for k in 0..lane_count {
+    if crew.batch.value.progress[k] is :ended(landing) and crew.tickets[k].take() is some(ticket) {
+      @agenda.report(ticket, landing)
+    }
+  }
+
+  @crews.push(crew)
+}

@@ -1,0 +1,29 @@
+import random
+import ./plain_search
+import ./samples { usual_brief }
+import ./throw { Throw }
+
+fn plain_outcome(brief: Brief, seed: Int, generations: Size) -> Outcome {
+  plain_search.evolve(seed, generations, genome => brief.score_alone(brief.shape(genome)))
+}
+
+test "the usual search starts as the plain one does" {
+  expect run(usual_brief, 1, generations: 1, cores: 4) == plain_outcome(usual_brief, 1, 1)
+}
+
+// In a test, `run` has one crew out at a time, so this sends them out itself.
+test "crews may be out at once, and check in in any order" (asked: Brief, seed: Int, spare: u8) {
+  // A throw at the ground is soon over.
+  brief = Brief { ..asked, throw: Throw { ..asked.throw, aim: -80.0 } }
+  crews = List.filled(2 + Int(spare % 4), Crew {})
+  var office = Office { agenda: Agenda(seed, 2, brief.reach), crews }
+  var out = List<Crew>(), rng = random.new(seed)
+  loop {
+    while office.send_out() is some(crew) { out.push(crew) }
+    if out.is_empty() { break }
+
+    office.check_in(out.swap_remove(rng.below(out.size)).after_shift(brief))
+  }
+
+  expect office.agenda.outcome() == plain_outcome(brief, seed, 2)
+}
