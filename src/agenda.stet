@@ -4,6 +4,7 @@
 // - Lanes don't wait for a generation's last flight. Later generations are bred on the guess that
 //   each open trial will lose, and when one wins, the trials that it affects are bred again.
 import random { Rng }
+import ./body { Body }
 import ./evolution { Candidate, Lineage, Outcome, Place, Recipe, population_size }
 import ./flight { Landing }
 import ./score { Reach, Score, Scorecard, ThrowIndex, flights_per_shape, worst }
@@ -15,7 +16,8 @@ const window_size = 4
 // Names a flight. `draft` tells it from the flights of trials that were bred on other guesses.
 pub data Ticket { generation: Size, place: Place, draft: Size, throw: ThrowIndex }
 
-pub data Order { ticket: Ticket, genome: Genome }
+// `body` is the genome's, if one was kept from an earlier flight.
+pub data Order { ticket: Ticket, genome: Genome, body: Body? }
 
 // A founder has no recipe. A trial's throws are launched in order.
 data Trial {
@@ -25,6 +27,7 @@ data Trial {
   draft: Size = 0,
   launched: Size = 0,
   card: Scorecard = Scorecard(),
+  body: Body? = none,
 }
 
 fn Trial.has_lost(self) -> Bool { @card.least > @to_beat }
@@ -91,7 +94,7 @@ fn Agenda.launch(edit self, ahead: Size, place: Place) -> Order {
   edit trial = @window[ahead][place]
   ticket = Ticket { generation, place, draft: trial.draft, throw: trial.launched }
   trial.launched += 1
-  Order { ticket, genome: trial.genome }
+  Order { ticket, genome: trial.genome, body: trial.body }
 }
 
 // Whether a flight still matters. Once it doesn't, it never will again.
@@ -100,11 +103,20 @@ pub fn Agenda.wants(self, ticket: Ticket) -> Bool {
   trials[ticket.place].draft == ticket.draft and trials[ticket.place].is_open()
 }
 
+fn Agenda.trial(self, ticket: Ticket) -> edit Trial {
+  @window[ticket.generation - @lineage.best_scores.size][ticket.place]
+}
+
+// Saves the trial's other flights from working out its body again.
+pub fn Agenda.keep_body(edit self, ticket: Ticket, body: Body) {
+  if @wants(ticket) { @trial(ticket).body = body }
+}
+
 // Call this at most once for each order.
 pub fn Agenda.report(edit self, ticket: Ticket, landing: Landing?) {
   if not @wants(ticket) { return }
 
-  edit trial = @window[ticket.generation - @lineage.best_scores.size][ticket.place]
+  edit trial = @trial(ticket)
   trial.card.record(ticket.throw, landing, @reach)
   if trial.has_won() { @breed() }
 

@@ -32,20 +32,24 @@ pub fn run(brief: Brief, seed: Int, generations: Size, cores: Int) -> Outcome {
   office.agenda.outcome() else panic("an open trial has a flight to launch, or one in the air")
 }
 
-// A batch, the flight that's in each of its lanes, and the orders that it has yet to launch.
+// A batch, and the flight that's in each of its lanes. A crew goes out with orders to launch, and
+// comes back with the bodies that it had to work out for them.
 data Crew {
   batch: Box<Batch> = Box.of(Batch()),  // It's too large to move about.
   tickets: [Ticket?; lane_count] = [none; lane_count],
   orders: List<(Lane, Order)> = [],
+  new_bodies: List<(Ticket, Body)> = [],
 }
 
 fn Crew.after_shift(take self, brief: Brief) -> Crew {
   for (k, order) in @orders {
-    @batch.value.launch(k, Body(brief.shape(order.genome)), brief.throws()[order.ticket.throw])
+    body = order.body else Body(brief.shape(order.genome))
+    if order.body is none { @new_bodies.push((order.ticket, body)) }
+    @batch.launch(k, body, brief.throws()[order.ticket.throw])
   }
 
   @orders.clear()
-  @batch.value.advance(tries_per_shift)
+  @batch.advance(tries_per_shift)
   self
 }
 
@@ -73,8 +77,9 @@ fn Office.send_out(edit self) -> Crew? {
 }
 
 fn Office.check_in(edit self, take crew: Crew) {
+  while crew.new_bodies.pop() is some((ticket, body)) { @agenda.keep_body(ticket, body) }
   for k in 0..lane_count {
-    if crew.batch.value.progress[k] is :ended(landing) and crew.tickets[k].take() is some(ticket) {
+    if crew.batch.progress[k] is :ended(landing) and crew.tickets[k].take() is some(ticket) {
       @agenda.report(ticket, landing)
     }
   }
