@@ -5,13 +5,17 @@
 //   each open trial will lose, and when one wins, the trials that it affects are bred again.
 import random { Rng }
 import ./body { Body }
-import ./evolution { Candidate, Lineage, Outcome, Place, Recipe, population_size }
+import ./evolution { Candidate, Lineage, Outcome, Place, Ranking, Recipe, population_size }
 import ./flight { Landing }
+import ./odds { Odds, Trust }
 import ./score { Reach, Score, Scorecard, ThrowIndex, flights_per_shape, worst }
 import ./shape { Genome }
 
 // How many generations are under way at once.
-const window_size = 4
+const window_size = 3
+
+// What a flight is worth beside one of the generation before, which holds up more of the search.
+const discount = 0.4
 
 // Names a flight. `draft` tells it from the flights of trials that were bred on other guesses.
 pub data Ticket { generation: Size, place: Place, draft: Size, throw: ThrowIndex }
@@ -45,25 +49,31 @@ fn Trial.revise(edit self, genome: Genome, to_beat: Score) {
   self = Trial { recipe: @recipe, genome, to_beat, draft: @draft + 1 }
 }
 
-// `window` has the trials of the generations that follow the lineage. Its first is never a guess.
+// `ranked` is of the trials' parents.
+data Generation { trials: List<Trial>, ranked: Ranking } where trials.size == population_size
+
+// `window` has the generations that follow the lineage. Its first is never a guess.
 pub type Agenda {
   reach: Reach,
   rng: Rng,
   left_to_draw: Size,
   lineage: Lineage,
-  window: List<List<Trial>>,
+  window: List<Generation>,
+  odds: Odds,
 }
 
 pub fn Agenda.new(seed: Int, generations: Size, reach: Reach) -> Agenda {
   var rng = random.new(seed), founders = List<Genome>()
   for _ in 0..population_size { founders.push(evolution.random_genome(edit rng)) }
 
+  trials = founders.map(genome => Trial { recipe: none, genome })
   Agenda {
     reach,
     rng,
     left_to_draw: generations,
     lineage: Lineage(founders),
-    window: [founders.map(genome => Trial { recipe: none, genome })],
+    window: [Generation { trials, ranked: evolution.places }],
+    odds: Odds(),
   }
 }
 
@@ -72,26 +82,42 @@ pub fn Agenda.outcome(self) -> Outcome? {
   if @window.is_empty() { @lineage.outcome() } else { none }
 }
 
-// Takes the flight that's most worth a lane, if any is waiting.
+// Takes the flight that's most worth a lane, if any is waiting. A flight is only of use if its
+// trial was bred from the right parents, and outlasts the flights that it has in the air.
 pub fn Agenda.take_order(edit self) -> Order? {
-  for in_the_air in 0..flights_per_shape {
-    for ahead in 0..@window.size {
-      place = @window[ahead].find_where(trial => {
-        trial.is_open()
-          and trial.launched < flights_per_shape
-          and trial.launched - trial.card.ended == in_the_air
-      }) else continue
+  var choice: (Size, Place)? = none, most_worth = F32(-1)
+  var trust: Trust = [1.0; population_size], full_worth = F32(1)
+  for ahead, generation in @window {
+    if most_worth >= full_worth { break }
 
-      return @launch(ahead, place)
+    (parents, leaders) = (trust, odds.leader_trust(trust, generation.ranked))
+    for place, trial in generation.trials {
+      bred_right = if trial.recipe is some(recipe) {
+        parents[place] * parents[recipe.a] * parents[recipe.b] * leaders[recipe.leader_rank]
+      } else {
+        1.0
+      }
+
+      if trial.has_won() { trust[place] = bred_right }
+      if not trial.is_open() { continue }
+
+      trust[place] *= 1.0 - @odds.of_lasting(flights_per_shape, trial.card.ended)
+      if trial.launched == flights_per_shape { continue }
+
+      worth = full_worth * bred_right * @odds.of_lasting(trial.launched, trial.card.ended)
+      if worth > most_worth { (choice, most_worth) = ((ahead, place), worth) }
     }
+
+    full_worth *= discount
   }
 
-  none
+  (ahead, place) = try choice
+  @launch(ahead, place)
 }
 
 fn Agenda.launch(edit self, ahead: Size, place: Place) -> Order {
   generation = @lineage.best_scores.size + ahead
-  edit trial = @window[ahead][place]
+  edit trial = @window[ahead].trials[place]
   ticket = Ticket { generation, place, draft: trial.draft, throw: trial.launched }
   trial.launched += 1
   Order { ticket, genome: trial.genome, body: trial.body }
@@ -99,12 +125,13 @@ fn Agenda.launch(edit self, ahead: Size, place: Place) -> Order {
 
 // Whether a flight still matters. Once it doesn't, it never will again.
 pub fn Agenda.wants(self, ticket: Ticket) -> Bool {
-  trials = @window.get(ticket.generation - @lineage.best_scores.size) else return false
-  trials[ticket.place].draft == ticket.draft and trials[ticket.place].is_open()
+  ticket.generation >= @lineage.best_scores.size
+    and @trial(ticket).draft == ticket.draft
+    and @trial(ticket).is_open()
 }
 
 fn Agenda.trial(self, ticket: Ticket) -> edit Trial {
-  @window[ticket.generation - @lineage.best_scores.size][ticket.place]
+  @window[ticket.generation - @lineage.best_scores.size].trials[ticket.place]
 }
 
 // Saves the trial's other flights from working out its body again.
@@ -120,10 +147,18 @@ pub fn Agenda.report(edit self, ticket: Ticket, landing: Landing?) {
   trial.card.record(ticket.throw, landing, @reach)
   if trial.has_won() { @breed() }
 
-  while not @window.is_empty() and not @window[0].any(first => first.is_open()) {
-    @lineage.select(@window.remove(0).map(first => first.candidate()))
+  while not @window.is_empty() and not @window[0].trials.any(first => first.is_open()) {
+    @close_generation()
     @draw_recipes()
     @breed()
+  }
+}
+
+fn Agenda.close_generation(edit self) {
+  Generation { trials, .. } = @window.remove(0)
+  @lineage.select(trials.map(trial => trial.candidate()))
+  for trial in trials {
+    if trial.recipe is not none { @odds.learn(trial.card.ended - Int(trial.has_lost())) }
   }
 }
 
@@ -135,7 +170,7 @@ fn Agenda.draw_recipes(edit self) {
       trials.push(Trial { recipe: Recipe.drawn(edit @rng), genome: parent.genome })
     }
 
-    @window.push(trials)
+    @window.push(Generation { trials, ranked: evolution.places })
     @left_to_draw -= 1
   }
 }
@@ -143,13 +178,13 @@ fn Agenda.draw_recipes(edit self) {
 // Breeds each generation from the survivors of the one before, as far as they're known.
 fn Agenda.breed(edit self) {
   var parents = @lineage.population
-  for edit trials in @window {
-    ranked = evolution.ranking(parents)
-    for place in 0..population_size {
-      recipe = trials[place].recipe else continue
-      trials[place].revise(recipe.trial(place, parents, ranked), parents[place].score)
+  for edit generation in @window {
+    generation.ranked = evolution.ranking(parents)
+    for place, edit trial in generation.trials {
+      recipe = trial.recipe else continue
+      trial.revise(recipe.trial(place, parents, generation.ranked), parents[place].score)
     }
 
-    parents = evolution.survivors(parents, trials.map(trial => trial.candidate()))
+    parents = evolution.survivors(parents, generation.trials.map(trial => trial.candidate()))
   }
 }

@@ -7,7 +7,7 @@ import ./shape { Genome, Share, gene_count }
 pub const population_size = 32
 pub type Place = Int where 0 <= it < population_size
 
-const places: [Place; population_size] = arrays.filled_by(place => Place(place))
+pub const places: [Place; population_size] = arrays.filled_by(place => Place(place))
 
 // A trial is drawn toward one of this many of the best.
 pub const leader_count = 6
