@@ -1,7 +1,9 @@
 // Reduces a shape to what its flight depends on: its mass, its inertia and its blade elements.
 // A Body is in SI units. It has the shape's axes, with the balance point as its origin.
 import vectors { vec2 }
+import cpu/simd512
 import ./airfoil { Airfoil }
+import ./rib_columns { RibColumns }
 import ./shape { Arm, Point, Rib, Shape, arm_strips }
 
 const air_density = 1.2
@@ -94,42 +96,62 @@ Mass is vector
 
 pub fn Mass.new(shape: Shape) -> Mass {
   var total = point_mass(0.0, vec2(0.0, 0.0))
-  for arm in shape.arms {
-    for i in 0..arm_strips {
-      total += Strip { near: arm.ribs[i], far: arm.ribs[i + 1] }.mass()
-    }
-  }
+  for arm in shape.arms { total.add_arm(arm) }
 
   total * (shape.plywood.density * metres_per_mm.powi(3))
+}
+
+// The strips are weighed side by side in vectors, which takes an array for each number that goes
+// in or comes out. They're still added up in order.
+simd fn Mass.add_arm(edit self, arm: Arm) {
+  simd512.enable()
+  ribs = RibColumns(arm)
+  var kilograms = [0.0; arm_strips], x = [0.0; arm_strips], y = [0.0; arm_strips]
+  var xx = [0.0; arm_strips], xy = [0.0; arm_strips], yy = [0.0; arm_strips]
+  for i in 0..arm_strips {
+    mass = Strip { near: ribs.rib(i), far: ribs.rib(i + 1) }.mass()
+    (kilograms[i], x[i], y[i]) = (mass.kilograms, mass.first.x, mass.first.y)
+    (xx[i], xy[i], yy[i]) = (mass.xx, mass.xy, mass.yy)
+  }
+
+  for i in 0..arm_strips {
+    self += Mass {
+      kilograms: kilograms[i],
+      first: vec2(x[i], y[i]),
+      xx: xx[i],
+      xy: xy[i],
+      yy: yy[i],
+    }
+  }
 }
 
 // The balance point, in the shape's own coordinates.
 pub fn Mass.centre(self) -> Point { @first / @kilograms }
 
-fn point_mass(kilograms: F64, at: Point) -> Mass {
+inline fn point_mass(kilograms: F64, at: Point) -> Mass {
   Mass { kilograms: 1.0, first: at, xx: at.x * at.x, xy: at.x * at.y, yy: at.y * at.y } * kilograms
 }
 
 // The wood between two ribs. A `share` of it is 0 at the leading edge and 1 at the trailing edge.
 data Strip { near: Rib, far: Rib }
 
-fn Strip.ends_at(self, share: F64) -> (Point, Point) {
+inline fn Strip.ends_at(self, share: F64) -> (Point, Point) {
   (@near.at(share * @near.section.chord), @far.at(share * @far.section.chord))
 }
 
-fn Strip.point_at(self, share: F64) -> Point {
+inline fn Strip.point_at(self, share: F64) -> Point {
   (near, far) = @ends_at(share)
   (near + far) / 2.0
 }
 
 // The area that it would have if it were all as long as it is there. It's longer outside a bend.
-fn Strip.area_at(self, share: F64) -> F64 {
+inline fn Strip.area_at(self, share: F64) -> F64 {
   (near, far) = @ends_at(share)
   (far - near).cross(@point_at(1.0) - @point_at(0.0)).abs()
 }
 
 // Its mass at a density of 1, which is that of the uncut plywood less a wedge for each bevel.
-fn Strip.mass(self) -> Mass {
+inline fn Strip.mass(self) -> Mass {
   (a, b) = (@near.section, @far.section)
   var mass = @wedge(0.0, 1.0, a.thickness) + @wedge(1.0, 0.0, a.thickness)
   for (edge, near, far) in [
@@ -148,7 +170,7 @@ fn Strip.mass(self) -> Mass {
 const gauss_points = [0.21132486540518713, 0.7886751345948129]
 
 // A wedge that's `depth` deep at the share `from`, and runs out at `to`.
-fn Strip.wedge(self, from: F64, to: F64, depth: F64) -> Mass {
+inline fn Strip.wedge(self, from: F64, to: F64, depth: F64) -> Mass {
   var mass = point_mass(0.0, vec2(0.0, 0.0))
   for along in gauss_points {
     share = from + (to - from) * along

@@ -1,6 +1,6 @@
 import ./samples { any_genome, birch, polygon_area }
 import ./section { Bevel, Section }
-import ./shape { Hand }
+import ./shape { Genome, Hand, Plywood }
 
 // A straight plank, 480 by 50 by 6 mm, along the unit vector `along`.
 fn plank(along: Point, tail: Bevel) -> Shape {
@@ -54,4 +54,20 @@ test "a boomerang weighs what its sections add up to" (seed: Int, hand: Hand) {
 
   // This sum ignores the arms' bends, so it's a little off.
   expect (Mass(shape).kilograms / (volume * 680e-9)).is_near(1.0, 0.005)
+}
+
+test "the mass is exactly that of its strips, weighed one at a time" (
+  genome: Genome,
+  plywood: Plywood,
+  hand: Hand,
+) {
+  shape = Shape(genome, plywood, hand)
+  var total = point_mass(0.0, vec2(0.0, 0.0))
+  for arm in shape.arms {
+    for i in 0..arm_strips {
+      total += Strip { near: arm.ribs[i], far: arm.ribs[i + 1] }.mass()
+    }
+  }
+
+  expect Mass(shape) == total * (plywood.density * metres_per_mm.powi(3))
 }

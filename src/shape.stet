@@ -47,7 +47,7 @@ pub fn Genome.value(self, gene: Gene) -> F64 { mix(gene.low, gene.high, @shares[
 pub data Rib { middle: Point, forward: Point, section: Section }
 
 // The point that's `distance` back from the leading edge.
-pub fn Rib.at(self, distance: F64) -> Point {
+pub inline fn Rib.at(self, distance: F64) -> Point {
   @middle + @forward * (@section.chord / 2.0 - distance)
 }
 
