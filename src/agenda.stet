@@ -17,6 +17,9 @@ const window_size = 3
 // What a flight is worth beside one of the generation before, which holds up more of the search.
 const discount = 0.4
 
+// What a flight is worth while its trial's body is being worked out, since it would do that again.
+const worth_without_body = 0.4
+
 // Names a flight. `draft` tells it from the flights of trials that were bred on other guesses.
 pub data Ticket { generation: Size, place: Place, draft: Size, throw: ThrowIndex }
 
@@ -104,7 +107,8 @@ pub fn Agenda.take_order(edit self) -> Order? {
       trust[place] *= 1.0 - @odds.of_lasting(flights_per_shape, trial.card.ended)
       if trial.launched == flights_per_shape { continue }
 
-      worth = full_worth * bred_right * @odds.of_lasting(trial.launched, trial.card.ended)
+      var worth = full_worth * bred_right * @odds.of_lasting(trial.launched, trial.card.ended)
+      if trial.launched > 0 and trial.body is none { worth *= worth_without_body }
       if worth > most_worth { (choice, most_worth) = ((ahead, place), worth) }
     }
 

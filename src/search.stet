@@ -12,7 +12,7 @@ import ./score { Brief }
 const most_crews = 8
 
 // A crew checks in after this many tries even if nothing has landed, to drop any unwanted flights.
-const tries_per_shift = 64
+const tries_per_shift = 128
 
 pub fn run(brief: Brief, seed: Int, generations: Size, cores: Int) -> Outcome {
   require cores > 0
