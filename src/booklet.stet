@@ -31,7 +31,7 @@ fn text_page(design: Design, paper: Paper, title: Str, lines: [Text]) -> Page {
 
 fn flight_page(design: Design, paper: Paper) -> Page {
   var page = text_page(design, paper, "Your boomerang, and its predicted flight", design.summary())
-  path = design.path()
+  path = design.path
 
   page.write(
     place(paper, 0.0, 44.0),

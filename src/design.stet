@@ -1,5 +1,6 @@
 // A shape together with its flight. All that's printed comes from a Design, so a shape can't be
 // shown beside another one's landing.
+import parallel
 import ./body { Body, Mass }
 import ./flight { Landing, Waypoint }
 import ./score { Brief }
@@ -9,6 +10,7 @@ pub type Design {
   pub readonly brief: Brief,
   pub readonly shape: Shape,
   pub readonly landing: Landing,
+  pub readonly path: List<Waypoint>,
 }
   claim flight.fly(Body(@shape), @brief.throw) is some(flown) and identical(flown, @landing)
 
@@ -22,10 +24,14 @@ pub fn Design.flown(brief: Brief, genome: Genome) -> Design? {
   claim (result is none) == (flight.fly(Body(brief.shape(genome)), brief.throw) is none)
 
   shape = brief.shape(genome)
-  Design { brief, shape, landing: try flight.fly(Body(shape), brief.throw) }
-}
+  body = Body(shape)
+  (landing, path) = parallel.both_complete(
+    () => flight.fly(body, brief.throw),
+    () => flight.path(body, brief.throw),
+  )
 
-pub fn Design.path(self) -> List<Waypoint> { flight.path(Body(@shape), @brief.throw) }
+  Design { brief, shape, landing: try landing, path }
+}
 
 // In metres.
 const bad_miss = 5.0
@@ -40,7 +46,7 @@ pub fn Design.verdict(self) -> Text {
 pub fn Design.summary(self) -> List<Text> {
   (throw, plywood) = (@brief.throw, @shape.plywood)
   grams = Mass(@shape).kilograms * 1000.0
-  height = @path().map(at => at.position.z).max() else panic("a path starts at the hand")
+  height = @path.map(at => at.position.z).max() else panic("a path starts at the hand")
   var lines: List<Text> = [
     "Throw: {throw.hand.name}-handed, {throw.speed} m/s, {throw.spin} turns a second, "
       + "tilted {throw.tilt} degrees, aimed {throw.aim} degrees up.",

@@ -75,7 +75,7 @@ fn main() -> u8 {
   }
 
   Console.print(search_report(outcome))
-  Console.print(plot.path_text(design.path()))
+  Console.print(plot.path_text(design.path))
   Console.print(design.summary().join("\n"))
   Console.print(design.verdict())
   Console.print("\nThe PDF has {pages.size} pages. Print them at actual size.")

@@ -1,5 +1,6 @@
 // Judges how well boomerangs come back. Nobody throws the same way twice, so each is also flown
 // with a softer and a harder throw, which keeps a lucky fluke from winning.
+import parallel
 import ./body { Body }
 import ./flight { Landing }
 import ./shape { Genome, Plywood, Shape }
@@ -29,7 +30,8 @@ pub fn Brief.throws(self) -> [Throw; flights_per_shape] {
 
 // The score from the plain version's flights.
 pub fn Brief.score_alone(self, shape: Shape) -> Score {
-  landings = @throws().map(throw => flight.fly(Body(shape), throw))
+  body = Body(shape)
+  landings = parallel.map(@throws(), throw => flight.fly(body, throw))
   score(landings[0], landings[1], landings[2], @reach)
 }
 
