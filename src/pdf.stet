@@ -60,37 +60,51 @@ fn path(points: [Point]) -> Text {
 
 const points_per_mm = 72.0 / 25.4
 
+// More than a page's two objects take, apart from its operators.
+const page_overhead = 1000
+
 pub fn document(size: Point, pages: [Page]) -> Text {
+  var file = File {}
+  file.text.reserve(pages.sum(page => page.operators.size + page_overhead))
+
   // Objects are numbered from 1. After the first four, each page has one, and one for its drawing.
   kids = List.filled_by(pages.size, i => "{5 + 2 * i} 0 R").join(" ")
-  var objects: List<Text> = [
-    "<< /Type /Catalog /Pages 2 0 R /ViewerPreferences << /PrintScaling /None >> >>",
-    "<< /Type /Pages /Count {pages.size} /Kids [{kids}] >>",
-    "<< /Type /Font /Subtype /Type1 /BaseFont /Helvetica /Encoding /WinAnsiEncoding >>",
-    "<< /Type /Font /Subtype /Type1 /BaseFont /Helvetica-Bold /Encoding /WinAnsiEncoding >>",
-  ]
+  file.add_object("<< /Type /Catalog /Pages 2 0 R /ViewerPreferences << /PrintScaling /None >> >>")
+  file.add_object("<< /Type /Pages /Count {pages.size} /Kids [{kids}] >>")
+  for font in ["Helvetica", "Helvetica-Bold"] {
+    file.add_object(
+      "<< /Type /Font /Subtype /Type1 /BaseFont /{font} /Encoding /WinAnsiEncoding >>"
+    )
+  }
 
+  // This sets the scale to millimetres, and rounds the ends and corners of lines.
+  setup = "{points_per_mm} 0 0 {points_per_mm} 0 0 cm 1 J 1 j\n"
   for page in pages {
-    objects.push(
+    file.add_object(
       "<< /Type /Page /Parent 2 0 R /MediaBox [0 0 {pair(size * points_per_mm)}]"
         + " /Resources << /Font << /Plain 3 0 R /Bold 4 0 R >> >>"
-        + " /Contents {objects.size + 2} 0 R >>"
+        + " /Contents {file.object_starts.size + 2} 0 R >>"
     )
 
-    // This sets the scale to millimetres, and rounds the ends and corners of lines.
-    drawing = "{points_per_mm} 0 0 {points_per_mm} 0 0 cm 1 J 1 j\n{page.operators}"
-    objects.push("<< /Length {drawing.size} >>\nstream\n{drawing}\nendstream")
+    length = setup.size + page.operators.size
+    file.add_object("<< /Length {length} >>\nstream\n{setup}{page.operators}\nendstream")
   }
 
-  file_of(objects)
+  file.finished()
 }
 
-fn file_of(objects: [Text]) -> Text {
-  var file = "%PDF-1.6\n", index = "xref\n0 {objects.size + 1}\n0000000000 65535 f \n"
-  for i, object in objects {
-    index.add("{file.size.zero_pad(10)} 00000 n \n")
-    file.add("{i + 1} 0 obj\n{object}\nendobj\n")
-  }
+data File { text: Text = "%PDF-1.6\n", object_starts: List<Size> = [] }
 
-  "{file}{index}trailer\n<< /Size {objects.size + 1} /Root 1 0 R >>\nstartxref\n{file.size}\n%%EOF\n"
+fn File.add_object(edit self, object: Str) {
+  @object_starts.push(@text.size)
+  @text.add("{@object_starts.size} 0 obj\n{object}\nendobj\n")
+}
+
+// Adds the index of the objects.
+fn File.finished(take self) -> Text {
+  (index_start, entries) = (@text.size, @object_starts.size + 1)
+  @text.add("xref\n0 {entries}\n0000000000 65535 f \n")
+  for start in @object_starts { @text.add("{start.zero_pad(10)} 00000 n \n") }
+  @text.add("trailer\n<< /Size {entries} /Root 1 0 R >>\nstartxref\n{index_start}\n%%EOF\n")
+  take @text
 }
