@@ -3,9 +3,12 @@
 // - A trial is dropped as soon as its flights so far show that it can't beat its parent.
 // - Lanes don't wait for a generation's last flight. Later generations are bred on the guess that
 //   each open trial will lose, and when one wins, the trials that it affects are bred again.
+import arrays
 import random { Rng }
 import ./body { Body }
-import ./evolution { Candidate, Lineage, Outcome, Place, Ranking, Recipe, population_size }
+import ./evolution {
+  Candidate, Lineage, Outcome, Place, Population, Ranking, Recipe, population_size,
+}
 import ./flight { Landing }
 import ./odds { Odds, Trust }
 import ./score { Reach, Score, Scorecard, ThrowIndex, flights_per_shape, worst }
@@ -55,6 +58,10 @@ fn Trial.revise(edit self, genome: Genome, to_beat: Score) {
 // `ranked` is of the trials' parents.
 data Generation { trials: List<Trial>, ranked: Ranking } where trials.size == population_size
 
+fn Generation.candidates(self) -> Population {
+  arrays.filled_by(place => @trials[place].candidate())
+}
+
 // `window` has the generations that follow the lineage. Its first is never a guess.
 pub type Agenda {
   reach: Reach,
@@ -66,15 +73,14 @@ pub type Agenda {
 }
 
 pub fn Agenda.new(seed: Int, generations: Size, reach: Reach) -> Agenda {
-  var rng = random.new(seed), founders = List<Genome>()
-  for _ in 0..population_size { founders.push(evolution.random_genome(edit rng)) }
-
-  trials = founders.map(genome => Trial { recipe: none, genome })
+  var rng = random.new(seed)
+  lineage = Lineage.founded(edit rng)
+  trials = lineage.population.map(founder => Trial { recipe: none, genome: founder.genome })
   Agenda {
     reach,
     rng,
     left_to_draw: generations,
-    lineage: Lineage(founders),
+    lineage,
     window: [Generation { trials, ranked: evolution.places }],
     odds: Odds(),
   }
@@ -140,7 +146,7 @@ fn Agenda.trial(self, ticket: Ticket) -> edit Trial {
 
 // Saves the trial's other flights from working out its body again.
 pub fn Agenda.keep_body(edit self, ticket: Ticket, body: Body) {
-  if @wants(ticket) { @trial(ticket).body = body }
+  if @wants(ticket) and @trial(ticket).body is none { @trial(ticket).body = body }
 }
 
 // Call this at most once for each order.
@@ -159,9 +165,9 @@ pub fn Agenda.report(edit self, ticket: Ticket, landing: Landing?) {
 }
 
 fn Agenda.close_generation(edit self) {
-  Generation { trials, .. } = @window.remove(0)
-  @lineage.select(trials.map(trial => trial.candidate()))
-  for trial in trials {
+  closed = @window.remove(0)
+  @lineage.select(closed.candidates())
+  for trial in closed.trials {
     if trial.recipe is not none { @odds.learn(trial.card.ended - Int(trial.has_lost())) }
   }
 }
@@ -169,10 +175,10 @@ fn Agenda.close_generation(edit self) {
 // Fills the window with trials that have yet to be bred.
 fn Agenda.draw_recipes(edit self) {
   while @window.size < window_size and @left_to_draw > 0 {
-    var trials = List<Trial>()
-    for parent in @lineage.population {
-      trials.push(Trial { recipe: Recipe.drawn(edit @rng), genome: parent.genome })
-    }
+    trials = @lineage.population.map(parent => Trial {
+      recipe: Recipe.drawn(edit @rng),
+      genome: parent.genome,
+    })
 
     @window.push(Generation { trials, ranked: evolution.places })
     @left_to_draw -= 1
@@ -189,6 +195,6 @@ fn Agenda.breed(edit self) {
       trial.revise(recipe.trial(place, parents, generation.ranked), parents[place].score)
     }
 
-    parents = evolution.survivors(parents, generation.trials.map(trial => trial.candidate()))
+    parents = evolution.survivors(parents, generation.candidates())
   }
 }

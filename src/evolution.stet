@@ -16,26 +16,23 @@ pub const leader_count = 6
 const crossover_chance = 0.9
 
 pub data Candidate { genome: Genome, score: Score }
+pub type Population = [Candidate; population_size]
 
 // `best_scores` has the best score of the random founders, and then of each generation.
 pub data Outcome { winner: Candidate, best_scores: List<Score> }
 
 // The survivors so far, and the best score of each generation that led to them.
-pub type Lineage { pub readonly population: List<Candidate>, pub readonly best_scores: List<Score> }
-  where population.size == population_size
+pub type Lineage { pub readonly population: Population, pub readonly best_scores: List<Score> }
 
-// Founders have the worst score until they've been flown, as the first generation's trials.
-pub fn Lineage.new(founders: [Genome]) -> Lineage {
-  require founders.size == population_size
-
+// Random founders have the worst score until they've been flown, as the first generation's trials.
+pub fn Lineage.founded(edit rng: Rng) -> Lineage {
   Lineage {
-    population: founders.map(genome => Candidate { genome, score: worst }),
+    population: arrays.filled_by(_ => Candidate { genome: random_genome(edit rng), score: worst }),
     best_scores: [],
   }
 }
 
-pub fn Lineage.select(edit self, trials: [Candidate]) {
-  require trials.size == population_size
+pub fn Lineage.select(edit self, trials: Population) {
   tested claim best(@population).score <= best(old @population).score
 
   @population = survivors(@population, trials)
@@ -46,8 +43,7 @@ pub fn Lineage.outcome(self) -> Outcome {
   Outcome { winner: best(@population), best_scores: @best_scores }
 }
 
-fn best(population: [Candidate]) -> Candidate {
-  require population.size > 0
+fn best(population: Population) -> Candidate {
   claim any candidate in population { identical(candidate, result) }
   claim every candidate in population { result.score <= candidate.score }
 
@@ -55,9 +51,7 @@ fn best(population: [Candidate]) -> Candidate {
 }
 
 // Each trial replaces its parent, unless it's worse.
-pub fn survivors(parents: [Candidate], trials: [Candidate]) -> List<Candidate> {
-  require trials.size == parents.size
-  claim result.size == parents.size
+pub fn survivors(parents: Population, trials: Population) -> Population {
   claim every i, kept in result { identical(kept, parents[i]) or identical(kept, trials[i]) }
 
   // The better of the two is never thrown away.
@@ -65,14 +59,10 @@ pub fn survivors(parents: [Candidate], trials: [Candidate]) -> List<Candidate> {
     kept.score <= parents[i].score and kept.score <= trials[i].score
   }
 
-  List.filled_by(parents.size, i => if trials[i].score <= parents[i].score {
-    trials[i]
-  } else {
-    parents[i]
-  })
+  arrays.filled_by(i => if trials[i].score <= parents[i].score { trials[i] } else { parents[i] })
 }
 
-pub fn random_genome(edit rng: Rng) -> Genome {
+fn random_genome(edit rng: Rng) -> Genome {
   var shares = [Share(0.0); gene_count]
   for i in 0..gene_count { shares[i] = rng.float() }
   Genome { shares }
@@ -81,9 +71,7 @@ pub fn random_genome(edit rng: Rng) -> Genome {
 // The population's places, from the best score to the worst.
 pub type Ranking = [Place; population_size]
 
-pub fn ranking(population: [Candidate]) -> Ranking {
-  require population.size == population_size
-
+pub fn ranking(population: Population) -> Ranking {
   var ranked = places
   ranked.sort_by(place => population[place].score)
   ranked
@@ -113,9 +101,7 @@ pub fn Recipe.drawn(edit rng: Rng) -> Recipe {
 
 // Moves the parent at `place` toward the leader, and along the difference between a and b. The
 // scheme is known as current-to-pbest/1/bin.
-pub fn Recipe.trial(self, place: Place, population: [Candidate], ranked: Ranking) -> Genome {
-  require population.size == population_size
-
+pub fn Recipe.trial(self, place: Place, population: Population, ranked: Ranking) -> Genome {
   leader = population[ranked[@leader_rank]].genome
   (a, b) = (population[@a].genome, population[@b].genome)
   var child = population[place].genome

@@ -5,7 +5,7 @@ import ./agenda { Agenda, Order, Ticket }
 import ./batch { Batch }
 import ./body { Body }
 import ./evolution { Outcome }
-import ./rows { Lane, lane_count }
+import ./rows { lane_count }
 import ./score { Brief }
 
 // The agenda has too few flights to keep any more busy.
@@ -33,22 +33,21 @@ pub fn run(brief: Brief, seed: Int, generations: Size, cores: Int) -> Outcome {
 }
 
 // A batch, and the flight that's in each of its lanes. A crew goes out with orders to launch, and
-// comes back with the bodies that it had to work out for them.
+// brings them back with their bodies filled in.
 data Crew {
   batch: Box<Batch> = Box.of(Batch()),  // It's too large to move about.
   tickets: [Ticket?; lane_count] = [none; lane_count],
-  orders: List<(Lane, Order)> = [],
-  new_bodies: List<(Ticket, Body)> = [],
+  orders: List<Order?> = List.filled(lane_count, none),
 }
 
 fn Crew.after_shift(take self, brief: Brief) -> Crew {
-  for (k, order) in @orders {
+  for k in 0..lane_count {
+    edit order = @orders[k] else continue
     body = order.body else Body(brief.shape(order.genome))
-    if order.body is none { @new_bodies.push((order.ticket, body)) }
     @batch.launch(k, body, brief.throws()[order.ticket.throw])
+    order.body = body
   }
 
-  @orders.clear()
   @batch.advance(tries_per_shift)
   self
 }
@@ -67,7 +66,7 @@ fn Office.send_out(edit self) -> Crew? {
       crew.tickets[k] = none
       order = @agenda.take_order() else continue
       crew.tickets[k] = order.ticket
-      crew.orders.push((k, order))
+      crew.orders[k] = order
     }
 
     if crew.tickets.any(ticket => ticket is not none) { return @crews.swap_remove(i) }
@@ -77,8 +76,12 @@ fn Office.send_out(edit self) -> Crew? {
 }
 
 fn Office.check_in(edit self, take crew: Crew) {
-  while crew.new_bodies.pop() is some((ticket, body)) { @agenda.keep_body(ticket, body) }
   for k in 0..lane_count {
+    if crew.orders[k] is some(order) {
+      if order.body is some(body) { @agenda.keep_body(order.ticket, body) }
+      crew.orders[k] = none
+    }
+
     if crew.batch.progress[k] is :ended(landing) and crew.tickets[k].take() is some(ticket) {
       @agenda.report(ticket, landing)
     }
