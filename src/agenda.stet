@@ -88,6 +88,8 @@ pub fn Agenda.new(seed: Int, generations: Size, reach: Reach) -> Agenda {
 
 // This is none until the search is over.
 pub fn Agenda.outcome(self) -> Outcome? {
+  claim if result is some(outcome) { outcome.is_steady() }
+
   if @window.is_empty() { @lineage.outcome() } else { none }
 }
 

@@ -21,9 +21,14 @@ pub fn Batch.new() -> Batch {
 }
 
 // How a lane's flight will end, or has ended.
-pub spec fn Batch.fate(self, k: Lane) -> Landing? {
+pub spec fn Batch.fate(self, k: Lane) -> Landing? { @fate_after(k, uncounted: 0) }
+
+// The same, while some tries that it has made are yet to be counted.
+spec fn Batch.fate_after(self, k: Lane, uncounted: Int) -> Landing? {
+  now = @flights.lane(k)
   match @progress[k] {
-    :flying(tries_left) => flight.ending(@bodies.lane(k), @flights.lane(k), tries_left)
+    :flying(_) if uncounted > 0 and now.is_down() => now.landing()
+    :flying(tries_left) => flight.ending(@bodies.lane(k), now, tries_left - uncounted)
     :ended(landing) => landing
   }
 }
@@ -36,6 +41,11 @@ pub fn Batch.launch(
   throw: Throw,
   max_tries: u16 = usual_max_tries,
 ) {
+  claim identical(@fate(k), flight.fly(body, throw, max_tries))
+  claim every other in 0..lane_count {
+    other == k or identical(@fate(other), (old self).fate(other))
+  }
+
   @bodies.set_lane(k, body)
   @flights.set_lane(k, Flight(body, throw))
   @progress[k] = :flying(max_tries)
@@ -43,24 +53,64 @@ pub fn Batch.launch(
 
 // Flies on until a flight ends, but for no more than `most_tries`.
 pub fn Batch.advance(edit self, most_tries: u16) {
+  claim every k in 0..lane_count { identical(@fate(k), (old self).fate(k)) }
+
+  tries = @try_steps(most_tries)
+  for k in 0..lane_count {
+    invariant every lane in 0..lane_count {
+      identical(
+        @fate_after(lane, uncounted: if lane < k { 0 } else { tries }),
+        (old self).fate(lane),
+      )
+    }
+
+    @count_tries(k, tries)
+  }
+}
+
+// Tries steps until a flight is down or out of tries, and returns how many it tried.
+simd fn Batch.try_steps(edit self, most_tries: u16) -> u16 {
+  claim every k in 0..lane_count {
+    identical(@fate_after(k, uncounted: result), (old self).fate(k))
+  }
+
   // A lane that has ended is stepped too, but has no ground to meet, and nothing reads it.
   var limit = most_tries, ground = splat(-F32.infinity())
   for k in 0..lane_count {
+    invariant every lane in 0..k {
+      if @progress[lane] is :flying(left) { limit <= left and ground.lanes[lane] == 0.0 }
+    }
+
     :flying(tries_left) = @progress[k] else continue
     limit = min(limit, tries_left)
     ground.lanes[k] = 0.0
   }
 
-  tries = @flights.try_until_below(ground, limit, @bodies)
-  for k in 0..lane_count {
-    :flying(tries_left) = @progress[k] else continue
-    @progress[k] = if tries > 0 and @flights.state.position.z.lanes[k] < 0.0 {
-      :ended(@flights.lane(k).landing())
-    } else if tries == tries_left {
-      :ended(none)
-    } else {
-      :flying(tries_left - tries)
+  for done in 0..limit {
+    invariant every k in 0..lane_count {
+      identical(@fate_after(k, uncounted: done), (old self).fate(k))
     }
+
+    invariant every k in 0..lane_count {
+      if done > 0 and @progress[k] is :flying(_) { not @flights.lane(k).is_down() }
+    }
+
+    @flights.try_step(@bodies)
+    if any_less(@flights.state.position.z, ground) { return done + 1 }
+  }
+
+  limit
+}
+
+// Counts the tries that a lane has just made, which may end its flight.
+fn Batch.count_tries(edit self, k: Lane, tries: u16) {
+  :flying(tries_left) = @progress[k] else return
+  @progress[k] = if tries > 0 and @flights.state.position.z.lanes[k] < 0.0 {
+    :ended(@flights.lane(k).landing())
+  } else if tries >= tries_left {
+    :ended(none)
+  } else {
+    :flying(tries_left - tries)
   }
 }
 
@@ -109,16 +159,6 @@ fn Flights.set_lane(edit self, k: Lane, one: Flight) {
   @time_before.lanes[k] = one.before.time
   @position_before.set_lane(k, one.before.position)
   @reach.lanes[k] = one.reach
-}
-
-// Tries steps until a lane is below its `ground` or `limit` is reached, and returns how many.
-simd fn Flights.try_until_below(edit self, ground: Row, limit: u16, bodies: Bodies) -> u16 {
-  for done in 0..limit {
-    @try_step(bodies)
-    if any_less(@state.position.z, ground) { return done + 1 }
-  }
-
-  limit
 }
 
 inline fn Flights.try_step(edit self, bodies: Bodies) {

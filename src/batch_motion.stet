@@ -201,22 +201,44 @@ fn Loads.lane(self, k: Lane) -> motion.Load {
   motion.Load { force: @force.lane(k), torque: @torque.lane(k) }
 }
 
+// Each lane has the plain version's load on its first `count` elements.
+spec fn Loads.is_on_first(
+  self,
+  count: Int,
+  bodies: Bodies,
+  airspeed: Vectors,
+  spin: Vectors,
+) -> Bool {
+  require 0 <= count <= element_count
+
+  every k in 0..lane_count {
+    identical(@lane(k), motion.load_on_first(count, bodies.lane(k), airspeed.lane(k), spin.lane(k)))
+  }
+}
+
 // This is `motion.air_load` as an assembly line. Each part of it has to wait for the one before, so
 // a round does each part for a different element, and the processor always has work that's ready.
 // The loop is unrolled, so the arrays are only names for registers.
 inline fn total_loads(bodies: Bodies, airspeed: Vectors, spin: Vectors) -> Loads {
-  tested claim every k in 0..lane_count {
-    identical(
-      result.lane(k),
-      motion.load_on_first(element_count, bodies.lane(k), airspeed.lane(k), spin.lane(k)),
-    )
-  }
+  claim result.is_on_first(element_count, bodies, airspeed, spin)
 
   var flows = [no_flows; element_count], speeds = [zeros; element_count]
   var slownesses = [zeros; element_count], wings = [no_wings; element_count]
   var pushes = [no_pushes; element_count]
   var load = Loads { force: zero_vectors, torque: zero_vectors }
   for round in 0..element_count + 5 {
+    invariant every i, element in bodies.elements {
+      if i < round { identical(flows[i], flows_past(element, airspeed, spin)) }
+        and if i < round - 1 { identical(speeds[i], flows[i].speed_squared.sqrt()) }
+        and if i < round - 2 { identical(slownesses[i], splat(1.0) / speeds[i]) }
+        and if i < round - 3 {
+          identical(wings[i], as_wings(element, flows[i], slownesses[i]))
+        }
+        and if i < round - 4 { identical(pushes[i], pushes_on(element, flows[i], wings[i])) }
+    }
+
+    invariant load.is_on_first(max(round - 5, 0), bodies, airspeed, spin)
+
     on_element(round, i => { flows[i] = flows_past(bodies.elements[i], airspeed, spin) })
     on_element(round - 1, i => { speeds[i] = flows[i].speed_squared.sqrt() })
     on_element(round - 2, i => { slownesses[i] = splat(1.0) / speeds[i] })
@@ -228,10 +250,46 @@ inline fn total_loads(bodies: Bodies, airspeed: Vectors, spin: Vectors) -> Loads
       pushes[i] = pushes_on(bodies.elements[i], flows[i], wings[i])
     })
 
-    on_element(round - 5, i => { load += loads_from(bodies.elements[i], pushes[i]) })
+    on_element(round - 5, i => {
+      more = loads_from(bodies.elements[i], pushes[i])
+      proof adds_plain_load(load, more, i, bodies, airspeed, spin)
+      load += more
+    })
   }
 
   load
+}
+
+// What the whole line does to one element.
+spec fn air_loads(element: Element<Row>, airspeed: Vectors, spin: Vectors) -> Loads {
+  flows = flows_past(element, airspeed, spin)
+  wings = as_wings(element, flows, splat(1.0) / flows.speed_squared.sqrt())
+  loads_from(element, pushes_on(element, flows, wings))
+}
+
+proof fn air_loads_are_plain(element: Element<Row>, airspeed: Vectors, spin: Vectors) {
+  claim every k in 0..lane_count {
+    identical(
+      air_loads(element, airspeed, spin).lane(k),
+      motion.air_load(element_lane(element, k), airspeed.lane(k), spin.lane(k)),
+    )
+  }
+}
+
+proof fn adds_plain_load(
+  load: Loads,
+  more: Loads,
+  i: Int,
+  bodies: Bodies,
+  airspeed: Vectors,
+  spin: Vectors,
+) {
+  require 0 <= i < element_count
+  require load.is_on_first(i, bodies, airspeed, spin)
+  require identical(more, air_loads(bodies.elements[i], airspeed, spin))
+  claim (load + more).is_on_first(i + 1, bodies, airspeed, spin)
+
+  air_loads_are_plain(bodies.elements[i], airspeed, spin)
 }
 
 inline fn on_element(i: Int, work: fn(Int)) {

@@ -13,6 +13,7 @@ pub type Design {
   pub readonly path: List<Waypoint>,
 }
   claim flight.fly(Body(@shape), @brief.throw) is some(flown) and identical(flown, @landing)
+  claim identical(@path, flight.path(Body(@shape), @brief.throw))
 
 // Flies the shape alone, in the plain version. Returns none if that flight doesn't end.
 pub fn Design.flown(brief: Brief, genome: Genome) -> Design? {

@@ -21,8 +21,19 @@ pub type Population = [Candidate; population_size]
 // `best_scores` has the best score of the random founders, and then of each generation.
 pub data Outcome { winner: Candidate, best_scores: List<Score> }
 
+pub spec fn never_worsens(scores: [Score]) -> Bool {
+  every i in 1..scores.size { scores[i] <= scores[i - 1] }
+}
+
+// The best score never worsened, and the winner has the last one.
+pub spec fn Outcome.is_steady(self) -> Bool {
+  never_worsens(@best_scores) and if @best_scores.last() is some(last) { last == @winner.score }
+}
+
 // The survivors so far, and the best score of each generation that led to them.
 pub type Lineage { pub readonly population: Population, pub readonly best_scores: List<Score> }
+  claim never_worsens(@best_scores)
+  claim if @best_scores.last() is some(last) { last == best(@population).score }
 
 // Random founders have the worst score until they've been flown, as the first generation's trials.
 pub fn Lineage.founded(edit rng: Rng) -> Lineage {
@@ -33,13 +44,16 @@ pub fn Lineage.founded(edit rng: Rng) -> Lineage {
 }
 
 pub fn Lineage.select(edit self, trials: Population) {
-  tested claim best(@population).score <= best(old @population).score
+  claim best(@population).score <= best(old @population).score
+  claim @best_scores == old @best_scores + [best(@population).score]
 
   @population = survivors(@population, trials)
   @best_scores.push(best(@population).score)
 }
 
 pub fn Lineage.outcome(self) -> Outcome {
+  claim result.is_steady()
+
   Outcome { winner: best(@population), best_scores: @best_scores }
 }
 

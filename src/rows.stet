@@ -28,6 +28,8 @@ pub inline fn if_less(a: Row, b: Row, yes: Row, no: Row) -> Row {
 }
 
 pub inline fn any_less(a: Row, b: Row) -> Bool {
+  claim result == any k in 0..lane_count { a.lanes[k] < b.lanes[k] }
+
   masks.bitmask_x16(k => a.lanes[k] < b.lanes[k]) != 0
 }
 

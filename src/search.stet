@@ -16,6 +16,7 @@ const tries_per_shift = 128
 
 pub fn run(brief: Brief, seed: Int, generations: Size, cores: Int) -> Outcome {
   require cores > 0
+  claim result.is_steady()
 
   crew_count = min(cores, most_crews)
   office = parallel.work_through(
