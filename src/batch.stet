@@ -56,16 +56,7 @@ pub fn Batch.advance(edit self, most_tries: u16) {
   claim every k in 0..lane_count { identical(@fate(k), (old self).fate(k)) }
 
   tries = @try_steps(most_tries)
-  for k in 0..lane_count {
-    invariant every lane in 0..lane_count {
-      identical(
-        @fate_after(lane, uncounted: if lane < k { 0 } else { tries }),
-        (old self).fate(lane),
-      )
-    }
-
-    @count_tries(k, tries)
-  }
+  for k in 0..lane_count { @count_tries(k, tries) }
 }
 
 // Tries steps until a flight is down or out of tries, and returns how many it tried.
