@@ -79,3 +79,18 @@ test "a flight that breaks down disturbs neither its neighbours nor the next in 
   expect landings.count(landing => landing is none) == 1
   expect bits(landings) == bits(fly_each(bodies, downward, max_tries: 30))
 }
+
+test "lanes may have different throws, and a flight may be replaced in the air" {
+  bodies = some_bodies(3)
+  softer = usual_throw.varied(0.5, -3.0)
+  var batch = Batch()
+  batch.launch(0, bodies[0], usual_throw)
+  batch.launch(9, bodies[1], usual_throw)
+  batch.advance(50)
+  expect batch.progress[9] == :flying(usual_max_tries - 50)
+
+  batch.launch(9, bodies[2], softer)
+  while batch.progress.any(lane => lane is :flying(_)) { batch.advance(1000) }
+  expect batch.progress[0] == :ended(flight.fly(bodies[0], usual_throw))
+  expect batch.progress[9] == :ended(flight.fly(bodies[2], softer))
+}

@@ -1,3 +1,4 @@
+import random
 import ./flight { fly }
 import ./samples { any_body, any_genome, usual_brief, usual_throw }
 import ./shape { Hand }
@@ -22,6 +23,23 @@ test "a scorecard rises to the score, whichever flight ends first" {
     card.record(throw, landings[throw], 15.0)
     expect card.ended == i + 1 and card.least == expected[i]
   }
+}
+
+// A trial that was dropped on too high a bound might have won.
+test "a scorecard never overstates the score" (places: [[i16; 3]?; 3], reach: Reach, seed: Int) {
+  landings = places.map(place => {
+    [x, y, out] = try place
+    some(landed(F32(x) / 300.0, F32(y) / 300.0, F32(out).abs() / 30.0))
+  })
+
+  whole = score(landings[0], landings[1], landings[2], reach)
+  var card = Scorecard(), rng = random.new(seed)
+  for throw in rng.sample([0, 1, 2], 3) {
+    card.record(throw, landings[throw], reach)
+    expect card.least <= whole
+  }
+
+  expect card.least == whole
 }
 
 test "each shape is scored by its own three flights" {
