@@ -3,7 +3,6 @@
 // - A trial is dropped as soon as its flights so far show that it can't beat its parent.
 // - Lanes don't wait for a generation's last flight. Later generations are bred on the guess that
 //   each open trial will lose, and when one wins, the trials that it affects are bred again.
-import arrays
 import random { Rng }
 import ./body { Body }
 import ./evolution {
@@ -59,7 +58,9 @@ fn Trial.revise(edit self, genome: Genome, to_beat: Score) {
 data Generation { trials: List<Trial>, ranked: Ranking } where trials.size == population_size
 
 fn Generation.candidates(self) -> Population {
-  arrays.filled_by(place => @trials[place].candidate())
+  var candidates = [@trials[0].candidate(); population_size]
+  for place in 1..population_size { candidates[place] = @trials[place].candidate() }
+  candidates
 }
 
 // `window` has the generations that follow the lineage. Its first is never a guess.

@@ -1,6 +1,5 @@
 // The equations of motion.stet, for a different body in each lane. They're explained there. Each
 // lane has to get the very same bits, so keep the operations in the same order in both files.
-import hint
 import ./airfoil { lift_slope }
 import ./body { Body, Element, Mobility, element_count }
 import ./motion { Attitude, State, gravity, induced_drag, plate_drag }
@@ -163,13 +162,12 @@ pub fn States.set_lane(edit self, k: Lane, state: State) {
   @momentum.set_lane(k, state.momentum)
 }
 
-// A step calls this six times, and six copies would overflow the processor's cache for code.
+// Don't make this `inline`. A step's six copies of it would overflow the processor's code cache.
 pub simd fn rates_of_change(bodies: Bodies, states: States) -> States {
   claim every k in 0..lane_count {
     identical(result.lane(k), motion.rate_of_change(bodies.lane(k), states.lane(k)))
   }
 
-  hint.no_inline()
   States { velocity, attitude, momentum, .. } = states
   mobility = bodies.mobility
   spin = Vectors {

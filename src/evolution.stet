@@ -1,5 +1,4 @@
 // The rules of differential evolution: how a trial is bred, and which candidates survive.
-import arrays
 import random { Rng }
 import ./score { Score, worst }
 import ./shape { Genome, Share, gene_count }
@@ -7,7 +6,13 @@ import ./shape { Genome, Share, gene_count }
 pub const population_size = 32
 pub type Place = Int where 0 <= it < population_size
 
-pub const places: [Place; population_size] = arrays.filled_by(place => Place(place))
+pub const places = places_in_order()
+
+fn places_in_order() -> [Place; population_size] {
+  var all = [Place(0); population_size]
+  for place in 0..population_size { all[place] = place }
+  all
+}
 
 // A trial is drawn toward one of this many of the best.
 pub const leader_count = 6
@@ -37,10 +42,9 @@ pub type Lineage { pub readonly population: Population, pub readonly best_scores
 
 // Random founders have the worst score until they've been flown, as the first generation's trials.
 pub fn Lineage.founded(edit rng: Rng) -> Lineage {
-  Lineage {
-    population: arrays.filled_by(_ => Candidate { genome: random_genome(edit rng), score: worst }),
-    best_scores: [],
-  }
+  var population = [Candidate { genome: random_genome(edit rng), score: worst }; population_size]
+  for place in 1..population_size { population[place].genome = random_genome(edit rng) }
+  Lineage { population, best_scores: [] }
 }
 
 pub fn Lineage.select(edit self, trials: Population) {
@@ -73,7 +77,12 @@ pub fn survivors(parents: Population, trials: Population) -> Population {
     kept.score <= parents[i].score and kept.score <= trials[i].score
   }
 
-  arrays.filled_by(i => if trials[i].score <= parents[i].score { trials[i] } else { parents[i] })
+  var next = trials
+  for i, parent in parents {
+    if parent.score < trials[i].score { next[i] = parent }
+  }
+
+  next
 }
 
 fn random_genome(edit rng: Rng) -> Genome {

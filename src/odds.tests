@@ -1,6 +1,3 @@
-import arrays
-import ./evolution { Place }
-
 test "the odds follow the latest trials, and never rule a win out" {
   var odds = Odds()
   for _ in 0..1000 { odds.learn(3) }
@@ -13,7 +10,8 @@ test "the odds follow the latest trials, and never rule a win out" {
 }
 
 test "a doubtful place puts in doubt its own rank and those above it" {
-  ranked: Ranking = arrays.filled_by(rank => Place(population_size - 1 - rank))
+  var ranked = evolution.places
+  ranked.reverse()
   var trust = [F32(1); population_size]
   trust[ranked[2]] = 0.5
   leaders = leader_trust(trust, ranked)
