@@ -4,6 +4,10 @@
 - SPEC.md doesn't say what "prints" means for templates. They're saved as a PDF, since that keeps
   its size on paper. The path is drawn both there and in the terminal.
 - SPEC.md doesn't mention wind, so the air is still. Most throwers use a light breeze.
+- "The search took N flights" counts three for each shape that was bred, as it did before tuning,
+  since the ticket keeps every answer. The search now skips flights that can't change the outcome,
+  and flies others on guesses that it throws away, so the true count differs, and varies from run
+  to run. Should the line count shapes instead?
 
 ## Rules that must always hold
 1. A shape flies exactly the same in a batch as it does alone, whatever else is in the batch.

@@ -21,21 +21,31 @@ from you the shape landed in simulation.
   element's lift and pitching moment come from its bevels, by thin-airfoil theory with a stall.
 - **A score** is the average miss over your throw, which counts twice, a softer one and a harder
   one. Half of any shortfall in reach is added.
-- **The search** is differential evolution on 32 shapes, which takes 3,936 flights by default. They
-  run in 16 vector lanes, and a lane takes the next shape as soon as its own has landed. On a
-  four-core Xeon, that search took a quarter of a second. A long batch ran 11 times as fast as the
-  plain version with AVX-512, and 8 times as fast with AVX2.
+- **The search** is differential evolution on 32 shapes, which comes to 3,936 flights by default.
+  Each of up to 8 cores flies 16 at once in vector lanes, and a lane takes the next flight as soon
+  as its own has landed.
+- **Two shortcuts** save time and change no answer. A trial is dropped once it can't beat its
+  parent. And spare lanes start on later generations, whose trials are bred again if their parents
+  turn out to be the wrong ones. src/agenda.stet has both.
+
+On a shared four-core Xeon with AVX-512, the usual search took about 0.12 s, and one of 2,000
+generations about 5.5 s, in 3.3 MB of memory. With AVX2 the usual one took about 0.16 s.
+slow/load.sh is the run of searches that it was timed on.
 
 ## How sure it is
 **Proved,** for calls that return:
-- Each shape in a batch gets the same landing place, time and reach as it does alone in the plain
-  version, bit for bit. The two share the code for the release and for the touchdown.
+- A shape that's launched in a lane of a batch gets the same landing place, time and reach as it
+  does alone in the plain version, bit for bit, whatever the other lanes do. The two share the code
+  for the release and for the touchdown.
 - The best score never worsens between generations, and the winner has the last one.
-- A design's landing is that of its own shape with its own throw, and no miss is too bad to make one.
+- A design's landing and path are those of its own shape with its own throw, and no miss is too bad
+  to make one.
 
 **Checked on every run:** the shape that's drawn, flown alone, gets the score that won the search.
 
 **Only tested:**
+- That the search credits each landing to the right shape, runs every generation, and gets the same
+  answer as a plain search with no shortcuts, on any number of cores and whichever flight lands first.
 - That the PDF shows the design. Tests read it back, tape its pages together, and compare the outline
   and bevels to 0.01 mm. They also look for the landing on every page.
 - The physics: textbook masses and airfoils, a flight in a vacuum, energy, and a finer integrator.
