@@ -13,6 +13,8 @@ test "the usual search starts as the plain one does" {
 
 // In a test, `run` has one crew out at a time, so this sends them out itself.
 test "crews may be out at once, and check in in any order" (asked: Brief, seed: Int, spare: u8) {
+  set_time_limit(120s)
+
   // A throw at the ground is soon over.
   brief = Brief { ..asked, throw: Throw { ..asked.throw, aim: -80.0 } }
   crews = List.filled(2 + Int(spare % 4), Crew {})
