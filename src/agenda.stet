@@ -66,12 +66,16 @@ fn Generation.candidates(self) -> Population {
 // `window` has the generations that follow the lineage. Its first is never a guess.
 pub type Agenda {
   reach: Reach,
+  pub readonly generations: Size,
   rng: Rng,
   left_to_draw: Size,
   lineage: Lineage,
   window: List<Generation>,
   odds: Odds,
 }
+  // The founders and each generation are either done, under way or still to come.
+  claim @lineage.best_scores.size + @window.size + @left_to_draw == @generations + 1
+  claim @left_to_draw == 0 or not @window.is_empty()
 
 pub fn Agenda.new(seed: Int, generations: Size, reach: Reach) -> Agenda {
   var rng = random.new(seed)
@@ -79,6 +83,7 @@ pub fn Agenda.new(seed: Int, generations: Size, reach: Reach) -> Agenda {
   trials = lineage.population.map(founder => Trial { recipe: none, genome: founder.genome })
   Agenda {
     reach,
+    generations,
     rng,
     left_to_draw: generations,
     lineage,
@@ -89,7 +94,7 @@ pub fn Agenda.new(seed: Int, generations: Size, reach: Reach) -> Agenda {
 
 // This is none until the search is over.
 pub fn Agenda.outcome(self) -> Outcome? {
-  claim if result is some(outcome) { outcome.is_steady() }
+  claim if result is some(outcome) { outcome.is_steady(@generations) }
 
   if @window.is_empty() { @lineage.outcome() } else { none }
 }
@@ -162,21 +167,19 @@ pub fn Agenda.report(edit self, ticket: Ticket, landing: Landing?) {
 
   while not @window.is_empty() and not @window[0].trials.any(first => first.is_open()) {
     @close_generation()
-    @draw_recipes()
     @breed()
   }
 }
 
+// Moves the window's first generation into the lineage, and fills the window with trials that have
+// yet to be bred.
 fn Agenda.close_generation(edit self) {
   closed = @window.remove(0)
   @lineage.select(closed.candidates())
   for trial in closed.trials {
     if trial.recipe is not none { @odds.learn(trial.card.ended - Int(trial.has_lost())) }
   }
-}
 
-// Fills the window with trials that have yet to be bred.
-fn Agenda.draw_recipes(edit self) {
   while @window.size < window_size and @left_to_draw > 0 {
     trials = @lineage.population.map(parent => Trial {
       recipe: Recipe.drawn(edit @rng),

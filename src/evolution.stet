@@ -30,9 +30,12 @@ pub spec fn never_worsens(scores: [Score]) -> Bool {
   every i in 1..scores.size { scores[i] <= scores[i - 1] }
 }
 
-// The best score never worsened, and the winner has the last one.
-pub spec fn Outcome.is_steady(self) -> Bool {
-  never_worsens(@best_scores) and if @best_scores.last() is some(last) { last == @winner.score }
+// The founders and each generation have a best score, which never worsened. The winner has the
+// last.
+pub spec fn Outcome.is_steady(self, generations: Size) -> Bool {
+  @best_scores.size == generations + 1
+    and never_worsens(@best_scores)
+    and @best_scores[generations] == @winner.score
 }
 
 // The survivors so far, and the best score of each generation that led to them.
@@ -56,7 +59,7 @@ pub fn Lineage.select(edit self, trials: Population) {
 }
 
 pub fn Lineage.outcome(self) -> Outcome {
-  claim result.is_steady()
+  claim if @best_scores.size > 0 { result.is_steady(@best_scores.size - 1) }
 
   Outcome { winner: best(@population), best_scores: @best_scores }
 }
