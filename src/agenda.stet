@@ -40,7 +40,7 @@ data Trial {
 }
 
 fn Trial.has_lost(self) -> Bool { @card.least > @to_beat }
-fn Trial.has_won(self) -> Bool { @card.ended == flights_per_shape and not @has_lost() }
+fn Trial.has_won(self) -> Bool { @card.ended() == flights_per_shape and not @has_lost() }
 fn Trial.is_open(self) -> Bool { not @has_lost() and not @has_won() }
 
 // Until it has won, it counts as having the worst score.
@@ -118,10 +118,10 @@ pub fn Agenda.take_order(edit self) -> Order? {
       if trial.has_won() { trust[place] = bred_right }
       if not trial.is_open() { continue }
 
-      trust[place] *= 1.0 - @odds.of_lasting(flights_per_shape, trial.card.ended)
+      trust[place] *= 1.0 - @odds.of_lasting(flights_per_shape, trial.card.ended())
       if trial.launched == flights_per_shape { continue }
 
-      var worth = full_worth * bred_right * @odds.of_lasting(trial.launched, trial.card.ended)
+      var worth = full_worth * bred_right * @odds.of_lasting(trial.launched, trial.card.ended())
       if trial.launched > 0 and trial.body is none { worth *= worth_without_body }
       if worth > most_worth { (choice, most_worth) = ((ahead, place), worth) }
     }
@@ -157,7 +157,6 @@ pub fn Agenda.keep_body(edit self, ticket: Ticket, body: Body) {
   if @wants(ticket) and @trial(ticket).body is none { @trial(ticket).body = body }
 }
 
-// Call this at most once for each order.
 pub fn Agenda.report(edit self, ticket: Ticket, landing: Landing?) {
   if not @wants(ticket) { return }
 
@@ -177,7 +176,7 @@ fn Agenda.close_generation(edit self) {
   closed = @window.remove(0)
   @lineage.select(closed.candidates())
   for trial in closed.trials {
-    if trial.recipe is not none { @odds.learn(trial.card.ended - Int(trial.has_lost())) }
+    if trial.recipe is not none { @odds.learn(trial.card.ended() - Int(trial.has_lost())) }
   }
 
   while @window.size < window_size and @left_to_draw > 0 {

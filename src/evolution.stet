@@ -30,8 +30,8 @@ pub spec fn never_worsens(scores: [Score]) -> Bool {
   every i in 1..scores.size { scores[i] <= scores[i - 1] }
 }
 
-// The founders and each generation have a best score, which never worsened. The winner has the
-// last.
+// There's a best score for the founders and for each generation. It never worsened, and the winner
+// has the last one.
 pub spec fn Outcome.is_steady(self, generations: Size) -> Bool {
   @best_scores.size == generations + 1
     and never_worsens(@best_scores)

@@ -1,5 +1,7 @@
 // Judges how well boomerangs come back. Nobody throws the same way twice, so each is also flown
 // with a softer and a harder throw, which keeps a lucky fluke from winning.
+part proofs/score
+
 import parallel
 import ./body { Body }
 import ./flight { Landing }
@@ -35,30 +37,116 @@ pub fn Brief.score_alone(self, shape: Shape) -> Score {
   score(landings[0], landings[1], landings[2], @reach)
 }
 
+// Where each of a brief's throws came down, if it did.
+pub type Landings = [Landing?; flights_per_shape]
+
 const flawless = Landing { x: 0.0, y: 0.0, time: 0.0, reach: F32.infinity() }
 
 // A shape's flights so far. Those that haven't ended count as flawless, so `least` is the lowest
 // score that the shape could still get, and is its score once they've all ended.
 pub type Scorecard {
-  landings: [Landing?; flights_per_shape],
-  pub readonly ended: Size,
+  landings: Landings,
+  has_ended: [Bool; flights_per_shape],
   pub readonly least: Score,
 }
 
+pub fn Scorecard.ended(self) -> Size {
+  Int(@has_ended[0]) + Int(@has_ended[1]) + Int(@has_ended[2])
+}
+
+// Whether the flights that have ended are among these.
+pub spec fn Scorecard.is_part_of(self, whole: Landings, reach: Reach) -> Bool {
+  @least == score_of(@landings, reach) and every throw in 0..flights_per_shape {
+    identical(@landings[throw], if @has_ended[throw] { whole[throw] } else { some(flawless) })
+  }
+}
+
+// A trial that's dropped for its `least` could never have won.
+pub proof fn never_overstates(card: Scorecard, whole: Landings, reach: Reach) {
+  require card.is_part_of(whole, reach)
+  claim card.least <= score_of(whole, reach)
+  claim if card.ended() == flights_per_shape { card.least == score_of(whole, reach) }
+
+  flawless_costs_nothing(reach)
+  if card.landings is [some(a), some(b), some(c)] and whole is [some(x), some(y), some(z)] {
+    more_weighs_more(Faults.of(a, b, c, reach), Faults.of(x, y, z, reach))
+  }
+}
+
 pub fn Scorecard.new() -> Scorecard {
-  Scorecard { landings: [flawless; flights_per_shape], ended: 0, least: 0 }
+  claim result.ended() == 0
+  claim every whole: Landings {
+    every reach: Reach { result.is_part_of(whole, reach) }
+  }
+
+  prove every reach: Reach { score_of([some(flawless); 3], reach) == 0 } by {
+    flawless_costs_nothing(reach)
+  }
+
+  Scorecard {
+    landings: [flawless; flights_per_shape],
+    has_ended: [false; flights_per_shape],
+    least: 0,
+  }
 }
 
 pub fn Scorecard.record(edit self, throw: ThrowIndex, landing: Landing?, reach: Reach) {
+  claim every whole: Landings {
+    if (old self).is_part_of(whole, reach) and identical(whole[throw], landing) {
+      @is_part_of(whole, reach)
+    }
+  }
+
   @landings[throw] = landing
-  @ended += 1
+  @has_ended[throw] = true
   @least = score(@landings[0], @landings[1], @landings[2], reach)
 }
 
+// In metres. This is further than any F32 can say.
+type Distance = F64 where 0.0 <= it <= 1e40
+
+fn distance(metres: F64) -> Distance { Distance.of(metres) else not_finite() }
+fn not_finite() -> never { panic("a step is only taken if its numbers are finite") }
+
 pub fn score(usual: Landing?, softer: Landing?, harder: Landing?, reach: Reach) -> Score {
+  claim result == score_of([usual, softer, harder], reach)
+
   (some(main), some(soft), some(hard)) = (usual, softer, harder) else return worst
-  miss = (2.0 * main.miss() + soft.miss() + hard.miss()) / 4.0
-  shortfall = max(reach - main.reach, 0.0)
-  millimetres = ((miss + shortfall / 2.0) * 1000.0).round()
-  millimetres.to_int(0, worst) else panic("a step is only taken if its numbers are finite")
+  miss = (2.0 * distance(main.miss()) + distance(soft.miss()) + distance(hard.miss())) / 4.0
+  shortfall = distance(max(reach - main.reach, 0.0))
+  ((miss + shortfall / 2.0) * 1000.0).round().to_int(0, worst) else not_finite()
+}
+
+// The score, for claims. It's the worst where `score` would panic, so that it always has a value.
+pub spec fn score_of(landings: Landings, reach: Reach) -> Score {
+  opaque
+
+  [some(main), some(soft), some(hard)] = landings else return worst
+  Faults.of(main, soft, hard, reach).weight()
+}
+
+// Each throw's miss, and the shortfall in reach.
+spec data Faults { main: F64, soft: F64, hard: F64, shortfall: F64 }
+
+spec fn Faults.of(main: Landing, soft: Landing, hard: Landing, reach: Reach) -> Faults {
+  Faults {
+    main: main.miss(),
+    soft: soft.miss(),
+    hard: hard.miss(),
+    shortfall: max(reach - main.reach, 0.0),
+  }
+}
+
+spec fn Faults.are_distances(self) -> Bool {
+  0.0 <= @main <= 1e40
+    and 0.0 <= @soft <= 1e40
+    and 0.0 <= @hard <= 1e40
+    and 0.0 <= @shortfall <= 1e40
+}
+
+spec fn Faults.miss(self) -> F64 { (2.0 * @main + @soft + @hard) / 4.0 }
+spec fn Faults.millimetres(self) -> F64 { (@miss() + @shortfall / 2.0) * 1000.0 }
+
+spec fn Faults.weight(self) -> Score {
+  if @are_distances() { @millimetres().round().to_int(0, worst) else worst } else { worst }
 }

@@ -21,8 +21,14 @@ test "a scorecard rises to the score, whichever flight ends first" {
   var card = Scorecard()
   for i, throw in order {
     card.record(throw, landings[throw], 15.0)
-    expect card.ended == i + 1 and card.least == expected[i]
+    expect card.ended() == i + 1 and card.least == expected[i]
   }
+}
+
+test "a flight that's recorded twice doesn't stand in for another" {
+  var card = Scorecard()
+  for _ in 0..3 { card.record(1, landed(0.0, 1.0), 15.0) }
+  expect card.ended() == 1 and card.least == 250
 }
 
 // A trial that was dropped on too high a bound might have won.
