@@ -10,7 +10,7 @@ import ./evolution {
 }
 import ./flight { Landing }
 import ./odds { Odds, Trust }
-import ./score { Reach, Score, Scorecard, ThrowIndex, flights_per_shape, worst }
+import ./score { Brief, Score, Scorecard, ThrowIndex, flights_per_shape, worst }
 import ./shape { Genome }
 
 // How many generations are under way at once.
@@ -22,21 +22,29 @@ const discount = 0.4
 // What a flight is worth while its trial's body is being worked out, since it would do that again.
 const worth_without_body = 0.4
 
-// Names a flight. `draft` tells it from the flights of trials that were bred on other guesses.
-pub data Ticket { generation: Size, place: Place, draft: Size, throw: ThrowIndex }
+// Names a flight. `genome` tells it from the flights of trials that were bred on other guesses.
+pub data Ticket { generation: Size, place: Place, genome: Genome, throw: ThrowIndex }
 
 // `body` is the genome's, if one was kept from an earlier flight.
-pub data Order { ticket: Ticket, genome: Genome, body: Body? }
+pub data Order { ticket: Ticket, body: Body? }
+
+pub spec fn Order.has_own_body(self, brief: Brief) -> Bool {
+  if @body is some(body) { identical(body, brief.body(@ticket.genome)) }
+}
 
 // A founder has no recipe. A trial's throws are launched in order.
 data Trial {
   recipe: Recipe?,
   genome: Genome,
   to_beat: Score = worst,
-  draft: Size = 0,
   launched: Size = 0,
   card: Scorecard = Scorecard(),
   body: Body? = none,
+}
+
+// All that it has kept came from its own genome.
+spec fn Trial.is_sound(self, brief: Brief) -> Bool {
+  if @body is some(body) { identical(body, brief.body(@genome)) }
 }
 
 fn Trial.has_lost(self) -> Bool { @card.least > @to_beat }
@@ -50,8 +58,8 @@ fn Trial.candidate(self) -> Candidate {
 
 // Starts again, unless it's the same trial as before.
 fn Trial.revise(edit self, genome: Genome, to_beat: Score) {
-  if genome == @genome and to_beat == @to_beat { return }
-  self = Trial { recipe: @recipe, genome, to_beat, draft: @draft + 1 }
+  if genome.is_exactly(@genome) and to_beat == @to_beat { return }
+  self = Trial { recipe: @recipe, genome, to_beat }
 }
 
 // `ranked` is of the trials' parents.
@@ -65,7 +73,7 @@ fn Generation.candidates(self) -> Population {
 
 // `window` has the generations that follow the lineage. Its first is never a guess.
 pub type Agenda {
-  reach: Reach,
+  pub readonly brief: Brief,
   pub readonly generations: Size,
   rng: Rng,
   left_to_draw: Size,
@@ -76,13 +84,16 @@ pub type Agenda {
   // The founders and each generation are either done, under way or still to come.
   claim @lineage.best_scores.size + @window.size + @left_to_draw == @generations + 1
   claim @left_to_draw == 0 or not @window.is_empty()
+  claim every generation in @window {
+    every trial in generation.trials { trial.is_sound(@brief) }
+  }
 
-pub fn Agenda.new(seed: Int, generations: Size, reach: Reach) -> Agenda {
+pub fn Agenda.new(brief: Brief, seed: Int, generations: Size) -> Agenda {
   var rng = random.new(seed)
   lineage = Lineage.founded(edit rng)
   trials = lineage.population.map(founder => Trial { recipe: none, genome: founder.genome })
   Agenda {
-    reach,
+    brief,
     generations,
     rng,
     left_to_draw: generations,
@@ -102,6 +113,8 @@ pub fn Agenda.outcome(self) -> Outcome? {
 // Takes the flight that's most worth a lane, if any is waiting. A flight is only of use if its
 // trial was bred from the right parents, and outlasts the flights that it has in the air.
 pub fn Agenda.take_order(edit self) -> Order? {
+  claim if result is some(order) { order.has_own_body(@brief) }
+
   var choice: (Size, Place)? = none, most_worth = F32(-1)
   var trust: Trust = [1.0; population_size], full_worth = F32(1)
   for ahead, generation in @window {
@@ -134,17 +147,19 @@ pub fn Agenda.take_order(edit self) -> Order? {
 }
 
 fn Agenda.launch(edit self, ahead: Size, place: Place) -> Order {
+  claim result.has_own_body(@brief)
+
   generation = @lineage.best_scores.size + ahead
   edit trial = @window[ahead].trials[place]
-  ticket = Ticket { generation, place, draft: trial.draft, throw: trial.launched }
+  ticket = Ticket { generation, place, genome: trial.genome, throw: trial.launched }
   trial.launched += 1
-  Order { ticket, genome: trial.genome, body: trial.body }
+  Order { ticket, body: trial.body }
 }
 
-// Whether a flight still matters. Once it doesn't, it never will again.
+// Whether a flight still matters.
 pub fn Agenda.wants(self, ticket: Ticket) -> Bool {
   ticket.generation >= @lineage.best_scores.size
-    and @trial(ticket).draft == ticket.draft
+    and @trial(ticket).genome.is_exactly(ticket.genome)
     and @trial(ticket).is_open()
 }
 
@@ -154,14 +169,18 @@ fn Agenda.trial(self, ticket: Ticket) -> edit Trial {
 
 // Saves the trial's other flights from working out its body again.
 pub fn Agenda.keep_body(edit self, ticket: Ticket, body: Body) {
+  proved require identical(body, @brief.body(ticket.genome))
+
   if @wants(ticket) and @trial(ticket).body is none { @trial(ticket).body = body }
 }
 
 pub fn Agenda.report(edit self, ticket: Ticket, landing: Landing?) {
+  proved require identical(landing, @brief.landing(ticket.genome, ticket.throw))
+
   if not @wants(ticket) { return }
 
   edit trial = @trial(ticket)
-  trial.card.record(ticket.throw, landing, @reach)
+  trial.card.record(ticket.throw, landing, @brief.reach)
   if trial.has_won() { @breed() }
 
   while not @window.is_empty() and not @window[0].trials.any(first => first.is_open()) {

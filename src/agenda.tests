@@ -1,4 +1,5 @@
 import ./plain_search
+import ./samples { usual_brief }
 
 // These stand in for flights, and take no time. In a bowl, most trials are close to their parents.
 // On terraces many scores tie, in a fog some flights never end, and on a flat every trial wins.
@@ -25,15 +26,15 @@ fn Field.score(self, genome: Genome) -> Score {
 // Works through an agenda with many flights in the air, which land in a random order. A flight
 // that's no longer wanted may or may not be reported. Returns the outcome, and how many were flown.
 fn Field.search(self, seed: Int, generations: Size, lanes: Int) -> (Outcome?, Int) {
-  var agenda = Agenda(seed, generations, 15.0), rng = random.new(lanes)
+  var agenda = Agenda(usual_brief, seed, generations), rng = random.new(lanes)
   var flying = List<Order>(), flown = 0
   loop {
     while flying.size < lanes { flying.push(agenda.take_order() else break) }
     if flying.is_empty() { return (agenda.outcome(), flown) }
 
-    Order { ticket, genome, .. } = flying.swap_remove(rng.below(flying.size))
+    ticket = flying.swap_remove(rng.below(flying.size)).ticket
     if agenda.wants(ticket) or rng.chance(0.5) {
-      agenda.report(ticket, @landing(genome, ticket.throw))
+      agenda.report(ticket, @landing(ticket.genome, ticket.throw))
     }
 
     flown += 1
@@ -92,4 +93,4 @@ expect Field.bowl.outcome(1, 3) != Field.bowl.outcome(2, 3)
 // Every score may tie.
 expect Field.flat.outcome(1, 2).best_scores == [1000, 1000, 1000]
 
-expect Agenda(1, 0, 15.0).outcome() is none
+expect Agenda(usual_brief, 1, 0).outcome() is none

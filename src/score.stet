@@ -21,13 +21,43 @@ pub data Brief { throw: Throw, plywood: Plywood, reach: Reach }
 
 pub fn Brief.shape(self, genome: Genome) -> Shape { Shape(genome, @plywood, @throw.hand) }
 
+pub fn Brief.body(self, genome: Genome) -> Body { Body(@shape(genome)) }
+
+// Unlike `==`, this tells 0 from -0.
+pub fn Brief.is_exactly(self, other: Brief) -> Bool {
+  claim result == identical(self, other)
+
+  @throw.hand == other.throw.hand and @bits() == other.bits()
+}
+
+fn Brief.bits(self) -> [u64; 7] {
+  Throw { speed, spin, tilt, aim, .. } = @throw
+  Plywood { thickness, density } = @plywood
+  [
+    speed.bits(),
+    spin.bits(),
+    tilt.bits(),
+    aim.bits(),
+    thickness.bits(),
+    density.bits(),
+    @reach.bits(),
+  ]
+}
+
 pub const flights_per_shape = 3
 
 // One of a brief's `throws`.
 pub type ThrowIndex = Int where 0 <= it < flights_per_shape
 
 pub fn Brief.throws(self) -> [Throw; flights_per_shape] {
+  claim never panics
+
   [@throw, @throw.varied(0.95, -3.0), @throw.varied(1.05, 3.0)]
+}
+
+// Where a genome's own shape comes down with one of the throws, when it's flown alone.
+pub spec fn Brief.landing(self, genome: Genome, throw: ThrowIndex) -> Landing? {
+  flight.fly(@body(genome), @throws()[throw])
 }
 
 // The score from the plain version's flights.

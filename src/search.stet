@@ -3,9 +3,8 @@
 import parallel
 import ./agenda { Agenda, Order, Ticket }
 import ./batch { Batch }
-import ./body { Body }
 import ./evolution { Outcome }
-import ./rows { lane_count }
+import ./rows { Lane, lane_count }
 import ./score { Brief }
 
 // The agenda has too few flights to keep any more busy.
@@ -21,12 +20,12 @@ pub fn run(brief: Brief, seed: Int, generations: Size, cores: Int) -> Outcome {
   crew_count = min(cores, most_crews)
   office = parallel.work_through(
     Office {
-      agenda: Agenda(seed, generations, brief.reach),
-      crews: List.filled(crew_count, Crew {}),
+      agenda: Agenda(brief, seed, generations),
+      crews: List.filled(crew_count, Crew { brief }),
     },
     at_once: crew_count,
     next: office => office.send_out(),
-    run: crew => crew.after_shift(brief),
+    run: crew => crew.after_shift(),
     finish: (office, crew) => office.check_in(crew),
   )
 
@@ -38,26 +37,45 @@ pub fn run(brief: Brief, seed: Int, generations: Size, cores: Int) -> Outcome {
 
 // A batch, and the flight that's in each of its lanes. A crew goes out with orders to launch, and
 // brings them back with their bodies filled in.
-data Crew {
+type Crew {
+  brief: Brief,
   batch: Box<Batch> = Box.of(Batch()),  // It's too large to move about.
   tickets: [Ticket?; lane_count] = [none; lane_count],
   orders: List<Order?> = List.filled(lane_count, none),
 }
-
-fn Crew.after_shift(take self, brief: Brief) -> Crew {
-  for k in 0..lane_count {
-    edit order = @orders[k] else continue
-    body = order.body else Body(brief.shape(order.genome))
-    @batch.launch(k, body, brief.throws()[order.ticket.throw])
-    order.body = body
+  // Each lane will land just where its ticket's genome and throw would alone.
+  claim every k in 0..lane_count {
+    if @tickets[k] is some(ticket) {
+      identical(@batch.fate(k), @brief.landing(ticket.genome, ticket.throw))
+    }
   }
 
+  claim every slot in @orders {
+    if slot is some(order) { order.has_own_body(@brief) }
+  }
+
+fn Crew.after_shift(take self) -> Crew {
+  for k in 0..lane_count { @launch(k) }
   @batch.advance(tries_per_shift)
   self
 }
 
+// Carries out a lane's order, if it has one.
+fn Crew.launch(edit self, k: Lane) {
+  edit order = @orders[k] else return
+  body = order.body else @brief.body(order.ticket.genome)
+  @batch.launch(k, body, @brief.throws()[order.ticket.throw])
+  @tickets[k] = order.ticket
+  order.body = body
+}
+
+fn Crew.has_work(self) -> Bool {
+  @tickets.any(ticket => ticket is not none) or @orders.any(order => order is not none)
+}
+
 // All that the cores share. `crews` has those that are between shifts.
-data Office { agenda: Agenda, crews: List<Crew> }
+type Office { agenda: Agenda, crews: List<Crew> }
+  claim every crew in @crews { identical(crew.brief, @agenda.brief) }
 
 // Fills a crew's lanes, and returns it unless it has nothing to fly. The latest to check in is
 // tried first, so that it stays on its core.
@@ -68,18 +86,18 @@ fn Office.send_out(edit self) -> Crew? {
       if crew.tickets[k] is some(ticket) and @agenda.wants(ticket) { continue }
 
       crew.tickets[k] = none
-      order = @agenda.take_order() else continue
-      crew.tickets[k] = order.ticket
-      crew.orders[k] = order
+      crew.orders[k] = @agenda.take_order()
     }
 
-    if crew.tickets.any(ticket => ticket is not none) { return @crews.swap_remove(i) }
+    if crew.has_work() { return @crews.swap_remove(i) }
   }
 
   none
 }
 
 fn Office.check_in(edit self, take crew: Crew) {
+  if not crew.brief.is_exactly(@agenda.brief) { panic("only the crews that went out come back") }
+
   for k in 0..lane_count {
     if crew.orders[k] is some(order) {
       if order.body is some(body) { @agenda.keep_body(order.ticket, body) }

@@ -17,14 +17,14 @@ test "crews may be out at once, and check in in any order" (asked: Brief, seed: 
 
   // A throw at the ground is soon over.
   brief = Brief { ..asked, throw: Throw { ..asked.throw, aim: -80.0 } }
-  crews = List.filled(2 + Int(spare % 4), Crew {})
-  var office = Office { agenda: Agenda(seed, 2, brief.reach), crews }
+  crews = List.filled(2 + Int(spare % 4), Crew { brief })
+  var office = Office { agenda: Agenda(brief, seed, 2), crews }
   var out = List<Crew>(), rng = random.new(seed)
   loop {
     while office.send_out() is some(crew) { out.push(crew) }
     if out.is_empty() { break }
 
-    office.check_in(out.swap_remove(rng.below(out.size)).after_shift(brief))
+    office.check_in(out.swap_remove(rng.below(out.size)).after_shift())
   }
 
   expect office.agenda.outcome() == plain_outcome(brief, seed, 2)

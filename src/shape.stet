@@ -43,6 +43,17 @@ pub data Genome { shares: [Share; gene_count] }
 
 pub fn Genome.value(self, gene: Gene) -> F64 { mix(gene.low, gene.high, @shares[Int(gene)]) }
 
+// Unlike `==`, this tells 0 from -0, so that the two are sure to give the same bits in any formula.
+pub fn Genome.is_exactly(self, other: Genome) -> Bool {
+  claim result == identical(self, other)
+
+  for i in 0..gene_count {
+    if @shares[i].bits() != other.shares[i].bits() { return false }
+  }
+
+  true
+}
+
 // A line across an arm, and the section there. `forward` is a unit vector toward the leading edge.
 pub data Rib { middle: Point, forward: Point, section: Section }
 
