@@ -36,15 +36,22 @@ pub spec fn Order.has_own_body(self, brief: Brief) -> Bool {
 data Trial {
   recipe: Recipe?,
   genome: Genome,
-  to_beat: Score = worst,
-  launched: Size = 0,
-  card: Scorecard = Scorecard(),
-  body: Body? = none,
+  to_beat: Score,
+  launched: Size,
+  card: Scorecard,
+  body: Body?,
+}
+
+fn Trial.new(recipe: Recipe?, genome: Genome, to_beat: Score = worst) -> Trial {
+  claim every brief: Brief { result.is_sound(brief) }
+
+  Trial { recipe, genome, to_beat, launched: 0, card: Scorecard(), body: none }
 }
 
 // All that it has kept came from its own genome.
 spec fn Trial.is_sound(self, brief: Brief) -> Bool {
-  if @body is some(body) { identical(body, brief.body(@genome)) }
+  @card.is_part_of(brief.landings(@genome), brief.reach)
+    and if @body is some(body) { identical(body, brief.body(@genome)) }
 }
 
 fn Trial.has_lost(self) -> Bool { @card.least > @to_beat }
@@ -56,16 +63,79 @@ fn Trial.candidate(self) -> Candidate {
   Candidate { genome: @genome, score: if @has_won() { @card.least } else { worst } }
 }
 
+// Closing a trial early changes nothing: it has won just if its own score would have.
+proof fn verdict_is_fair(trial: Trial, brief: Brief) {
+  require trial.is_sound(brief), not trial.is_open()
+  claim trial.has_won() == (brief.own_score(trial.genome) <= trial.to_beat)
+  claim if trial.has_won() { trial.card.least == brief.own_score(trial.genome) }
+
+  score.never_overstates(trial.card, brief.landings(trial.genome), brief.reach)
+}
+
 // Starts again, unless it's the same trial as before.
 fn Trial.revise(edit self, genome: Genome, to_beat: Score) {
+  claim identical(@genome, genome) and @to_beat == to_beat and identical(@recipe, old @recipe)
+  claim every brief: Brief {
+    if (old self).is_sound(brief) { @is_sound(brief) }
+  }
+
   if genome.is_exactly(@genome) and to_beat == @to_beat { return }
-  self = Trial { recipe: @recipe, genome, to_beat }
+  self = Trial(@recipe, genome, to_beat)
 }
 
 // `ranked` is of the trials' parents.
 data Generation { trials: List<Trial>, ranked: Ranking } where trials.size == population_size
 
+spec fn Generation.is_sound(self, brief: Brief) -> Bool {
+  every trial in @trials { trial.is_sound(brief) }
+}
+
+spec fn Generation.is_bred_from(self, parents: Population) -> Bool {
+  every place, trial in @trials { trial.to_beat == parents[place].score }
+}
+
+// Its trials have yet to be bred, and start as copies of `parents`.
+fn Generation.drawn(edit rng: Rng, parents: Population) -> Generation {
+  claim every brief: Brief { result.is_sound(brief) }
+
+  var trials = List<Trial>()
+  for parent in parents {
+    invariant every brief: Brief {
+      every trial in trials { trial.is_sound(brief) }
+    }
+
+    trials.push(Trial(Recipe.drawn(edit rng), parent.genome))
+  }
+
+  Generation { trials, ranked: evolution.places }
+}
+
+// Breeds its trials again. One that comes out the same keeps its flights.
+fn Generation.breed(edit self, parents: Population) {
+  claim @is_bred_from(parents)
+  claim every brief: Brief {
+    if (old self).is_sound(brief) { @is_sound(brief) }
+  }
+
+  @ranked = evolution.ranking(parents)
+  for place, edit trial in @trials {
+    invariant every brief: Brief {
+      if (old self).is_sound(brief) { @is_sound(brief) }
+    }
+
+    genome = if trial.recipe is some(recipe) {
+      recipe.trial(place, parents, @ranked)
+    } else {
+      parents[place].genome
+    }
+
+    trial.revise(genome, parents[place].score)
+  }
+}
+
 fn Generation.candidates(self) -> Population {
+  claim every place, trial in @trials { identical(result[place], trial.candidate()) }
+
   var candidates = [@trials[0].candidate(); population_size]
   for place in 1..population_size { candidates[place] = @trials[place].candidate() }
   candidates
@@ -84,14 +154,19 @@ pub type Agenda {
   // The founders and each generation are either done, under way or still to come.
   claim @lineage.best_scores.size + @window.size + @left_to_draw == @generations + 1
   claim @left_to_draw == 0 or not @window.is_empty()
-  claim every generation in @window {
-    every trial in generation.trials { trial.is_sound(@brief) }
+  claim every generation in @window { generation.is_sound(@brief) }
+  claim if @window.size > 0 { @window[0].is_bred_from(@lineage.population) }
+
+  // Once the founders have been flown, each survivor has its own score.
+  claim every survivor in @lineage.population {
+    survivor.score
+      == if @lineage.best_scores.is_empty() { worst } else { @brief.own_score(survivor.genome) }
   }
 
 pub fn Agenda.new(brief: Brief, seed: Int, generations: Size) -> Agenda {
   var rng = random.new(seed)
   lineage = Lineage.founded(edit rng)
-  trials = lineage.population.map(founder => Trial { recipe: none, genome: founder.genome })
+  trials = lineage.population.map(founder => Trial(none, founder.genome))
   Agenda {
     brief,
     generations,
@@ -106,6 +181,9 @@ pub fn Agenda.new(brief: Brief, seed: Int, generations: Size) -> Agenda {
 // This is none until the search is over.
 pub fn Agenda.outcome(self) -> Outcome? {
   claim if result is some(outcome) { outcome.is_steady(@generations) }
+  claim if result is some(outcome) {
+    outcome.winner.score == @brief.own_score(outcome.winner.genome)
+  }
 
   if @window.is_empty() { @lineage.outcome() } else { none }
 }
@@ -181,44 +259,70 @@ pub fn Agenda.report(edit self, ticket: Ticket, landing: Landing?) {
 
   edit trial = @trial(ticket)
   trial.card.record(ticket.throw, landing, @brief.reach)
-  if trial.has_won() { @breed() }
+  if trial.has_won() { breed(edit @window, @lineage.population) }
 
   while not @window.is_empty() and not @window[0].trials.any(first => first.is_open()) {
     @close_generation()
-    @breed()
   }
 }
 
-// Moves the window's first generation into the lineage, and fills the window with trials that have
-// yet to be bred.
+// Moves the window's first generation into the lineage, and fills the window with new trials.
 fn Agenda.close_generation(edit self) {
+  proved require @window.size > 0 and every trial in @window[0].trials { not trial.is_open() }
+
+  // Each trial replaces its parent just if it would have, had all of its flights been flown.
+  claim every place, trial in (old @window)[0].trials {
+    identical(
+      @lineage.population[place],
+      if @brief.own_score(trial.genome) <= (old @lineage.population)[place].score {
+        Candidate { genome: trial.genome, score: @brief.own_score(trial.genome) }
+      } else {
+        (old @lineage.population)[place]
+      },
+    )
+  }
+
   closed = @window.remove(0)
+  prove every trial in closed.trials {
+    trial.has_won() == (@brief.own_score(trial.genome) <= trial.to_beat)
+      and if trial.has_won() { trial.card.least == @brief.own_score(trial.genome) }
+  } by {
+    verdict_is_fair(trial, @brief)
+  }
+
   @lineage.select(closed.candidates())
   for trial in closed.trials {
     if trial.recipe is not none { @odds.learn(trial.card.ended() - Int(trial.has_lost())) }
   }
 
   while @window.size < window_size and @left_to_draw > 0 {
-    trials = @lineage.population.map(parent => Trial {
-      recipe: Recipe.drawn(edit @rng),
-      genome: parent.genome,
-    })
+    invariant every generation in @window { generation.is_sound(@brief) }
 
-    @window.push(Generation { trials, ranked: evolution.places })
+    @window.push(Generation.drawn(edit @rng, @lineage.population))
     @left_to_draw -= 1
   }
+
+  breed(edit @window, @lineage.population)
 }
 
 // Breeds each generation from the survivors of the one before, as far as they're known.
-fn Agenda.breed(edit self) {
-  var parents = @lineage.population
-  for edit generation in @window {
-    generation.ranked = evolution.ranking(parents)
-    for place, edit trial in generation.trials {
-      recipe = trial.recipe else continue
-      trial.revise(recipe.trial(place, parents, generation.ranked), parents[place].score)
+fn breed(edit window: [Generation], survivors: Population) {
+  claim if window.size > 0 { window[0].is_bred_from(survivors) }
+  claim every brief: Brief {
+    every i, generation in old window {
+      if generation.is_sound(brief) { window[i].is_sound(brief) }
+    }
+  }
+
+  var parents = survivors
+  for ahead, edit generation in window {
+    invariant if ahead == 0 {
+      identical(parents, survivors)
+    } else {
+      window[0].is_bred_from(survivors)
     }
 
+    generation.breed(parents)
     parents = evolution.survivors(parents, generation.candidates())
   }
 }

@@ -45,12 +45,16 @@ pub type Lineage { pub readonly population: Population, pub readonly best_scores
 
 // Random founders have the worst score until they've been flown, as the first generation's trials.
 pub fn Lineage.founded(edit rng: Rng) -> Lineage {
+  claim result.best_scores.is_empty()
+    and every founder in result.population { founder.score == worst }
+
   var population = [Candidate { genome: random_genome(edit rng), score: worst }; population_size]
   for place in 1..population_size { population[place].genome = random_genome(edit rng) }
   Lineage { population, best_scores: [] }
 }
 
 pub fn Lineage.select(edit self, trials: Population) {
+  claim identical(@population, survivors(old @population, trials))
   claim best(@population).score <= best(old @population).score
   claim @best_scores == old @best_scores + [best(@population).score]
 
@@ -73,7 +77,9 @@ fn best(population: Population) -> Candidate {
 
 // Each trial replaces its parent, unless it's worse.
 pub fn survivors(parents: Population, trials: Population) -> Population {
-  claim every i, kept in result { identical(kept, parents[i]) or identical(kept, trials[i]) }
+  claim every i, kept in result {
+    identical(kept, if trials[i].score <= parents[i].score { trials[i] } else { parents[i] })
+  }
 
   // The better of the two is never thrown away.
   claim every i, kept in result {

@@ -60,6 +60,17 @@ pub spec fn Brief.landing(self, genome: Genome, throw: ThrowIndex) -> Landing? {
   flight.fly(@body(genome), @throws()[throw])
 }
 
+pub spec fn Brief.landings(self, genome: Genome) -> Landings {
+  opaque
+
+  claim every throw in 0..flights_per_shape { identical(result[throw], @landing(genome, throw)) }
+
+  [@landing(genome, 0), @landing(genome, 1), @landing(genome, 2)]
+}
+
+// What a genome's shape scores when all of its flights are flown, each alone.
+pub spec fn Brief.own_score(self, genome: Genome) -> Score { score_of(@landings(genome), @reach) }
+
 // The score from the plain version's flights.
 pub fn Brief.score_alone(self, shape: Shape) -> Score {
   body = Body(shape)
@@ -86,6 +97,8 @@ pub fn Scorecard.ended(self) -> Size {
 
 // Whether the flights that have ended are among these.
 pub spec fn Scorecard.is_part_of(self, whole: Landings, reach: Reach) -> Bool {
+  opaque
+
   @least == score_of(@landings, reach) and every throw in 0..flights_per_shape {
     identical(@landings[throw], if @has_ended[throw] { whole[throw] } else { some(flawless) })
   }

@@ -16,6 +16,7 @@ const tries_per_shift = 128
 pub fn run(brief: Brief, seed: Int, generations: Size, cores: Int) -> Outcome {
   require cores > 0
   claim result.is_steady(generations)
+  claim result.winner.score == brief.own_score(result.winner.genome)
 
   crew_count = min(cores, most_crews)
   office = parallel.work_through(
@@ -30,7 +31,9 @@ pub fn run(brief: Brief, seed: Int, generations: Size, cores: Int) -> Outcome {
   )
 
   // A proof can't follow `work_through`, and only knows the claims of the types that it passes on.
-  if office.agenda.generations != generations { panic("it returns the agenda that it was given") }
+  if not office.agenda.brief.is_exactly(brief) or office.agenda.generations != generations {
+    panic("it returns the agenda that it was given")
+  }
 
   office.agenda.outcome() else panic("an open trial has a flight to launch, or one in the air")
 }
