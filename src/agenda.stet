@@ -6,9 +6,10 @@
 import random { Rng }
 import ./body { Body }
 import ./evolution {
-  Candidate, Lineage, Outcome, Place, Population, Ranking, Recipe, population_size,
+  Candidate, Draw, Founders, Lineage, Outcome, Place, Population, Ranking, Recipe, population_size,
 }
 import ./flight { Landing }
+import ./model
 import ./odds { Odds, Trust }
 import ./score { Brief, Score, Scorecard, ThrowIndex, flights_per_shape, worst }
 import ./shape { Genome }
@@ -91,28 +92,35 @@ spec fn Generation.is_sound(self, brief: Brief) -> Bool {
 }
 
 spec fn Generation.is_bred_from(self, parents: Population) -> Bool {
-  every place, trial in @trials { trial.to_beat == parents[place].score }
+  every place, trial in @trials {
+    trial.to_beat == parents[place].score
+      and identical(trial.genome, model.trial(trial.recipe, place, parents))
+  }
+}
+
+// Whether it has the recipes that a seed gives this generation.
+spec fn Generation.is_drawn(self, seed: Int, generation: Int) -> Bool {
+  every place, trial in @trials {
+    identical(trial.recipe, model.recipe(seed, generation, place))
+  }
+}
+
+spec fn Generation.has_recipes_of(self, other: Generation) -> Bool {
+  every place, trial in @trials { identical(trial.recipe, other.trials[place].recipe) }
 }
 
 // Its trials have yet to be bred, and start as copies of `parents`.
-fn Generation.drawn(edit rng: Rng, parents: Population) -> Generation {
+fn Generation.new(recipes: [Recipe; population_size], parents: Population) -> Generation {
   claim every brief: Brief { result.is_sound(brief) }
+  claim every place, trial in result.trials { identical(trial.recipe, some(recipes[place])) }
 
-  var trials = List<Trial>()
-  for parent in parents {
-    invariant every brief: Brief {
-      every trial in trials { trial.is_sound(brief) }
-    }
-
-    trials.push(Trial(Recipe.drawn(edit rng), parent.genome))
-  }
-
+  trials = List.filled_by(population_size, place => Trial(recipes[place], parents[place].genome))
   Generation { trials, ranked: evolution.places }
 }
 
 // Breeds its trials again. One that comes out the same keeps its flights.
 fn Generation.breed(edit self, parents: Population) {
-  claim @is_bred_from(parents)
+  claim @is_bred_from(parents) and @has_recipes_of(old self)
   claim every brief: Brief {
     if (old self).is_sound(brief) { @is_sound(brief) }
   }
@@ -144,6 +152,7 @@ fn Generation.candidates(self) -> Population {
 // `window` has the generations that follow the lineage. Its first is never a guess.
 pub type Agenda {
   pub readonly brief: Brief,
+  pub readonly seed: Int,
   pub readonly generations: Size,
   rng: Rng,
   left_to_draw: Size,
@@ -157,6 +166,17 @@ pub type Agenda {
   claim every generation in @window { generation.is_sound(@brief) }
   claim if @window.size > 0 { @window[0].is_bred_from(@lineage.population) }
 
+  // All that it has done and drawn is what the plain search would have.
+  claim identical(
+    some(@lineage.population),
+    model.survivors(@brief, @seed, @lineage.best_scores.size),
+  )
+  claim model.are_best_scores(@lineage.best_scores, @brief, @seed)
+  claim every ahead, generation in @window {
+    generation.is_drawn(@seed, @lineage.best_scores.size + ahead)
+  }
+  claim identical(some(@rng), model.rng_after(@seed, @generations - @left_to_draw))
+
   // Once the founders have been flown, each survivor has its own score.
   claim every survivor in @lineage.population {
     survivor.score
@@ -164,15 +184,15 @@ pub type Agenda {
   }
 
 pub fn Agenda.new(brief: Brief, seed: Int, generations: Size) -> Agenda {
-  var rng = random.new(seed)
-  lineage = Lineage.founded(edit rng)
-  trials = lineage.population.map(founder => Trial(none, founder.genome))
+  Founders { population, rng } = Founders(seed)
+  trials = population.map(founder => Trial(none, founder.genome))
   Agenda {
     brief,
+    seed,
     generations,
     rng,
     left_to_draw: generations,
-    lineage,
+    lineage: Lineage(population),
     window: [Generation { trials, ranked: evolution.places }],
     odds: Odds(),
   }
@@ -181,6 +201,7 @@ pub fn Agenda.new(brief: Brief, seed: Int, generations: Size) -> Agenda {
 // This is none until the search is over.
 pub fn Agenda.outcome(self) -> Outcome? {
   claim if result is some(outcome) { outcome.is_steady(@generations) }
+  claim if result is some(outcome) { model.is_outcome(outcome, @brief, @seed, @generations) }
   claim if result is some(outcome) {
     outcome.winner.score == @brief.own_score(outcome.winner.genome)
   }
@@ -291,14 +312,32 @@ fn Agenda.close_generation(edit self) {
   }
 
   @lineage.select(closed.candidates())
+  prove identical(
+    @lineage.population,
+    model.next_population(@brief, @seed, old @lineage.best_scores.size, old @lineage.population),
+  )
+  prove identical(
+    some(@lineage.population),
+    model.survivors(@brief, @seed, @lineage.best_scores.size),
+  )
+  prove model.are_best_scores(@lineage.best_scores, @brief, @seed)
+
   for trial in closed.trials {
     if trial.recipe is not none { @odds.learn(trial.card.ended() - Int(trial.has_lost())) }
   }
 
   while @window.size < window_size and @left_to_draw > 0 {
     invariant every generation in @window { generation.is_sound(@brief) }
+    invariant every ahead, generation in @window {
+      generation.is_drawn(@seed, @lineage.best_scores.size + ahead)
+    }
 
-    @window.push(Generation.drawn(edit @rng, @lineage.population))
+    invariant identical(some(@rng), model.rng_after(@seed, @generations - @left_to_draw))
+    invariant @lineage.best_scores.size + @window.size + @left_to_draw == @generations + 1
+
+    Draw { recipes, rng } = Draw(@rng)
+    @window.push(Generation(recipes, @lineage.population))
+    @rng = rng
     @left_to_draw -= 1
   }
 
@@ -308,6 +347,7 @@ fn Agenda.close_generation(edit self) {
 // Breeds each generation from the survivors of the one before, as far as they're known.
 fn breed(edit window: [Generation], survivors: Population) {
   claim if window.size > 0 { window[0].is_bred_from(survivors) }
+  claim every i, generation in window { generation.has_recipes_of((old window)[i]) }
   claim every brief: Brief {
     every i, generation in old window {
       if generation.is_sound(brief) { window[i].is_sound(brief) }

@@ -43,14 +43,21 @@ pub type Lineage { pub readonly population: Population, pub readonly best_scores
   claim never_worsens(@best_scores)
   claim if @best_scores.last() is some(last) { last == best(@population).score }
 
-// Random founders have the worst score until they've been flown, as the first generation's trials.
-pub fn Lineage.founded(edit rng: Rng) -> Lineage {
-  claim result.best_scores.is_empty()
-    and every founder in result.population { founder.score == worst }
+// A seed's first population, and the random numbers that are left for breeding it.
+pub data Founders { population: Population, rng: Rng }
 
+// They have the worst score until they've been flown, as the first generation's trials.
+pub fn Founders.new(seed: Int) -> Founders {
+  claim every founder in result.population { founder.score == worst }
+
+  var rng = random.new(seed)
   var population = [Candidate { genome: random_genome(edit rng), score: worst }; population_size]
   for place in 1..population_size { population[place].genome = random_genome(edit rng) }
-  Lineage { population, best_scores: [] }
+  Founders { population, rng }
+}
+
+pub fn Lineage.new(founders: Population) -> Lineage {
+  Lineage { population: founders, best_scores: [] }
 }
 
 pub fn Lineage.select(edit self, trials: Population) {
@@ -68,7 +75,7 @@ pub fn Lineage.outcome(self) -> Outcome {
   Outcome { winner: best(@population), best_scores: @best_scores }
 }
 
-fn best(population: Population) -> Candidate {
+pub fn best(population: Population) -> Candidate {
   claim any candidate in population { identical(candidate, result) }
   claim every candidate in population { result.score <= candidate.score }
 
@@ -114,11 +121,21 @@ pub data Recipe {
   leader_rank: Place,
   a: Place,
   b: Place,
-  weight: F64,
+  weight: Share,
   is_crossed: [Bool; gene_count],
 }
 
-pub fn Recipe.drawn(edit rng: Rng) -> Recipe {
+// A generation's recipes, and the random numbers that are left for the next.
+pub data Draw { recipes: [Recipe; population_size], rng: Rng }
+
+pub fn Draw.new(from: Rng) -> Draw {
+  var rng = from
+  var recipes = [Recipe.drawn(edit rng); population_size]
+  for place in 1..population_size { recipes[place] = Recipe.drawn(edit rng) }
+  Draw { recipes, rng }
+}
+
+fn Recipe.drawn(edit rng: Rng) -> Recipe {
   leader_rank = rng.below(leader_count)
   pair = rng.sample(places, 2)
   weight = 0.4 + 0.5 * rng.float()
@@ -134,6 +151,8 @@ pub fn Recipe.drawn(edit rng: Rng) -> Recipe {
 // Moves the parent at `place` toward the leader, and along the difference between a and b. The
 // scheme is known as current-to-pbest/1/bin.
 pub fn Recipe.trial(self, place: Place, population: Population, ranked: Ranking) -> Genome {
+  claim never panics
+
   leader = population[ranked[@leader_rank]].genome
   (a, b) = (population[@a].genome, population[@b].genome)
   var child = population[place].genome

@@ -4,6 +4,7 @@ import parallel
 import ./agenda { Agenda, Order, Ticket }
 import ./batch { Batch }
 import ./evolution { Outcome }
+import ./model
 import ./rows { Lane, lane_count }
 import ./score { Brief }
 
@@ -15,6 +16,7 @@ const tries_per_shift = 128
 
 pub fn run(brief: Brief, seed: Int, generations: Size, cores: Int) -> Outcome {
   require cores > 0
+  claim model.is_outcome(result, brief, seed, generations)
   claim result.is_steady(generations)
   claim result.winner.score == brief.own_score(result.winner.genome)
 
@@ -31,7 +33,8 @@ pub fn run(brief: Brief, seed: Int, generations: Size, cores: Int) -> Outcome {
   )
 
   // A proof can't follow `work_through`, and only knows the claims of the types that it passes on.
-  if not office.agenda.brief.is_exactly(brief) or office.agenda.generations != generations {
+  if not office.agenda.brief.is_exactly(brief)
+      or (office.agenda.seed, office.agenda.generations) != (seed, generations) {
     panic("it returns the agenda that it was given")
   }
 
