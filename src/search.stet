@@ -45,12 +45,12 @@ pub fn run(brief: Brief, seed: Int, generations: Size, cores: Int) -> Outcome {
 // brings them back with their bodies filled in.
 type Crew {
   brief: Brief,
-  batch: Box<Batch> = Box.of(Batch()),  // It's too large to move about.
-  tickets: [Ticket?; lane_count] = [none; lane_count],
+  batch: Box<Batch> = Box.of(Batch()),  // These are too large to move about.
+  tickets: List<Ticket?> = List.filled(lane_count, none),
   orders: List<Order?> = List.filled(lane_count, none),
 }
   // Each lane will land just where its ticket's genome and throw would alone.
-  claim every k in 0..lane_count {
+  claim @tickets.size == lane_count and every k in 0..lane_count {
     if @tickets[k] is some(ticket) {
       identical(@batch.fate(k), @brief.landing(ticket.genome, ticket.throw))
     }
