@@ -1,5 +1,5 @@
 // The search written plainly, as a model for the real one. It takes a generation at a time, and has
-// `judge` score every trial in full.
+// `judge` score every trial in full. Only tests and scripts use it.
 import random { Rng }
 import ./evolution { Candidate, Outcome }
 import ./score { Score }
