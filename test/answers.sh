@@ -1,23 +1,25 @@
 #!/bin/sh
-# The same options always give the same answer, on any number of cores. Each number is a checksum
-# of all that's printed and saved, from a build that flew every flight, a generation at a time.
+# The same options always give the same answer, on any number of cores. The numbers are checksums of
+# what's printed and of the PDF, kept apart so that a change to one leaves the other pinned. The
+# first column is from a build that flew every flight, a generation at a time.
 set -e
 
-while read -r expected options; do
+while read -r printed saved options; do
   for cores in 1 3 8; do
     STET_CORES=$cores "$PROGRAM" answer.pdf $options > answer.txt
-    sum=$(cat answer.txt answer.pdf | cksum)
-    [ "${sum% *}" = "$expected" ] || { echo "a different answer on $cores cores: $options"; exit 1; }
+    text_sum=$(cksum < answer.txt) pdf_sum=$(cksum < answer.pdf)
+    [ "${text_sum% *}" = "$printed" ] || { echo "other text on $cores cores: $options"; exit 1; }
+    [ "${pdf_sum% *}" = "$saved" ] || { echo "another PDF on $cores cores: $options"; exit 1; }
   done
 done <<END
-3358979160 --seed 1
-3077195518 --generations 0
-2779181464 --generations 1 --seed -5 --paper letter
-4211033717 --generations 400 --speed 19 --spin 11 --tilt 28 --hand left --thickness 7 --reach 25
-1168893858 --generations 150 --speed 0 --spin 0 --reach 0
-171595345 --generations 150 --aim -90 --speed 100
-1745457569 --generations 10 --spin 0 --reach 1000
-1084936211 --generations 10 --speed 12 --thickness 25 --density 1500
-1758909402 --generations 2 --speed 100 --spin 50 --aim 90 --tilt -90 --thickness 2 --density 100
-2848729973 --generations 2 --speed 100 --spin 50 --aim 60 --tilt 90 --thickness 25 --density 1500
+1284599636 1589760925 --seed 1
+439336638 3739791394 --generations 0
+2791499677 4115099075 --generations 1 --seed -5 --paper letter
+2375022265 1206080354 --generations 400 --speed 19 --spin 11 --tilt 28 --hand left --thickness 7 --reach 25
+2134520979 656973356 --generations 150 --speed 0 --spin 0 --reach 0
+2573998010 2064636017 --generations 150 --aim -90 --speed 100
+1708059162 1438810557 --generations 10 --spin 0 --reach 1000
+3170537498 2244163227 --generations 10 --speed 12 --thickness 25 --density 1500
+2977898930 3696608912 --generations 2 --speed 100 --spin 50 --aim 90 --tilt -90 --thickness 2 --density 100
+3511284592 1471302780 --generations 2 --speed 100 --spin 50 --aim 60 --tilt 90 --thickness 25 --density 1500
 END
