@@ -87,8 +87,7 @@ fn draw_mark(edit page: Page, at: Point, label: Str, label_offset: Point) {
 
 fn draw_tiling(edit page: Page, room: Bounds, design: Design, paper: Paper) {
   tiling = Tiling(design.shape, paper)
-  last = tiling.window(tiling.rows - 1, tiling.columns - 1)
-  view = View { subject: Bounds.around([tiling.corner, last.low, last.high]), room }
+  view = View { subject: tiling.whole(), room }
   page.shade(view.all_on_page(design.shape.outline()))
   page.outline(view.all_on_page(design.shape.outline()), :heavy)
   for row in 0..tiling.rows {

@@ -7,8 +7,17 @@ pub data Bounds { low: Point, high: Point }
 pub fn Bounds.around(points: [Point]) -> Bounds {
   require points.size > 0
 
+  // If any point isn't a number, then neither are the bounds.
+  claim if result.holds(result.low) {
+    every point in points { result.holds(point) }
+  }
+
   var low = points[0], high = points[0]
-  for point in points {
+  for i, point in points {
+    invariant if (Bounds { low, high }).holds(low) {
+      every j in 0..i { Bounds { low, high }.holds(points[j]) }
+    }
+
     low = vec2(min(low.x, point.x), min(low.y, point.y))
     high = vec2(max(high.x, point.x), max(high.y, point.y))
   }
@@ -16,7 +25,17 @@ pub fn Bounds.around(points: [Point]) -> Bounds {
   Bounds { low, high }
 }
 
+pub fn Bounds.holds(self, point: Point) -> Bool {
+  @low.x <= point.x <= @high.x and @low.y <= point.y <= @high.y
+}
+
 pub fn Bounds.extent(self) -> Point { @high - @low }
+
+// This allows for rounding, which is far finer than a printer.
+pub spec fn Bounds.has_size(self, size: Point) -> Bool {
+  (@extent().x - size.x).abs() <= 1e-6 and (@extent().y - size.y).abs() <= 1e-6
+}
+
 pub fn Bounds.middle(self) -> Point { (@low + @high) / 2.0 }
 
 pub fn Bounds.corners(self) -> [Point; 4] {

@@ -1,4 +1,6 @@
 // Draws a design at full size, across as many pages as it needs. Lengths are in millimetres.
+part proofs/templates
+
 import vectors { vec2 }
 import ./body { Mass }
 import ./bounds { Bounds }
@@ -25,43 +27,113 @@ const clearance = 3.0
 // A grid of frames that covers a shape. `corner` is its top left, in the shape's coordinates.
 pub data Tiling { corner: Point, tile: Point, rows: Int, columns: Int }
 
+// The genes' ranges keep every shape well inside this.
+const bench = Bounds { low: vec2(-1000.0, -1000.0), high: vec2(1000.0, 1000.0) }
+
 pub fn Tiling.new(shape: Shape, paper: Paper) -> Tiling {
-  bounds = Bounds.around(shape.outline()).padded(clearance)
-  tile = paper.frame().extent()
-  (rows, columns) = ((bounds.extent().y / tile.y).ceil(), (bounds.extent().x / tile.x).ceil())
-  corner = bounds.middle() + vec2(-columns * tile.x, rows * tile.y) / 2.0
-  Tiling { corner, tile, rows: Int(rows), columns: Int(columns) }
+  claim result.fits(paper)
+  claim every point in shape.outline() { result.whole().holds(point) }
+
+  bounds = Bounds.around(shape.outline())
+  if not (bench.holds(bounds.low) and bench.holds(bounds.high) and bounds.holds(bounds.low)) {
+    panic("a shape fits on the bench")
+  }
+
+  Tiling.over(bounds, paper)
 }
 
-// The part of the shape that one page shows. Rows are counted from the top.
+fn Tiling.over(subject: Bounds, paper: Paper) -> Tiling {
+  proved require bench.holds(subject.low), bench.holds(subject.high), subject.holds(subject.low)
+  claim result.fits(paper)
+  claim result.whole().holds(subject.low) and result.whole().holds(subject.high)
+
+  bounds = subject.padded(clearance)
+  tile = paper.frame().extent()
+  prove 100.0 <= tile.x <= 300.0 and 100.0 <= tile.y <= 300.0
+  (rows, columns) =
+    (tiles_across(bounds.extent().y, tile.y), tiles_across(bounds.extent().x, tile.x))
+  corner = bounds.middle() + vec2(-F64(columns) * tile.x, F64(rows) * tile.y) / 2.0
+  prove corner.x.abs() <= 1e4 and corner.y.abs() <= 1e4
+  tiling = Tiling { corner, tile, rows, columns }
+  proof windows_fit(tiling, paper)
+  prove tiling.whole().low.x <= subject.low.x
+  prove tiling.whole().low.y <= subject.low.y
+  prove subject.high.x <= tiling.whole().high.x
+  prove subject.high.y <= tiling.whole().high.y
+  tiling
+}
+
+// The limits are those of a shape on the bench, and of a page's frame.
+fn tiles_across(length: F64, tile: F64) -> Int {
+  proved require 1.0 <= length <= 2010.0, 100.0 <= tile <= 300.0
+  claim 1 <= result <= 22 and F64(result) * tile >= length - 1e-6
+
+  Int((length / tile).ceil())
+}
+
+// The top left of a window. Rows are counted from the top.
+fn Tiling.corner_of(self, row: Int, column: Int) -> Point {
+  @corner + vec2(F64(column) * @tile.x, -F64(row) * @tile.y)
+}
+
+// The part of the shape that one page shows.
 pub fn Tiling.window(self, row: Int, column: Int) -> Bounds {
-  low = @corner + vec2(F64(column) * @tile.x, -F64(row + 1) * @tile.y)
-  Bounds { low, high: low + @tile }
+  Bounds { low: @corner_of(row + 1, column), high: @corner_of(row, column + 1) }
+}
+
+// What the pages show once they're taped together.
+pub fn Tiling.whole(self) -> Bounds {
+  Bounds { low: @corner_of(@rows, 0), high: @corner_of(0, @columns) }
+}
+
+// Each window is the size of a page's frame, so the frame cuts nothing off it.
+pub spec fn Tiling.fits(self, paper: Paper) -> Bool {
+  1 <= @rows <= 22 and 1 <= @columns <= 22 and every row in 0..@rows {
+    every column in 0..@columns { @window(row, column).has_size(paper.frame().extent()) }
+  }
+}
+
+// There's no gap between the windows.
+pub proof fn some_window_shows(tiling: Tiling, paper: Paper, point: Point) {
+  require tiling.fits(paper), tiling.whole().holds(point)
+  claim any row in 0..tiling.rows {
+    any column in 0..tiling.columns { tiling.window(row, column).holds(point) }
+  }
+
+  spec row = row_of(tiling, point, tiling.rows)
+  spec column = column_of(tiling, point, tiling.columns)
+  prove tiling.window(row, column).holds(point)
 }
 
 // A grid runs on from page to page, to line them up by.
 const grid_spacing = 25.0
 
 pub fn pages(design: Design, paper: Paper) -> List<Page> {
-  tiling = Tiling(design.shape, paper)
-  frame = paper.frame()
-  var tiles = List<Page>()
-  for row in 0..tiling.rows {
-    for column in 0..tiling.columns {
-      window = tiling.window(row, column)
-      shift = frame.low - window.low
-      var drawing = Page()
-      for line in window.grid(grid_spacing) { drawing.line(line.map(end => end + shift), :faint) }
-      draw_shape(edit drawing, design.shape, shift)
-
-      name = "Row {row + 1} of {tiling.rows}, column {column + 1} of {tiling.columns}"
-      var page = framed_page(design, frame, name)
-      page.show_through(frame, drawing)
-      tiles.push(page)
-    }
+  // There's a page for every window.
+  spec grid = Tiling(design.shape, paper)
+  claim result.size == grid.rows * grid.columns
+  claim every i, page in result {
+    identical(page, tile_page(design, paper, grid, i / grid.columns, i % grid.columns))
   }
 
-  tiles
+  tiling = Tiling(design.shape, paper)
+  List.filled_by(
+    tiling.rows * tiling.columns,
+    i => tile_page(design, paper, tiling, i / tiling.columns, i % tiling.columns),
+  )
+}
+
+fn tile_page(design: Design, paper: Paper, tiling: Tiling, row: Int, column: Int) -> Page {
+  (frame, window) = (paper.frame(), tiling.window(row, column))
+  shift = frame.low - window.low
+  var drawing = Page()
+  for line in window.grid(grid_spacing) { drawing.line(line.map(end => end + shift), :faint) }
+  draw_shape(edit drawing, design.shape, shift)
+
+  name = "Row {row + 1} of {tiling.rows}, column {column + 1} of {tiling.columns}"
+  var page = framed_page(design, frame, name)
+  page.show_through(frame, drawing)
+  page
 }
 
 fn framed_page(design: Design, frame: Bounds, name: Str) -> Page {
