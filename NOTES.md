@@ -26,4 +26,5 @@
   is refused with exit code 2.
 - A flight that hasn't landed after 50,000 tried steps gives its shape the worst score. If the
   winner's own flight is one of those, or the PDF can't be saved, the exit code is 1.
+- The numbers that were asked for are used in full, and shown to three decimal places at most.
 - The PDF replaces any file of the same name. The same options always give the same PDF.

@@ -69,7 +69,7 @@ fn draw_path(edit page: Page, room: Bounds, path: [Waypoint], project: fn(Waypoi
 
   for line in view.subject.grid(spacing) { page.line(view.all_on_page(line), :faint) }
   page.outline(view.all_on_page(view.subject.corners()), :fine)
-  page.write(view.on_page(view.subject.low) - vec2(0.0, 4.0), :small, "Each square is {spacing} m.")
+  page.write(view.on_page(view.subject.low) - vec2(0.0, 6.5), :small, "Each square is {spacing} m.")
   page.line(view.all_on_page(points), :heavy)
 
   for at in plot.milestones(path) {

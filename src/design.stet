@@ -43,22 +43,26 @@ pub fn Design.verdict(self) -> Text {
   "In simulation it landed {miss.to_fixed(1)} m from the thrower.{warning}"
 }
 
+// A number that was asked for. With all of its digits, a line could run off the paper.
+pub fn shown(option: F64) -> F64 { option.round_to(3) }
+
 // A few lines on what was asked for, and how it flew.
 pub fn Design.summary(self) -> List<Text> {
   (throw, plywood) = (@brief.throw, @shape.plywood)
   grams = Mass(@shape).kilograms * 1000.0
   height = @path.map(at => at.position.z).max() else panic("a path starts at the hand")
   var lines: List<Text> = [
-    "Throw: {throw.hand.name}-handed, {throw.speed} m/s, {throw.spin} turns a second, "
-      + "tilted {throw.tilt} degrees, aimed {throw.aim} degrees up.",
-    "Wood: {plywood.thickness} mm plywood at {plywood.density} kg/m3, "
+    "Throw: {throw.hand.name}-handed, {shown(throw.speed)} m/s, "
+      + "{shown(throw.spin)} turns a second, "
+      + "tilted {shown(throw.tilt)} degrees, aimed {shown(throw.aim)} degrees up.",
+    "Wood: {shown(plywood.thickness)} mm plywood at {shown(plywood.density)} kg/m3, "
       + "which weighs {grams.to_fixed(0)} g once it's carved.",
     "Flight: {@landing.time.to_fixed(1)} s in still air, "
       + "{@landing.reach.to_fixed(1)} m out and {height.to_fixed(1)} m up.",
   ]
 
   if F64(@landing.reach).round_to(1) < @brief.reach {
-    lines.push("That's short of the {@brief.reach} m reach that was asked for.")
+    lines.push("That's short of the {shown(@brief.reach)} m reach that was asked for.")
   }
 
   lines

@@ -21,3 +21,9 @@ test "the summary says if it didn't fly as far out as was asked" {
   modest = Design.flown(Brief { ..usual_brief, reach: 13.0 }, middling) else panic("it lands")
   expect modest.summary() == design.summary()[..3]
 }
+
+test "the summary rounds what was asked for to three places" {
+  throw = Throw { ..usual_throw, speed: 22.352000000000004, spin: 9.87654, tilt: -1e-19 }
+  design = Design.flown(Brief { ..usual_brief, throw }, middling) else panic("it lands")
+  expect design.summary()[0].contains("22.352 m/s, 9.877 turns a second, tilted 0 degrees")
+}

@@ -4,7 +4,7 @@ part proofs/templates
 import vectors { vec2 }
 import ./body { Mass }
 import ./bounds { Bounds }
-import ./design { Design }
+import ./design { Design, shown }
 import ./pdf { Page }
 import ./shape { Arm, Point, Shape }
 
@@ -138,7 +138,8 @@ fn tile_page(design: Design, paper: Paper, tiling: Tiling, row: Int, column: Int
 
 fn framed_page(design: Design, frame: Bounds, name: Str) -> Page {
   var page = Page()
-  about = "{design.brief.throw.hand.name}-handed, {design.shape.plywood.thickness} mm plywood"
+  about =
+    "{design.brief.throw.hand.name}-handed, {shown(design.shape.plywood.thickness)} mm plywood"
   page.write(vec2(margin, frame.high.y + 8.0), :strong, "{name}: top face, {about}")
   page.write(vec2(margin, frame.high.y + 3.0), :body, design.verdict())
   page.outline(frame.corners(), :fine)

@@ -21,7 +21,7 @@ fn taped_together(tiles: [Printed], pen: Pen) -> List<Point> {
   var found = Map<Int, Point>(), count = 0
   for tile in tiles {
     frame = tile.window else panic("a tile has a window")
-    heading = tile.texts[0].words().filter_map(word => word.to_float())
+    heading = tile.texts()[0].words().filter_map(word => word.to_float())
     corner = vec2(heading[1] * frame.extent().x, -heading[0] * frame.extent().y)
     points = tile.lines(pen).flat_map(line => line)
     count = points.size
@@ -76,8 +76,8 @@ test "each page has the landing, a frame to trim along, and a true ruler" (
   landing = fly(Body(design.shape), throw) else panic("it lands")
   miss = F64(landing.x).hypot(landing.y)
   for tile in printed(design, paper) {
-    expect tile.texts[1].contains("landed {miss.to_fixed(1)} m from the thrower")
-    expect tile.texts[1].contains("BAD MISS") == (miss > 5.0)
+    expect tile.texts()[1].contains("landed {miss.to_fixed(1)} m from the thrower")
+    expect tile.texts()[1].contains("BAD MISS") == (miss > 5.0)
 
     [frame, ruler, ..] = tile.lines(:fine) else panic("a page has a frame and a ruler")
     window = tile.window else panic("a tile has a window")
