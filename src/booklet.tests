@@ -1,7 +1,9 @@
-import ./read_pdf { Printed, read_pages }
-import ./samples { any_genome, usual_brief }
+import ./body { Body }
+import ./motion { Vector }
+import ./read_pdf { Printed, Stroke, read_pages }
+import ./samples { any_genome, middling, usual_brief }
 import ./score { Brief }
-import ./shape { Plywood }
+import ./shape { Hand, Plywood }
 import ./throw { Throw }
 
 fn printed(design: Design, paper: Paper) -> List<Printed> {
@@ -66,6 +68,84 @@ test "the X of a flight that's drawn very small stays clear of the scale below i
   }
 
   expect_legible(Design.flown(brief, any_genome(333)) else panic("it lands"), :letter)
+}
+
+// What one of the first page's maps shows, in metres to the right of and above its mark T. They're
+// measured as a reader would, by the squares of its grid. `slack` is 0.02 mm of paper.
+data Chart { path: List<Point>, marks: List<(Text, Point)>, slack: F64 }
+
+// A map's strokes are its grid, its frame, and then its path and marks. Its words follow a heading.
+fn read_chart(page: Printed, index: Int, heading: Str) -> Chart {
+  groups = page.strokes.chunks_by(stroke => stroke.pen)
+  (grid, heavy) = (groups[3 * index], groups[3 * index + 2])
+  first = page.labels.find_where(label => label.text.starts_with(heading)) else panic("a heading")
+  [caption, ..] = page.labels[first + 1..] else panic("a caption")
+  per_metre = square_side(grid) / caption.text.words().filter_map(word => word.to_float())[0]
+
+  var marks = List<(Text, Point)>()
+  for i, label in page.labels[first + 2..] {
+    if not is_mark(label.text) { break }
+
+    place = Bounds.around(heavy[i + 1].points).middle()
+    expect (label.at - place).length() < 4.0
+    marks.push((label.text, place))
+  }
+
+  (_, thrower) = marks.first_where(mark => mark.0 == "T") else panic("the thrower is marked")
+  Chart {
+    path: heavy[0].points.map(point => (point - thrower) / per_metre),
+    marks: marks.map(((name, place)) => (name, (place - thrower) / per_metre)),
+    slack: 0.02 / per_metre,
+  }
+}
+
+fn square_side(grid: [Stroke]) -> F64 {
+  directions = grid.chunks_by(line => line.points[0].x == line.points[1].x)
+  lines = directions.max_by(parallel => parallel.size) else panic("a grid has lines")
+  (lines[lines.size - 1].points[0] - lines[0].points[0]).length() / F64(lines.size - 1)
+}
+
+fn position_at(path: [Waypoint], time: F32) -> Vector {
+  i = path.find_where(at => at.time > time) else panic("it's still in the air")
+  (from, to) = (path[i - 1], path[i])
+  from.position + (to.position - from.position) * ((time - from.time) / (to.time - from.time))
+}
+
+// `seen` gives how far right of and above the hand a position is, from where the map is viewed.
+fn Chart.expect_flight(self, design: Design, seen: fn(Vector) -> Point) {
+  body = Body(design.shape)
+  flown = flight.path(body, design.brief.throw)
+  expect @path.size == flown.size
+  for i, at in flown { expect (@path[i] - seen(at.position)).length() < @slack }
+
+  landing = flight.fly(body, design.brief.throw) else panic("it lands")
+  expect @marks.count(mark => mark.0 == "X") == 1
+  expect landing.time <= 0.5 or @marks.size > 2
+  for (name, place) in @marks {
+    position = match name {
+      "T" => flown[0].position
+      "X" => Vector { x: landing.x, y: landing.y, z: 0.0 }
+      else => position_at(flown, name.trim_suffix(" s").to_f32() else panic("a time"))
+    }
+
+    expect (place - seen(position)).length() < @slack
+  }
+}
+
+// The world's x is ahead of the thrower, and its y is to their left.
+fn expect_maps(design: Design, paper: Paper) {
+  page = printed(design, paper)[0]
+  read_chart(page, 0, "From above").expect_flight(design, at => vec2(-F64(at.y), F64(at.x)))
+  read_chart(page, 1, "From behind").expect_flight(design, at => vec2(-F64(at.y), F64(at.z) - 1.8))
+}
+
+test "the maps show a returning flight to scale, for either hand" {
+  brief = Brief { ..usual_brief, throw: Throw { ..usual_brief.throw, hand: each(Hand.all) } }
+  expect_maps(Design.flown(brief, middling) else panic("it lands"), each(Paper.all))
+}
+
+test "the maps show any flight to scale" (seed: Int, brief: Brief, paper: Paper) {
+  expect_maps(Design.flown(brief, any_genome(seed)) else panic("it lands"), paper)
 }
 
 test "the sections are the flown ones, at full size" (seed: Int) {
