@@ -12,8 +12,9 @@ a PDF with full-size carving templates that tile across A4 or Letter pages.
 
 Print the PDF at actual size. Its first page shows the flight, and its second says how to carve, with
 full-size sections. On the templates, the heavy line is the saw cut, the shaded bands are the bevels
-on top, and a dotted line is the limit of the bevel under a leading edge. Every page says how far
-from you the shape landed in simulation.
+on top, and a dotted line is the limit of the bevel under a leading edge. The numbers give that
+bevel's depth, in millimetres. Take care over them, since a twentieth of a millimetre can move the
+simulated landing by half a metre. Every page says how far from you the shape landed in simulation.
 
 ## How it works
 - **Shapes** have 13 genes, for the elbow, the arms' lengths, widths and curl, and the bevels.

@@ -103,6 +103,7 @@ fn carving_page(design: Design, paper: Paper) -> Page {
     "2. Trim the templates to their frames, and tape them edge to edge so that the grid lines meet.",
     "3. Lay them face up on flat plywood, prick the bevel lines through, and saw along the heavy line.",
     "4. Copy the dotted lines to the underside. Bevel the underside from them out to the leading edges.",
+    "    Each number is its depth at the edge. Blend evenly between them, and keep the last one to the tip.",
     "5. On top, bevel each shaded band from its dashed line, until {edge_thickness} mm is left at the edge.",
     "6. Sand off the splinters. Throw it in an empty field, with its top face toward your head.",
     "The simulation is a rough one, so a real boomerang may fly well outside the predicted path.",
@@ -117,7 +118,7 @@ fn carving_page(design: Design, paper: Paper) -> Page {
   page.write(
     place(paper, 0.0, 65.0),
     :body,
-    "Bevels are given as width x depth. Blend them evenly from one section to the next.",
+    "Bevels are given as width x depth. Between the sections, follow the templates' lines and numbers.",
   )
   for column, arm in design.shape.arms {
     for row, station in stations {

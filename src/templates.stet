@@ -6,7 +6,7 @@ import ./body { Mass }
 import ./bounds { Bounds }
 import ./design { Design, shown }
 import ./pdf { Page }
-import ./shape { Arm, Point, Shape }
+import ./shape { Arm, Point, Rib, Shape }
 
 pub table Paper | size: Point {
   a4            | vec2(210.0, 297.0)
@@ -145,6 +145,7 @@ fn framed_page(design: Design, frame: Bounds, name: Str) -> Page {
   page.outline(frame.corners(), :fine)
 
   key = "Heavy line: saw here. Shaded: bevel the top face. Dotted: bevel the underside to here."
+    + " Numbers: how many mm deep at the edge."
   page.write(vec2(margin, margin + 7.0), :small, key)
   page.line([vec2(margin, margin), vec2(margin + 100.0, margin)], :fine)
   for millimetres in 0..=100 by 10 {
@@ -164,6 +165,7 @@ pub const stations = [8, 26, 40]
 fn draw_shape(edit page: Page, shape: Shape, shift: Point) {
   for i, arm in shape.arms {
     draw_bevels(edit page, arm, shift)
+    draw_depths(edit page, arm, shift)
     draw_labels(edit page, arm, arm_names[i], shift)
   }
 
@@ -186,14 +188,31 @@ fn draw_bevels(edit page: Page, arm: Arm, shift: Point) {
   page.line(arm.ribs.map(rib => rib.at(rib.section.undercut.width) + shift), :dotted)
 }
 
+// The underside's bevel deepens along a curve, which the sections are too far apart to show. It has
+// reached its full depth by the second of them, on even the shortest arm.
+fn draw_depths(edit page: Page, arm: Arm, shift: Point) {
+  for i in 0..=stations[1] by 2 {
+    rib = arm.ribs[i]
+    end = rib.at(0.4 * rib.section.chord) + shift
+    page.line([rib.leading() + shift, end], :fine)
+
+    (along, up) = upright(rib)
+    page.write(end - along * 2.7 + up * 0.8, :small, rib.section.undercut.depth.to_fixed(2), along)
+  }
+}
+
+// The directions for words that run along a rib, whichever way keeps them upright.
+fn upright(rib: Rib) -> (Point, Point) {
+  along = if rib.forward.x < 0.0 { -rib.forward } else { rib.forward }
+  (along, vec2(-along.y, along.x))
+}
+
 fn draw_labels(edit page: Page, arm: Arm, name: Str, shift: Point) {
   for i, station in stations {
     rib = arm.ribs[station]
     page.line([rib.leading() + shift, rib.trailing() + shift], :fine)
 
-    // These run along the station's line, whichever way keeps them upright.
-    along = if rib.forward.x < 0.0 { -rib.forward } else { rib.forward }
-    up = vec2(-along.y, along.x)
+    (along, up) = upright(rib)
     start = rib.middle + shift - along * (rib.section.chord / 2.0 - 1.5)
     pointer = if rib.forward.x < 0.0 { "< leading edge" } else { "leading edge >" }
     page.write(start + up * 1.2, :strong, "{name}{i + 1}", along)

@@ -2,9 +2,9 @@ import ./flight { fly }
 import ./body { Body }
 import ./pdf { Pen }
 import ./read_pdf { Printed, read_pages }
-import ./samples { any_genome, usual_brief, usual_throw }
+import ./samples { any_genome, birch, middling, usual_brief, usual_throw }
 import ./score { Brief }
-import ./shape { Hand }
+import ./shape { Gene, Genome, Hand, Plywood }
 import ./throw { Throw }
 
 fn any_design(seed: Int, throw: Throw) -> Design {
@@ -64,6 +64,85 @@ test "the taped pages show the flown outline and bevels, to a hundredth of a mil
   expect drawn.size == flown.size
   for i, point in drawn {
     expect ((point - drawn[0]) - (flown[i] - flown[0])).length() < 0.01
+  }
+}
+
+// Every tile has the whole drawing, behind its window. This is what to take from a place on the
+// first to get the shape's own coordinates.
+fn offset(tile: Printed, shape: Shape) -> Point { tile.lines(:heavy)[0][0] - shape.outline()[0] }
+
+// The depth that's written at the end of a line from a rib's leading edge, if there is one.
+fn depth_marked(tile: Printed, shift: Point, rib: Rib) -> F64? {
+  line = try tile.lines(:fine).first_where(line => {
+    (line[0] - shift - rib.leading()).length() < 0.01
+      and (line[1] - line[0]).length() < rib.section.chord / 2.0
+  })
+
+  drawn = tile.labels.filter(label => label.is_clipped)
+  label = try drawn.min_by(label => (label.at - line[1]).length())
+  label.text.to_float()
+}
+
+// The shape that a woodworker gets by blending evenly between the numbers, keeping the last one to
+// the tip, and then bevelling the top until a millimetre is left.
+fn carved(design: Design) -> Shape {
+  tile = printed(design, :a4)[0]
+  shift = offset(tile, design.shape)
+  var shape = copy design.shape
+  for edit arm in shape.arms {
+    marks = List.filled_by(arm.ribs.size, i => depth_marked(tile, shift, arm.ribs[i]))
+    for i, edit rib in arm.ribs {
+      from =
+        marks[..i + 1].find_last_where(mark => mark is not none) else panic("the elbow has one")
+      to = marks[i..].find_where(mark => mark is not none).map(ahead => i + ahead) else from
+      (some(near), some(far)) = (marks[from], marks[to]) else panic("both are marked")
+      depth = if from == to { near } else { near + (far - near) * F64(i - from) / F64(to - from) }
+      rib.section.undercut.depth = depth
+      rib.section.nose.depth = rib.section.thickness - depth - 1.0
+    }
+  }
+
+  shape
+}
+
+// The numbers are rounded to a hundredth of a millimetre, and the curve bows a little between them.
+fn expect_true_depths(genome: Genome, plywood: Plywood, hand: Hand) {
+  brief = Brief { ..usual_brief, plywood, throw: Throw { ..usual_throw, hand } }
+  design = Design.flown(brief, genome) else panic("it lands")
+  slack = 0.005 + plywood.thickness / 100.0
+  for a, arm in carved(design).arms {
+    for i, rib in arm.ribs {
+      flown = design.shape.arms[a].ribs[i].section
+      expect rib.section.undercut.depth.is_near(flown.undercut.depth, slack)
+      expect rib.section.nose.depth.is_near(flown.nose.depth, slack)
+    }
+  }
+}
+
+test "carving to the numbers gives the flown depths" (seed: Int, plywood: Plywood, hand: Hand) {
+  expect_true_depths(any_genome(seed), plywood, hand)
+}
+
+test "it does for the deepest undercuts, on the shortest and longest arms" {
+  var genome = middling
+  for gene in [Gene.undercut_a, :undercut_b, :length_a] { genome.shares[Int(gene)] = 1.0 }
+  genome.shares[Int(Gene.length_b)] = 0.0
+  expect_true_depths(genome, Plywood { ..birch, thickness: each(2.0, 6.0, 25.0) }, :right)
+}
+
+test "a boomerang that's carved to the numbers lands where the flown one did" {
+  design = Design.flown(usual_brief, middling) else panic("it lands")
+  landing = fly(Body(carved(design)), usual_throw) else panic("it lands")
+  expect (landing.x - design.landing.x).hypot(landing.y - design.landing.y) < 0.02
+}
+
+test "the words on the drawing stay clear of each other" (seed: Int, plywood: Plywood, hand: Hand) {
+  brief = Brief { ..usual_brief, plywood, throw: Throw { ..usual_throw, hand } }
+  design = Design.flown(brief, any_genome(seed)) else panic("it lands")
+  labels = printed(design, :a4)[0].labels.filter(label => label.is_clipped)
+  for i, label in labels {
+    expect labels[..i].filter(other => label.overlaps(other)).map(other => (label.text, other.text))
+      == []
   }
 }
 
