@@ -49,7 +49,12 @@ fn is_beyond(points: [Point], corners: [Point]) -> Bool {
 }
 
 // Lengths are in millimetres on the paper. `window` is what the page clips its drawing to.
-pub data Printed { strokes: List<Stroke> = [], labels: List<Label> = [], window: Bounds? = none }
+pub data Printed {
+  strokes: List<Stroke> = [],
+  shades: List<List<Point>> = [],
+  labels: List<Label> = [],
+  window: Bounds? = none,
+}
 
 pub fn Printed.texts(self) -> List<Text> { @labels.map(label => label.text) }
 
@@ -83,6 +88,8 @@ fn read_page(drawing: Str) -> Printed {
       points.push(vec2(numbers[0], numbers[1]) * unit)
     } else if line == "S" {
       page.strokes.push(Stroke { pen: pen else panic("a known pen"), points })
+    } else if line == "f" {
+      page.shades.push(points)
     } else if line.ends_with(" re W n") {
       low = vec2(numbers[0], numbers[1]) * unit
       page.window = Bounds { low, high: low + vec2(numbers[2], numbers[3]) * unit }

@@ -71,6 +71,56 @@ test "the taped pages show the flown outline and bevels, to a hundredth of a mil
 // first to get the shape's own coordinates.
 fn offset(tile: Printed, shape: Shape) -> Point { tile.lines(:heavy)[0][0] - shape.outline()[0] }
 
+fn is_drawn_at(drawn: [Point], shift: Point, points: [Point]) -> Bool {
+  drawn.size == points.size
+    and List
+      .filled_by(points.size, i => (drawn[i] - shift - points[i]).length())
+      .all(gap => gap < 0.01)
+}
+
+test "the shading is the top bevels, from the edges to the dashed lines" (seed: Int, hand: Hand) {
+  design = any_design(seed, Throw { ..usual_throw, hand })
+  tile = printed(design, :a4)[0]
+  expect tile.shades.size == 4
+  for a, arm in design.shape.arms {
+    edges = [arm.ribs.map(rib => rib.leading()), arm.ribs.map(rib => rib.trailing())]
+    for k, edge in edges {
+      shade = tile.shades[2 * a + k]
+      expect is_drawn_at(shade[..edge.size], offset(tile, design.shape), edge)
+      expect shade[edge.size..] == tile.lines(:dashed)[2 * a + k].reversed()
+    }
+  }
+}
+
+// A boomerang that's carved with its edges swapped is one for the other hand.
+test "each section's line has its name, and an arrow to the edge that leads for this hand" (
+  seed: Int,
+  hand: Hand,
+) {
+  design = any_design(seed, Throw { ..usual_throw, hand })
+  tile = printed(design, :a4)[0]
+  shift = offset(tile, design.shape)
+  expect tile.texts()[0].contains("top face, {hand.name}-handed, 6 mm plywood")
+  for i, name in ["A1", "A2", "A3", "B1", "B2", "B3"] {
+    rib = design.shape.arms[i / 3].ribs[stations[i % 3]]
+    expect tile.lines(:fine).any(line => is_drawn_at(line, shift, [rib.leading(), rib.trailing()]))
+
+    at = tile.texts().find(name) else panic("it's named")
+    for label in tile.labels[at..at + 2] {
+      from_middle = label.at - shift - rib.middle
+      expect from_middle.length() < rib.section.chord / 2.0
+        and from_middle.cross(rib.forward).abs() < 4.0
+    }
+
+    // Seen from the top, a right-handed boomerang leads anticlockwise around its elbow.
+    arrow = tile.labels[at + 1]
+    expect ["leading edge >", "< leading edge"].has(arrow.text)
+    pointing = if arrow.text.ends_with(">") { arrow.along } else { -arrow.along }
+    expect (pointing - rib.forward).length() < 0.002
+    expect (rib.middle.cross(pointing) > 0.0) == (hand == :right)
+  }
+}
+
 // The depth that's written at the end of a line from a rib's leading edge, if there is one.
 fn depth_marked(tile: Printed, shift: Point, rib: Rib) -> F64? {
   line = try tile.lines(:fine).first_where(line => {
@@ -136,13 +186,45 @@ test "a boomerang that's carved to the numbers lands where the flown one did" {
   expect (landing.x - design.landing.x).hypot(landing.y - design.landing.y) < 0.02
 }
 
-test "the words on the drawing stay clear of each other" (seed: Int, plywood: Plywood, hand: Hand) {
+test "the drawing's words are all on the pages, and clear of each other" (
+  seed: Int,
+  plywood: Plywood,
+  hand: Hand,
+  paper: Paper,
+) {
   brief = Brief { ..usual_brief, plywood, throw: Throw { ..usual_throw, hand } }
   design = Design.flown(brief, any_genome(seed)) else panic("it lands")
-  labels = printed(design, :a4)[0].labels.filter(label => label.is_clipped)
+  tile = printed(design, paper)[0]
+  (shift, whole) = (offset(tile, design.shape), Tiling(design.shape, paper).whole())
+  labels = tile.labels.filter(label => label.is_clipped)
   for i, label in labels {
+    expect label.corners().all(corner => whole.holds(corner - shift))
     expect labels[..i].filter(other => label.overlaps(other)).map(other => (label.text, other.text))
       == []
+  }
+}
+
+// The other tests read the first tile alone, or only some pens.
+test "every tile has the same drawing and grid, moved by whole frames" (seed: Int, paper: Paper) {
+  design = any_design(seed, usual_throw)
+  tiles = printed(design, paper)
+  first = offset(tiles[0], design.shape)
+  for tile in tiles {
+    shift = offset(tile, design.shape)
+    expect tile.labels.size == tiles[0].labels.size
+    for i, label in tile.labels {
+      if not label.is_clipped { continue }
+
+      expect label.text == tiles[0].labels[i].text
+      expect is_drawn_at([label.at], shift, [tiles[0].labels[i].at - first])
+    }
+
+    expect tile.lines(:faint).size > 10
+    for line in tile.lines(:faint) {
+      squares = (line[0] - shift) / 25.0
+      across = if line[0].x == line[1].x { squares.x } else { squares.y }
+      expect across.is_near(across.round(), 0.001)
+    }
   }
 }
 
