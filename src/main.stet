@@ -58,6 +58,13 @@ fn search_report(outcome: Outcome) -> Text {
 }
 
 fn main() -> u8 {
+  // What's drawn is the search's winner, flown with the throw that it was bred for.
+  claim before booklet.pages(drawn, _) {
+    any search.run(asked, _, _, _) returned found {
+      identical(drawn.brief, asked) and identical(drawn.shape, asked.shape(found.winner.genome))
+    }
+  }
+
   options = cli.read<Options>("boomerang") catch e { return cli.report(e) }
   brief = options.brief()
   outcome = search.run(brief, options.seed, options.generations, cores.count())
