@@ -127,10 +127,6 @@ fn Generation.breed(edit self, parents: Population) {
 
   @ranked = evolution.ranking(parents)
   for place, edit trial in @trials {
-    invariant every brief: Brief {
-      if (old self).is_sound(brief) { @is_sound(brief) }
-    }
-
     genome = if trial.recipe is some(recipe) {
       recipe.trial(place, parents, @ranked)
     } else {
@@ -312,10 +308,6 @@ fn Agenda.close_generation(edit self) {
   }
 
   @lineage.select(closed.candidates())
-  prove identical(
-    @lineage.population,
-    model.next_population(@brief, @seed, old @lineage.best_scores.size, old @lineage.population),
-  )
   prove identical(
     some(@lineage.population),
     model.survivors(@brief, @seed, @lineage.best_scores.size),

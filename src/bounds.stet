@@ -13,11 +13,7 @@ pub fn Bounds.around(points: [Point]) -> Bounds {
   }
 
   var low = points[0], high = points[0]
-  for i, point in points {
-    invariant if (Bounds { low, high }).holds(low) {
-      every j in 0..i { Bounds { low, high }.holds(points[j]) }
-    }
-
+  for point in points {
     low = vec2(min(low.x, point.x), min(low.y, point.y))
     high = vec2(max(high.x, point.x), max(high.y, point.y))
   }

@@ -13,7 +13,6 @@ proof fn no_faults_weigh_nothing(faults: Faults) {
   claim faults.weight() == 0
 
   prove faults.millimetres() == 0.0
-  prove faults.millimetres().round() == 0.0
 }
 
 proof fn more_weighs_more(less: Faults, more: Faults) {

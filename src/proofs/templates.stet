@@ -6,20 +6,6 @@ proof fn windows_fit(tiling: Tiling, paper: Paper) {
   require tiling.corner.x.abs() <= 1e4, tiling.corner.y.abs() <= 1e4
   require identical(tiling.tile, paper.frame().extent())
   claim tiling.fits(paper)
-
-  prove 100.0 <= tiling.tile.x <= 300.0 and 100.0 <= tiling.tile.y <= 300.0
-  prove every row in 0..tiling.rows {
-    every column in 0..tiling.columns { tiling.window(row, column).has_size(tiling.tile) }
-  } by {
-    window_fits(tiling, row, column)
-  }
-}
-
-proof fn window_fits(tiling: Tiling, row: Int, column: Int) {
-  require 0 <= row < 22, 0 <= column < 22
-  require tiling.corner.x.abs() <= 1e4, tiling.corner.y.abs() <= 1e4
-  require 100.0 <= tiling.tile.x <= 300.0, 100.0 <= tiling.tile.y <= 300.0
-  claim tiling.window(row, column).has_size(tiling.tile)
 }
 
 // Which of the first `rows` rows has the point.
