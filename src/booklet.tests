@@ -159,9 +159,14 @@ test "the sections are the flown ones, at full size" (seed: Int) {
     }
 
     at = page.texts().find("{name}: {section.chord.to_fixed(1)} mm wide") else panic("it's named")
-    for k, bevel in [section.nose, section.undercut, section.tail] {
+    bevels = [
+      ("Leading edge, top", section.nose),
+      ("Leading edge, underside", section.undercut),
+      ("Trailing edge, top", section.tail),
+    ]
+    for k, (edge, bevel) in bevels {
       expect page.texts()[at + 1 + k]
-        .ends_with(": {bevel.width.to_fixed(1)} x {bevel.depth.to_fixed(1)} mm")
+        == "{edge}: {bevel.width.to_fixed(1)} x {bevel.depth.to_fixed(1)} mm"
     }
   }
 }

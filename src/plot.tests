@@ -18,6 +18,15 @@ test "ahead is up the page, and left is left" {
   ]
 }
 
+test "the path is dotted between its marks, with a row for twice a column's distance" {
+  path = [
+    waypoint(0.0, 0.0, 0.0, 2.0),
+    waypoint(0.1, 4.0, 10.0, 1.0),
+    waypoint(0.2, 2.0, 69.8, 0.0),
+  ]
+  expect path_text(path).lines()[2..5] == [".".pad_start(65), "    X", "T".pad_start(75)]
+}
+
 test "a drop at the thrower's feet shows both marks" {
   expect path_text([waypoint(0.0, 0.0, 0.0, 2.0), waypoint(0.6, 0.0, 0.0, 0.0)]).contains("TX")
 }

@@ -80,6 +80,7 @@ fn read_page(drawing: Str) -> Printed {
         is_clipped: page.window is not none,
       })
     } else if line.contains(" cm") {
+      if numbers[1..6] != [0.0, 0.0, numbers[0], 0.0, 0.0] { panic("it scales evenly, in place") }
       unit *= numbers[0]
     } else if line.ends_with(" d") {
       pen = Pen.all.first_where(one => line == "{one.width} w {one.gray} G [{one.dashes}] 0 d")

@@ -92,6 +92,16 @@ test "the shading is the top bevels, from the edges to the dashed lines" (seed: 
   }
 }
 
+test "the cross is at the balance point" (seed: Int, hand: Hand) {
+  design = any_design(seed, Throw { ..usual_throw, hand })
+  tile = printed(design, :a4)[0]
+  for bar in tile.lines(:fine).last_items(2) {
+    expect is_drawn_at([(bar[0] + bar[1]) / 2.0], offset(tile, design.shape), [
+      Mass(design.shape).centre(),
+    ])
+  }
+}
+
 // A boomerang that's carved with its edges swapped is one for the other hand.
 test "each section's line has its name, and an arrow to the edge that leads for this hand" (
   seed: Int,
