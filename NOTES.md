@@ -8,6 +8,9 @@
   since the ticket keeps every answer. The search now skips flights that can't change the outcome,
   and flies others on guesses that it throws away, so the true count differs, and varies from run
   to run. Should the line count shapes instead?
+- SPEC.md doesn't say how closely the templates have to show the flown shape. The underside's depth
+  follows a curve, and blending between the numbers can miss it by up to 1% of the plywood's
+  thickness. That's taken to be finer than anyone carves.
 
 ## Rules that must always hold
 1. A shape flies exactly the same in a batch as it does alone, whatever else is in the batch.
@@ -26,5 +29,7 @@
   is refused with exit code 2.
 - A flight that hasn't landed after 50,000 tried steps gives its shape the worst score. If the
   winner's own flight is one of those, or the PDF can't be saved, the exit code is 1.
+- The templates give the underside bevel's depth to 0.01 mm, at every other rib from the elbow to
+  the second section. Beyond that it doesn't change.
 - The numbers that were asked for are used in full, and shown to three decimal places at most.
 - The PDF replaces any file of the same name. The same options always give the same PDF.

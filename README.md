@@ -10,11 +10,12 @@ a PDF with full-size carving templates that tile across A4 or Letter pages.
 `--help` lists the other options, such as your plywood's `--thickness` and how far out it should
 `--reach`. Another `--seed` gives another boomerang.
 
-Print the PDF at actual size. Its first page shows the flight, and its second says how to carve, with
-full-size sections. On the templates, the heavy line is the saw cut, the shaded bands are the bevels
-on top, and a dotted line is the limit of the bevel under a leading edge. The numbers give that
-bevel's depth, in millimetres. Take care over them, since a twentieth of a millimetre can move the
-simulated landing by half a metre. Every page says how far from you the shape landed in simulation.
+Print the PDF at actual size. Its first page shows the flight, and its second says how to carve,
+with full-size sections. On the templates, the heavy line is the saw cut, the shaded bands are the
+bevels on top, and a dotted line is the limit of the bevel under a leading edge. The numbers give
+that bevel's depth, in millimetres. Take care over them, since a twentieth of a millimetre can move
+the simulated landing by half a metre. Every page says how far from you the shape landed in
+simulation.
 
 ## How it works
 - **Shapes** have 13 genes, for the elbow, the arms' lengths, widths and curl, and the bevels.
@@ -37,21 +38,43 @@ slow/load.sh is the run of searches that it was timed on.
 **Proved,** for calls that return:
 - A shape that's launched in a lane of a batch gets the same landing place, time and reach as it
   does alone in the plain version, bit for bit, whatever the other lanes do. The two share the code
-  for the release and for the touchdown.
-- The best score never worsens between generations, and the winner has the last one.
-- A design's landing and path are those of its own shape with its own throw, and no miss is too bad
-  to make one.
+  that weighs a shape, releases it and finds its touchdown.
+- Each landing that the search counts is that of the trial's own shape and throw, though lanes are
+  reused, flights are dropped in the air and bodies are kept.
+- A trial that's dropped early could never have beaten its parent, however the floats round.
+- The search gets the same winner and best scores as src/model.stet, which takes a generation at a
+  time and flies every flight alone. That holds on any number of cores, whichever flight lands
+  first. The two share the code that draws random numbers, ranks and breeds genes, builds a shape,
+  varies your throw and measures a miss.
+- There's a best score for the founders and for each generation, and it never worsens. The winner
+  has the last one, which is the score of its own three flights.
+- The design that's handed to the page layout is that winner's shape. Its landing and path are those
+  of that shape with your throw, and no miss is too bad to make a design.
+- The tiles cover the whole outline with no gap between them, each is the size of a page's frame,
+  and each gets a page. The proof stops there: what's drawn on those pages is only tested.
 
-**Checked on every run:** the shape that's drawn, flown alone, gets the score that won the search.
+**Checked on every run,** with a panic if it's false:
+- The library that shares work among cores hands back this search's own agenda and batches. The
+  search's proofs rest on that, since they can't see inside it.
+- The shape's outline is within a metre of its elbow each way, which the tiles' proof rests on.
+- The shape that's drawn, flown alone, gets the score that won. This tries the processor's own
+  vector instructions.
 
 **Only tested:**
-- That the search credits each landing to the right shape, runs every generation, and gets the same
-  answer as a plain search with no shortcuts, on any number of cores and whichever flight lands first.
-- That the PDF shows the design. Tests read it back, tape its pages together, and compare the outline
-  and bevels to 0.01 mm. They also look for the landing on every page.
+- That the search ends, finds a boomerang that comes back, and breeds by the usual rules of
+  differential evolution. Searches of up to 150 generations, with real flights on 1, 3 and 8
+  threads, are compared with a second plain search that has its own breeding.
+- That the templates show the design. Tests read the PDF back, tape its pages together, and compare
+  the outline, the bevels' limits and the sections to 0.01 mm. Depths that are blended between the
+  numbers come within 1% of the plywood's thickness, plus 0.005 mm for rounding.
+- That every page gives the landing, that the first page's maps show the flight to scale, and that
+  the words stay on the paper. The tests use their own PDF reader, and no real one.
+- That the options reach the search, and that the terminal shows its scores and the path.
 - The physics: textbook masses and airfoils, a flight in a vacuum, energy, and a finer integrator.
-- That a left-handed boomerang mirrors a right-handed one, and that the search ends and finds one
-  that comes back.
+- That a left-handed boomerang mirrors a right-handed one, and has its leading edges marked to suit.
 
 **Not checked:** no prediction has been compared with a real throw. The model has no wind, wake or
 warp, and its drag is a rule of thumb, so expect to tune what you carve.
+
+The gate is `stet prove --thorough`, and then `stet test --thorough --scripts`. Without `--thorough`
+the scripts get an unoptimized build, which is too slow for them.
