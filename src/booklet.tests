@@ -3,7 +3,7 @@ import ./motion { Vector }
 import ./read_pdf { Printed, Stroke, read_pages }
 import ./samples { any_genome, middling, usual_brief }
 import ./score { Brief }
-import ./shape { Hand, Plywood }
+import ./shape { Gene, Hand, Plywood }
 import ./throw { Throw }
 
 fn printed(design: Design, paper: Paper) -> List<Printed> {
@@ -169,4 +169,14 @@ test "the sections are the flown ones, at full size" (seed: Int) {
         == "{edge}: {bevel.width.to_fixed(1)} x {bevel.depth.to_fixed(1)} mm"
     }
   }
+}
+
+test "a section gives the same depth as the template does" {
+  var genome = middling
+  genome.shares[Int(Gene.undercut_a)] = 0.58
+  booklet = printed(Design.flown(usual_brief, genome) else panic("it lands"), :a4)
+  expect booklet[2].texts().has("1.74")
+
+  undersides = booklet[1].texts().filter(text => text.starts_with("Leading edge, underside"))
+  expect undersides[1].cut_text(" x ").1 == "1.74 mm"
 }
