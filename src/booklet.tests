@@ -148,8 +148,17 @@ test "the maps show any flight to scale" (seed: Int, brief: Brief, paper: Paper)
   expect_maps(Design.flown(brief, any_genome(seed)) else panic("it lands"), paper)
 }
 
-test "the sections are the flown ones, at full size" (seed: Int) {
-  design = Design.flown(usual_brief, any_genome(seed)) else panic("it lands")
+// `wording` has a # for each size, which has to be the flown one to the nearest 0.01 mm.
+fn expect_sizes(text: Str, wording: Str, flown: [F64]) {
+  expect text.words().map(word => if word.to_float() is none { word } else { "#" }).join(" ")
+    == wording
+  for i, size in text.words().filter_map(word => word.to_float()) {
+    expect size.is_near(flown[i], 0.005 + 1e-9)
+  }
+}
+
+test "the sections and their sizes are the flown ones" (seed: Int, plywood: Plywood) {
+  design = Design.flown(Brief { ..usual_brief, plywood }, any_genome(seed)) else panic("it lands")
   page = printed(design, :a4)[1]
   for i, name in ["A1", "A2", "A3", "B1", "B2", "B3"] {
     section = design.shape.arms[i / 3].ribs[stations[i % 3]].section
@@ -158,15 +167,15 @@ test "the sections are the flown ones, at full size" (seed: Int) {
       expect (drawn[k] - Bounds.around(drawn).low - vec2(x, y)).length() < 0.01
     }
 
-    at = page.texts().find("{name}: {section.chord.to_fixed(1)} mm wide") else panic("it's named")
+    at = page.texts().find_where(text => text.starts_with(name)) else panic("it's named")
+    expect_sizes(page.texts()[at], "{name}: # mm wide", [section.chord])
     bevels = [
       ("Leading edge, top", section.nose),
       ("Leading edge, underside", section.undercut),
       ("Trailing edge, top", section.tail),
     ]
     for k, (edge, bevel) in bevels {
-      expect page.texts()[at + 1 + k]
-        == "{edge}: {bevel.width.to_fixed(1)} x {bevel.depth.to_fixed(1)} mm"
+      expect_sizes(page.texts()[at + 1 + k], "{edge}: # x # mm", [bevel.width, bevel.depth])
     }
   }
 }
