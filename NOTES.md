@@ -29,7 +29,7 @@
   is refused with exit code 2.
 - A flight that hasn't landed after 50,000 tried steps gives its shape the worst score. If the
   winner's own flight is one of those, or the PDF can't be saved, the exit code is 1.
-- The templates give the underside bevel's depth to 0.01 mm, at every other rib from the elbow to
-  the second section. Beyond that it doesn't change.
+- Every size to carve to is given to 0.01 mm. The templates give the underside bevel's depth at
+  every other rib from the elbow to the second section. Beyond that it doesn't change.
 - The numbers that were asked for are used in full, and shown to three decimal places at most.
 - The PDF replaces any file of the same name. The same options always give the same PDF.

@@ -7,7 +7,7 @@ import ./pdf { Page }
 import ./plot
 import ./section { Section, edge_thickness }
 import ./shape { Point }
-import ./templates { Paper, Tiling, arm_names, margin, stations }
+import ./templates { Paper, Tiling, arm_names, margin, size_text, stations }
 
 pub fn pages(design: Design, paper: Paper) -> List<Page> {
   [flight_page(design, paper), carving_page(design, paper)] + templates.pages(design, paper)
@@ -137,7 +137,7 @@ fn carving_page(design: Design, paper: Paper) -> Page {
 }
 
 fn draw_section(edit page: Page, top_left: Point, name: Str, section: Section) {
-  page.write(top_left, :strong, "{name}: {section.chord.to_fixed(1)} mm wide")
+  page.write(top_left, :strong, "{name}: {size_text(section.chord)} mm wide")
   base = top_left - vec2(0.0, 3.0 + section.thickness)
   corners = section.corners().map(((x, y)) => base + vec2(x, y))
   page.shade(corners)
@@ -149,7 +149,7 @@ fn draw_section(edit page: Page, top_left: Point, name: Str, section: Section) {
     ("Trailing edge, top", section.tail),
   ]
   for i, (label, bevel) in bevels {
-    size = "{bevel.width.to_fixed(1)} x {bevel.depth.to_fixed(1)} mm"
+    size = "{size_text(bevel.width)} x {size_text(bevel.depth)} mm"
     page.write(base - vec2(0.0, 6.0 + 4.5 * F64(i)), :body, "{label}: {size}")
   }
 }

@@ -162,6 +162,9 @@ pub const arm_names = ["A", "B"]
 // The ribs whose sections are given, which are numbered from 1 on each arm.
 pub const stations = [8, 26, 40]
 
+// A size to carve to. Rounding it to a tenth of a millimetre could move the landing by metres.
+pub fn size_text(millimetres: F64) -> Text { millimetres.to_fixed(2) }
+
 fn draw_shape(edit page: Page, shape: Shape, shift: Point) {
   for i, arm in shape.arms {
     draw_bevels(edit page, arm, shift)
@@ -197,7 +200,7 @@ fn draw_depths(edit page: Page, arm: Arm, shift: Point) {
     page.line([rib.leading() + shift, end], :fine)
 
     (along, up) = upright(rib)
-    page.write(end - along * 2.7 + up * 0.8, :small, rib.section.undercut.depth.to_fixed(2), along)
+    page.write(end - along * 2.7 + up * 0.8, :small, size_text(rib.section.undercut.depth), along)
   }
 }
 
