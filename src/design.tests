@@ -22,6 +22,17 @@ test "the summary says if it didn't fly as far out as was asked" {
   expect modest.summary() == design.summary()[..3]
 }
 
+fn is_called_short(design: Design) -> Bool {
+  design.summary().any(line => line.contains("short of"))
+}
+
+test "a flight that only just gets far enough isn't called short" {
+  brief = Brief { ..usual_brief, throw: Throw { ..usual_throw, speed: 23.0 }, reach: 13.41 }
+  design = Design.flown(brief, middling) else panic("it lands")
+  expect design.landing.reach > 13.42
+  expect not is_called_short(design)
+}
+
 test "the summary rounds what was asked for to three places" {
   throw = Throw { ..usual_throw, speed: 22.352000000000004, spin: 9.87654, tilt: -1e-19 }
   design = Design.flown(Brief { ..usual_brief, throw }, middling) else panic("it lands")
