@@ -1,4 +1,4 @@
-import ./samples { middling, usual_brief, usual_throw }
+import ./samples { any_genome, middling, usual_brief, usual_throw }
 import ./throw { Throw }
 
 test "a shape that flies off is reported as a bad miss" {
@@ -31,6 +31,18 @@ test "a flight that only just gets far enough isn't called short" {
   design = Design.flown(brief, middling) else panic("it lands")
   expect design.landing.reach > 13.42
   expect not is_called_short(design)
+}
+
+test "it's only called short if it was, and always if it was by over 5 cm" (
+  seed: Int,
+  more_mm: i8,
+) {
+  genome = any_genome(seed)
+  flown = F64((Design.flown(usual_brief, genome) else panic("it lands")).landing.reach)
+  brief = Brief { ..usual_brief, reach: flown + F64(more_mm) / 1000.0 }
+  design = Design.flown(brief, genome) else panic("it lands")
+  if more_mm <= 0 { expect not is_called_short(design) }
+  if more_mm > 50 { expect is_called_short(design) }
 }
 
 test "the summary rounds what was asked for to three places" {
