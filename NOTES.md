@@ -24,6 +24,8 @@
   and the miss is measured from there to the thrower's feet. Over 5 m is called a bad miss.
 - The softer throw has 5% less speed and spin and 3 degrees less tilt, and the harder one as much
   more, as far as the ranges below allow. The path and the landing that are shown are the user's own throw's.
+- A flight is called short if it didn't get as far out as was asked, unless rounding it to the
+  0.1 m that's shown makes up the difference.
 - The model takes speeds of 0 to 100 m/s, spins of 0 to 50 turns a second, angles of -90 to 90
   degrees, a reach of 0 to 1000 m, and plywood of 2 to 25 mm and 100 to 1500 kg/m3. Anything else
   is refused with exit code 2.

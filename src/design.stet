@@ -61,7 +61,9 @@ pub fn Design.summary(self) -> List<Text> {
       + "{@landing.reach.to_fixed(1)} m out and {height.to_fixed(1)} m up.",
   ]
 
-  if F64(@landing.reach).round_to(1) < @brief.reach {
+  // A shortfall isn't mentioned if it's too small to show in the line above.
+  reach = F64(@landing.reach)
+  if reach < @brief.reach and reach.round_to(1) < @brief.reach {
     lines.push("That's short of the {shown(@brief.reach)} m reach that was asked for.")
   }
 
