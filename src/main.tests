@@ -68,3 +68,14 @@ test "the search's report has the first and last generations, and each that chan
     "         5       0.450",
   ]
 }
+
+// How many flights a search takes depends on the order in which they land.
+test "the search's report counts shapes, and not flights" {
+  outcome = Outcome {
+    winner: Candidate { genome: middling, score: 450 },
+    best_scores: List.filled(41, 450),
+  }
+
+  expect not search_report(outcome).contains("flights")
+  expect search_report(outcome).contains("1,312 shapes")
+}
