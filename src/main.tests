@@ -79,3 +79,13 @@ test "the search's report counts shapes, and not flights" {
   expect not search_report(outcome).contains("flights")
   expect search_report(outcome).contains("1,312 shapes")
 }
+
+test "the search's report counts the shapes that a plain search judges" (seed: Int, rounds: u8) {
+  var judged = 0
+  outcome = plain_search.evolve(seed, Int(rounds % 48), _ => {
+    judged += 1
+    Score(450)
+  })
+
+  expect search_report(outcome).cut('.').0 == "The search compared {judged.with_commas()} shapes"
+}
