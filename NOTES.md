@@ -4,10 +4,6 @@
 - SPEC.md doesn't say what "prints" means for templates. They're saved as a PDF, since that keeps
   its size on paper. The path is drawn both there and in the terminal.
 - SPEC.md doesn't mention wind, so the air is still. Most throwers use a light breeze.
-- "The search took N flights" counts three for each shape that was bred, as it did before tuning,
-  since the ticket keeps every answer. The search now skips flights that can't change the outcome,
-  and flies others on guesses that it throws away, so the true count differs, and varies from run
-  to run. Should the line count shapes instead?
 - SPEC.md doesn't say how closely the templates have to show the flown shape. The underside's depth
   follows a curve, and blending between the numbers can miss it by up to 1% of the plywood's
   thickness. That's taken to be finer than anyone carves.

@@ -23,9 +23,9 @@ simulation.
   element's lift and pitching moment come from its bevels, by thin-airfoil theory with a stall.
 - **A score** is the average miss over your throw, which counts twice, a softer one and a harder
   one. Half of any shortfall in reach is added.
-- **The search** is differential evolution on 32 shapes, which comes to 3,936 flights by default.
-  Each of up to 8 cores flies 16 at once in vector lanes, and a lane takes the next flight as soon
-  as its own has landed.
+- **The search** is differential evolution on 32 shapes at a time. By default it compares 1,312, in
+  a few thousand flights. Each of up to 8 cores flies 16 at once in vector lanes, and a lane takes
+  the next flight as soon as its own has landed.
 - **Two shortcuts** save time and change no answer. A trial is dropped once it can't beat its
   parent. And spare lanes start on later generations, whose trials are bred again if their parents
   turn out to be the wrong ones. src/agenda.stet has both.

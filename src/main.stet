@@ -6,7 +6,7 @@ import ./design { Design }
 import ./evolution { Outcome, population_size }
 import ./pdf
 import ./plot
-import ./score { Brief, Reach, Score, flights_per_shape }
+import ./score { Brief, Reach, Score }
 import ./search
 import ./shape { Density, Hand, Plywood, Thickness }
 import ./templates { Paper }
@@ -45,9 +45,9 @@ fn score_text(value: Score) -> Text {
 // Lists the generations in which the best score changed.
 fn search_report(outcome: Outcome) -> Text {
   scores = outcome.best_scores
-  flights = scores.size * population_size * flights_per_shape
+  shapes = scores.size * population_size
   var report =
-    "The search took {flights.with_commas()} flights. A score is roughly the miss in metres.\n"
+    "The search compared {shapes.with_commas()} shapes. A score is roughly the miss in metres.\n"
   report.add("generation  best score\n")
   for generation, best in scores {
     if 0 < generation < scores.size - 1 and best == scores[generation - 1] { continue }

@@ -26,7 +26,7 @@ test "it reports and draws the winner for the options that were given" with scen
   with_tool(() => {
     run = run_command(every_option)
     expect run.exit_code == 0 and run.stderr == ""
-    expect run.stdout.contains("192 flights")
+    expect run.stdout.contains("compared 64 shapes")
     expect run.stdout.contains(plot.path_text(design.path))
     expect run.stdout.contains(design.summary().join("\n") + "\n" + design.verdict())
     expect read_file("mine.pdf") == pdf.document(Paper.letter.size, booklet.pages(design, :letter))

@@ -1,7 +1,7 @@
 #!/bin/sh
 # The same options always give the same answer, on any number of cores. The numbers are checksums of
 # what's printed and of the PDF, kept apart so that a change to one leaves the other pinned. The
-# first column is from a build that flew every flight, a generation at a time.
+# scores and paths are from a build that flew every flight, a generation at a time.
 set -e
 
 while read -r printed saved options; do
@@ -12,14 +12,14 @@ while read -r printed saved options; do
     [ "${pdf_sum% *}" = "$saved" ] || { echo "another PDF on $cores cores: $options"; exit 1; }
   done
 done <<END
-1284599636 792316339 --seed 1
-439336638 1655394924 --generations 0
-2791499677 761387069 --generations 1 --seed -5 --paper letter
-2375022265 706585586 --generations 400 --speed 19 --spin 11 --tilt 28 --hand left --thickness 7 --reach 25
-2134520979 3249230588 --generations 150 --speed 0 --spin 0 --reach 0
-2573998010 3228639729 --generations 150 --aim -90 --speed 100
-1708059162 780680907 --generations 10 --spin 0 --reach 1000
-3170537498 1389113073 --generations 10 --speed 12 --thickness 25 --density 1500
-2977898930 1674888183 --generations 2 --speed 100 --spin 50 --aim 90 --tilt -90 --thickness 2 --density 100
-3511284592 1932486514 --generations 2 --speed 100 --spin 50 --aim 60 --tilt 90 --thickness 25 --density 1500
+785854143 792316339 --seed 1
+2053730107 1655394924 --generations 0
+449831915 761387069 --generations 1 --seed -5 --paper letter
+350435124 706585586 --generations 400 --speed 19 --spin 11 --tilt 28 --hand left --thickness 7 --reach 25
+2730206714 3249230588 --generations 150 --speed 0 --spin 0 --reach 0
+3996201913 3228639729 --generations 150 --aim -90 --speed 100
+2034197635 780680907 --generations 10 --spin 0 --reach 1000
+801971862 1389113073 --generations 10 --speed 12 --thickness 25 --density 1500
+3016932018 1674888183 --generations 2 --speed 100 --spin 50 --aim 90 --tilt -90 --thickness 2 --density 100
+2833628033 1932486514 --generations 2 --speed 100 --spin 50 --aim 60 --tilt 90 --thickness 25 --density 1500
 END

@@ -4,7 +4,7 @@ set -e
 
 # A full search finds a boomerang that comes back, and its best score never rises.
 "$PROGRAM" right.pdf > right.txt
-grep -q 'took 3,936 flights' right.txt
+grep -q 'compared 1,312 shapes' right.txt
 grep -q 'landed 0\.[0-9] m from the thrower\.$' right.txt
 awk '/^ +[0-9]+ +[0-9]+\.[0-9][0-9][0-9]$/ { if (rows++ && $2 > best) rose = 1; best = $2 }
   END { exit rose || rows < 3 }' right.txt
