@@ -36,3 +36,8 @@ test "a flight of any length has milestones of one digit" (tenths: u16) {
   expect milestones(path).size <= 9
   expect tenths <= 25 or milestones(path).size >= 5
 }
+
+test "a landing at the thrower's feet has no minus zero" {
+  path = [waypoint(0.0, 0.0, 0.0, 2.0), waypoint(0.4, -0.04, -0.06, 0.0)]
+  expect path_text(path).ends_with("X       0.4       0.0      -0.1       0.0\n")
+}
