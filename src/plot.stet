@@ -72,7 +72,10 @@ fn legend(marks: [(Text, Waypoint)]) -> Text {
   var lines = "    seconds   m ahead    m left      m up\n"
   for (name, at) in marks {
     numbers = [at.time, at.position.x, at.position.y, at.position.z]
-    lines.add("{name}{numbers.map(number => number.to_fixed(1).pad_start(10)).join("")}\n")
+
+    // Without `round_to`, a tiny negative number would be "-0.0".
+    cells = numbers.map(number => F64(number).round_to(1).to_fixed(1).pad_start(10))
+    lines.add("{name}{cells.join("")}\n")
   }
 
   lines

@@ -12,11 +12,11 @@ while read -r printed saved options; do
     [ "${pdf_sum% *}" = "$saved" ] || { echo "another PDF on $cores cores: $options"; exit 1; }
   done
 done <<END
-785854143 792316339 --seed 1
+2252135392 792316339 --seed 1
 2053730107 1655394924 --generations 0
-449831915 761387069 --generations 1 --seed -5 --paper letter
-350435124 706585586 --generations 400 --speed 19 --spin 11 --tilt 28 --hand left --thickness 7 --reach 25
-2730206714 3249230588 --generations 150 --speed 0 --spin 0 --reach 0
+1099314750 761387069 --generations 1 --seed -5 --paper letter
+511405411 706585586 --generations 400 --speed 19 --spin 11 --tilt 28 --hand left --thickness 7 --reach 25
+3545378441 3249230588 --generations 150 --speed 0 --spin 0 --reach 0
 3996201913 3228639729 --generations 150 --aim -90 --speed 100
 2034197635 780680907 --generations 10 --spin 0 --reach 1000
 801971862 1389113073 --generations 10 --speed 12 --thickness 25 --density 1500
