@@ -70,6 +70,14 @@ test "the X of a flight that's drawn very small stays clear of the scale below i
   expect_legible(Design.flown(brief, any_genome(333)) else panic("it lands"), :letter)
 }
 
+test "two times that are close on a map can both be read" {
+  brief = Brief { ..usual_brief, throw: Throw { ..usual_brief.throw, speed: 21.0 } }
+  page = printed(Design.flown(brief, middling) else panic("it lands"), :a4)[0]
+  [_, _, first, second] = page.labels.filter(label => label.text == "1 s" or label.text == "2 s")
+    else panic("both maps have both")
+  expect not first.overlaps(second)
+}
+
 // What one of the first page's maps shows, in metres to the right of and above its mark T. They're
 // measured as a reader would, by the squares of its grid. `slack` is 0.02 mm of paper.
 data Chart { path: List<Point>, marks: List<(Text, Point)>, slack: F64 }
