@@ -25,7 +25,7 @@ test "every page has the verdict, and the first two keep their drawings on the p
   }
 }
 
-// Printers can't reach the last few millimetres. Only the marks on a path may run into each other.
+// Printers can't reach the last few millimetres.
 fn expect_legible(design: Design, paper: Paper) {
   printable = Bounds { low: vec2(0.0, 0.0), high: paper.size }.padded(-6.0)
   for page in printed(design, paper) {
@@ -33,13 +33,10 @@ fn expect_legible(design: Design, paper: Paper) {
     expect labels.any(label => label.text == design.verdict())
     expect labels.filter(label => not label.corners().all(at => printable.holds(at))) == []
     for i, label in labels {
-      crossed = labels[..i].filter(other => label.overlaps(other))
-      expect crossed.filter(other => not (is_mark(label.text) and is_mark(other.text))) == []
+      expect labels[..i].filter(other => label.overlaps(other)) == []
     }
   }
 }
-
-fn is_mark(text: Str) -> Bool { text == "T" or text == "X" or text.ends_with(" s") }
 
 test "the words stay on the paper, and clear of each other" (
   seed: Int,
@@ -81,6 +78,8 @@ test "two times that are close on a map can both be read" {
 // What one of the first page's maps shows, in metres to the right of and above its mark T. They're
 // measured as a reader would, by the squares of its grid. `slack` is 0.02 mm of paper.
 data Chart { path: List<Point>, marks: List<(Text, Point)>, slack: F64 }
+
+fn is_mark(text: Str) -> Bool { text == "T" or text == "X" or text.ends_with(" s") }
 
 // A map's strokes are its grid, its frame, and then its path and marks. Its words follow a heading.
 fn read_chart(page: Printed, index: Int, heading: Str) -> Chart {
