@@ -29,5 +29,6 @@
   winner's own flight is one of those, or the PDF can't be saved, the exit code is 1.
 - Every size to carve to is given to 0.01 mm. The templates give the underside bevel's depth at
   every other rib from the elbow to the second section. Beyond that it doesn't change.
+- A map in the PDF leaves out a time that has no room beside the other marks. T and X always show.
 - The numbers that were asked for are used in full, and shown to three decimal places at most.
 - The PDF replaces any file of the same name. The same options always give the same PDF.

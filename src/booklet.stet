@@ -72,17 +72,42 @@ fn draw_path(edit page: Page, room: Bounds, path: [Waypoint], project: fn(Waypoi
   page.write(view.on_page(view.subject.low) - vec2(0.0, 6.5), :small, "Each square is {spacing} m.")
   page.line(view.all_on_page(points), :heavy)
 
+  // The labels of the two ends face away from each other.
+  (start, end) = (view.on_page(points[0]), view.on_page(points[points.size - 1]))
+  var marks: List<Mark> = [
+    Mark { at: start, label: "T", side: if start.y >= end.y { :above } else { :below } },
+    Mark { at: end, label: "X", side: if start.y >= end.y { :below } else { :above } },
+  ]
+
+  // A time is left out if there's no room for it on either side.
   for at in plot.milestones(path) {
-    draw_mark(edit page, view.on_page(project(at)), "{at.time} s", vec2(1.5, 1.2))
+    choices =
+      Side.all.map(side => Mark { at: view.on_page(project(at)), label: "{at.time} s", side })
+    if choices.first_where(mark => mark.is_clear_of(marks)) is some(clear) { marks.push(clear) }
   }
 
-  draw_mark(edit page, view.on_page(points[0]), "T", vec2(1.5, 1.2))
-  draw_mark(edit page, view.on_page(points[points.size - 1]), "X", vec2(1.5, -3.2))
+  for mark in marks {
+    page.outline(Bounds.around([mark.at]).padded(0.5).corners(), :heavy)
+    page.write(mark.at + mark.side.offset, :small, mark.label)
+  }
 }
 
-fn draw_mark(edit page: Page, at: Point, label: Str, label_offset: Point) {
-  page.outline(Bounds.around([at]).padded(0.5).corners(), :heavy)
-  page.write(at + label_offset, :small, label)
+// Where a label starts, from the place that it names.
+table Side | offset: Point {
+  above    | vec2(1.5, 1.2)
+  below    | vec2(1.5, -3.2)
+}
+
+data Mark { at: Point, label: Text, side: Side }
+
+// The most that its label can cover, which is when every letter is as wide as an X.
+fn Mark.room(self) -> Bounds {
+  start = @at + @side.offset
+  Bounds { low: start - vec2(0.0, 0.7), high: start + vec2(1.9 * F64(@label.size), 2.1) }
+}
+
+fn Mark.is_clear_of(self, others: [Mark]) -> Bool {
+  not others.any(other => other.room().overlaps(@room()))
 }
 
 fn draw_tiling(edit page: Page, room: Bounds, design: Design, paper: Paper) {

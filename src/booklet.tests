@@ -76,8 +76,8 @@ test "two times that are close on a map can both be read" {
 }
 
 // What one of the first page's maps shows, in metres to the right of and above its mark T. They're
-// measured as a reader would, by the squares of its grid. `slack` is 0.02 mm of paper.
-data Chart { path: List<Point>, marks: List<(Text, Point)>, slack: F64 }
+// measured as a reader would, by the squares of its grid. `per_metre` is in mm of paper.
+data Chart { path: List<Point>, marks: List<(Text, Point)>, per_metre: F64 }
 
 fn is_mark(text: Str) -> Bool { text == "T" or text == "X" or text.ends_with(" s") }
 
@@ -102,7 +102,7 @@ fn read_chart(page: Printed, index: Int, heading: Str) -> Chart {
   Chart {
     path: heavy[0].points.map(point => (point - thrower) / per_metre),
     marks: marks.map(((name, place)) => (name, (place - thrower) / per_metre)),
-    slack: 0.02 / per_metre,
+    per_metre,
   }
 }
 
@@ -123,11 +123,22 @@ fn Chart.expect_flight(self, design: Design, seen: fn(Vector) -> Point) {
   body = Body(design.shape)
   flown = flight.path(body, design.brief.throw)
   expect @path.size == flown.size
-  for i, at in flown { expect (@path[i] - seen(at.position)).length() < @slack }
+  for i, at in flown {
+    expect (@path[i] - seen(at.position)).length() * @per_metre < 0.02
+  }
 
   landing = flight.fly(body, design.brief.throw) else panic("it lands")
   expect @marks.count(mark => mark.0 == "X") == 1
-  expect landing.time <= 0.5 or @marks.size > 2
+
+  // Each time is marked, unless another mark is within 12 mm of it on the paper.
+  times = plot.milestones(flown)
+  expect landing.time <= 0.5 or times.size > 0
+  for at in times {
+    expect @marks.any(((name, place)) => {
+      name == "{at.time} s" or (place - seen(at.position)).length() * @per_metre < 12.0
+    })
+  }
+
   for (name, place) in @marks {
     position = match name {
       "T" => flown[0].position
@@ -135,7 +146,7 @@ fn Chart.expect_flight(self, design: Design, seen: fn(Vector) -> Point) {
       else => position_at(flown, name.trim_suffix(" s").to_f32() else panic("a time"))
     }
 
-    expect (place - seen(position)).length() < @slack
+    expect (place - seen(position)).length() * @per_metre < 0.02
   }
 }
 

@@ -12,14 +12,14 @@ while read -r printed saved options; do
     [ "${pdf_sum% *}" = "$saved" ] || { echo "another PDF on $cores cores: $options"; exit 1; }
   done
 done <<END
-2252135392 792316339 --seed 1
-2053730107 1655394924 --generations 0
-1099314750 761387069 --generations 1 --seed -5 --paper letter
-511405411 706585586 --generations 400 --speed 19 --spin 11 --tilt 28 --hand left --thickness 7 --reach 25
-3545378441 3249230588 --generations 150 --speed 0 --spin 0 --reach 0
-3996201913 3228639729 --generations 150 --aim -90 --speed 100
-2034197635 780680907 --generations 10 --spin 0 --reach 1000
-801971862 1389113073 --generations 10 --speed 12 --thickness 25 --density 1500
-3016932018 1674888183 --generations 2 --speed 100 --spin 50 --aim 90 --tilt -90 --thickness 2 --density 100
-2833628033 1932486514 --generations 2 --speed 100 --spin 50 --aim 60 --tilt 90 --thickness 25 --density 1500
+2252135392 3226869268 --seed 1
+2053730107 3001889315 --generations 0
+1099314750 3652331560 --generations 1 --seed -5 --paper letter
+511405411 2544862772 --generations 400 --speed 19 --spin 11 --tilt 28 --hand left --thickness 7 --reach 25
+3545378441 772498240 --generations 150 --speed 0 --spin 0 --reach 0
+3996201913 2947378828 --generations 150 --aim -90 --speed 100
+2034197635 788603635 --generations 10 --spin 0 --reach 1000
+801971862 2067914146 --generations 10 --speed 12 --thickness 25 --density 1500
+3016932018 3688961567 --generations 2 --speed 100 --spin 50 --aim 90 --tilt -90 --thickness 2 --density 100
+2833628033 1793503052 --generations 2 --speed 100 --spin 50 --aim 60 --tilt 90 --thickness 25 --density 1500
 END
