@@ -10,6 +10,10 @@ import ./shape { Point }
 import ./templates { Paper, Tiling, arm_names, margin, size_text, stations }
 
 pub fn pages(design: Design, paper: Paper) -> List<Page> {
+  // No template is left out, or laid out for other paper.
+  spec tiles = templates.pages(design, paper)
+  claim result.size == 2 + tiles.size and every i, tile in tiles { identical(result[2 + i], tile) }
+
   [flight_page(design, paper), carving_page(design, paper)] + templates.pages(design, paper)
 }
 
