@@ -40,9 +40,23 @@ pub data Waypoint { time: F32, position: Vector }
 
 // Where `fly` takes it, at every step from the hand to the ground.
 pub fn path(body: Body, throw: Throw) -> List<Waypoint> {
+  // It ends just where and when the flight lands.
+  claim if fly(body, throw) is some(landing) {
+    result.last() is some(end) and identical(end, Waypoint {
+      time: landing.time,
+      position: Vector { x: landing.x, y: landing.y, z: 0.0 },
+    })
+  }
+
   var flight = Flight(body, throw), waypoints = List<Waypoint>()
-  for _ in 0..usual_max_tries {
-    waypoints.push(flight.here())
+  for tries in 0..usual_max_tries {
+    invariant identical(
+      ending(body, flight, usual_max_tries - tries),
+      ending(body, Flight(body, throw), usual_max_tries),
+    )
+
+    // A step that's refused goes nowhere.
+    if waypoints.last() != flight.here() { waypoints.push(flight.here()) }
     flight = flight.after_try(body)
     if flight.is_down() {
       Landing { x, y, time, .. } = flight.landing()
@@ -51,7 +65,6 @@ pub fn path(body: Body, throw: Throw) -> List<Waypoint> {
     }
   }
 
-  waypoints.dedup()  // A step that's refused goes nowhere.
   waypoints
 }
 
