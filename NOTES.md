@@ -6,7 +6,15 @@
 - SPEC.md doesn't mention wind, so the air is still. Most throwers use a light breeze.
 - SPEC.md doesn't say how closely the templates have to show the flown shape. The underside's depth
   follows a curve, and blending between the numbers can miss it by up to 1% of the plywood's
-  thickness. That's taken to be finer than anyone carves.
+  thickness. That's taken to be finer than anyone carves. For 300 ordinary throws, a winner that
+  was carved exactly to the numbers typically landed 1 cm from its prediction, and 35 cm at worst.
+  Most of that comes from rounding them. Is that close enough?
+- Should the score allow for carving error? It only allows for a varied throw. With their depths
+  rounded to 0.1 mm, a tenth of those winners landed over 0.5 m from their predictions, and one 4 m.
+  Flying a miscarved copy too would favour forgiving shapes, take longer and change every design.
+- Should the PDF be able to go down a pipe, as to a printer? A named pipe is refused with exit code
+  1, and /dev/stdout gets the PDF with the report stuck on its end. The report would have to move to
+  standard error.
 
 ## Rules that must always hold
 1. A shape flies exactly the same in a batch as it does alone, whatever else is in the batch.

@@ -14,8 +14,8 @@ Print the PDF at actual size. Its first page shows the flight, and its second sa
 with full-size sections. On the templates, the heavy line is the saw cut, the shaded bands are the
 bevels on top, and a dotted line is the limit of the bevel under a leading edge. The numbers give
 that bevel's depth, in millimetres. Take care over them, since a twentieth of a millimetre can move
-the simulated landing by half a metre. Every page says how far from you the shape landed in
-simulation.
+the simulated landing by half a metre, and now and then by several. Every page says how far from you
+the shape landed in simulation.
 
 ## How it works
 - **Shapes** have 13 genes, for the elbow, the arms' lengths, widths and curl, and the bevels.
@@ -48,10 +48,12 @@ slow/load.sh is the run of searches that it was timed on.
   varies your throw and measures a miss.
 - There's a best score for the founders and for each generation, and it never worsens. The winner
   has the last one, which is the score of its own three flights.
-- The design that's handed to the page layout is that winner's shape. Its landing and path are those
-  of that shape with your throw, and no miss is too bad to make a design.
+- The design that's handed to the page layout is that winner's shape. Its landing is that of that
+  shape with your throw, its path ends there, and no miss is too bad to make a design. The rest of
+  the path is only tested.
 - The tiles cover the whole outline with no gap between them, each is the size of a page's frame,
-  and each gets a page. The proof stops there: what's drawn on those pages is only tested.
+  and each gets a page of the booklet. The proof stops there: tracing the outline, drawing the pages
+  and saving them are only tested.
 
 **Checked on every run,** with a panic if it's false:
 - The library that shares work among cores hands back this search's own agenda and batches. The
@@ -61,15 +63,18 @@ slow/load.sh is the run of searches that it was timed on.
   vector instructions.
 
 **Only tested:**
-- That the search ends, finds a boomerang that comes back, and breeds by the usual rules of
-  differential evolution. Searches of up to 150 generations, with real flights on 1, 3 and 8
-  threads, are compared with a second plain search that has its own breeding.
+- That the search ends, finds a boomerang that comes back, and breeds by differential evolution.
+  Searches of up to 150 generations, with real flights on 1, 3 and 8 threads, are compared with a
+  second plain search that has its own breeding. Unlike the textbook, both let a parent be one of
+  the pair whose difference is added to it.
 - That the templates show the design. Tests read the PDF back, tape its pages together, and compare
   the outline, the bevels' limits and the sections to 0.01 mm. Depths that are blended between the
   numbers come within 1% of the plywood's thickness, plus 0.005 mm for rounding.
 - That every page gives the landing, that the first page's maps show the flight to scale, and that
-  the words stay on the paper. The tests use their own PDF reader, and no real one.
-- That the options reach the search, and that the terminal shows its scores and the path.
+  the words stay on the paper and clear of each other. The tests use their own PDF reader, and no
+  real one.
+- That the options reach the search, that the terminal shows its scores and the path, and that a
+  flight is only called short if it was.
 - The physics: textbook masses and airfoils, a flight in a vacuum, energy, and a finer integrator.
 - That a left-handed boomerang mirrors a right-handed one, and has its leading edges marked to suit.
 
