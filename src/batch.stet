@@ -107,6 +107,7 @@ fn Batch.count_tries(edit self, k: Lane, tries: u16) {
 
 // A Flight in each lane.
 data Flights {
+  wind: Vectors,
   state: States,
   rate: States,
   time: Row,
@@ -117,6 +118,7 @@ data Flights {
 }
 
 const no_flights = Flights {
+  wind: zero_vectors,
   state: at_rest,
   rate: at_rest,
   time: zeros,
@@ -128,6 +130,7 @@ const no_flights = Flights {
 
 fn Flights.lane(self, k: Lane) -> Flight {
   Flight {
+    wind: @wind.lane(k),
     state: @state.lane(k),
     rate: @rate.lane(k),
     time: @time.lanes[k],
@@ -143,6 +146,7 @@ fn Flights.set_lane(edit self, k: Lane, one: Flight) {
     other == k or identical(@lane(other), (old self).lane(other))
   }
 
+  @wind.set_lane(k, one.wind)
   @state.set_lane(k, one.state)
   @rate.set_lane(k, one.rate)
   @time.lanes[k] = one.time
@@ -157,7 +161,7 @@ inline fn Flights.try_step(edit self, bodies: Bodies) {
     identical(@lane(k), (old self).lane(k).after_try(bodies.lane(k)))
   }
 
-  Attempts { state, rate, error } = attempts(bodies, @state, @rate, @step)
+  Attempts { state, rate, error } = attempts(bodies, @wind, @state, @rate, @step)
 
   // A lane only moves on if its own error is small enough.
   limit = splat(1.0)
@@ -178,21 +182,31 @@ fn Attempts.lane(self, k: Lane) -> flight.Attempt {
   flight.Attempt { state: @state.lane(k), rate: @rate.lane(k), error: @error.lanes[k] }
 }
 
-inline fn attempts(bodies: Bodies, start: States, k1: States, step: Row) -> Attempts {
+inline fn attempts(
+  bodies: Bodies,
+  winds: Vectors,
+  start: States,
+  k1: States,
+  step: Row,
+) -> Attempts {
   claim every k in 0..lane_count {
     identical(
       result.lane(k),
-      flight.attempt(bodies.lane(k), start.lane(k), k1.lane(k), step.lanes[k]),
+      flight.attempt(bodies.lane(k), winds.lane(k), start.lane(k), k1.lane(k), step.lanes[k]),
     )
   }
 
-  k2 = rates_of_change(bodies, start + changes([k1], flight.to_stage_2, step))
-  k3 = rates_of_change(bodies, start + changes([k1, k2], flight.to_stage_3, step))
-  k4 = rates_of_change(bodies, start + changes([k1, k2, k3], flight.to_stage_4, step))
-  k5 = rates_of_change(bodies, start + changes([k1, k2, k3, k4], flight.to_stage_5, step))
-  k6 = rates_of_change(bodies, start + changes([k1, k2, k3, k4, k5], flight.to_stage_6, step))
+  k2 = rates_of_change(bodies, winds, start + changes([k1], flight.to_stage_2, step))
+  k3 = rates_of_change(bodies, winds, start + changes([k1, k2], flight.to_stage_3, step))
+  k4 = rates_of_change(bodies, winds, start + changes([k1, k2, k3], flight.to_stage_4, step))
+  k5 = rates_of_change(bodies, winds, start + changes([k1, k2, k3, k4], flight.to_stage_5, step))
+  k6 = rates_of_change(
+    bodies,
+    winds,
+    start + changes([k1, k2, k3, k4, k5], flight.to_stage_6, step),
+  )
   state = start + changes([k1, k2, k3, k4, k5, k6], flight.to_result, step)
-  rate = rates_of_change(bodies, state)
+  rate = rates_of_change(bodies, winds, state)
   slip = changes([k1, k2, k3, k4, k5, k6, rate], error_weights, step)
   Attempts { state, rate, error: squared_errors(slip, bodies.mobility.zz) }
 }

@@ -80,9 +80,9 @@ test "a flight that breaks down disturbs neither its neighbours nor the next in 
   expect bits(landings) == bits(fly_each(bodies, downward, max_tries: 30))
 }
 
-test "lanes may have different throws, and a flight may be replaced in the air" {
+test "lanes may have different throws and winds, and a flight may be replaced in the air" {
   bodies = some_bodies(3)
-  softer = usual_throw.varied(0.5, -3.0)
+  softer = Throw { ..usual_throw.varied(0.5, -3.0), wind: each(0.0, 3.0) }
   var batch = Batch()
   batch.launch(0, bodies[0], usual_throw)
   batch.launch(9, bodies[1], usual_throw)

@@ -163,9 +163,9 @@ pub fn States.set_lane(edit self, k: Lane, state: State) {
 }
 
 // Don't make this `inline`. A step's six copies of it would overflow the processor's code cache.
-pub simd fn rates_of_change(bodies: Bodies, states: States) -> States {
+pub simd fn rates_of_change(bodies: Bodies, winds: Vectors, states: States) -> States {
   claim every k in 0..lane_count {
-    identical(result.lane(k), motion.rate_of_change(bodies.lane(k), states.lane(k)))
+    identical(result.lane(k), motion.rate_of_change(bodies.lane(k), winds.lane(k), states.lane(k)))
   }
 
   States { velocity, attitude, momentum, .. } = states
@@ -176,7 +176,7 @@ pub simd fn rates_of_change(bodies: Bodies, states: States) -> States {
     z: mobility.zz * momentum.z,
   }
 
-  airspeed = attitude.to_body(velocity)
+  airspeed = attitude.to_body(velocity - winds)
   load = total_loads(bodies, airspeed, spin)
   pushed = attitude.to_world(load.force).scale(mobility.linear)
   turned = Attitudes {

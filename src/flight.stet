@@ -121,14 +121,23 @@ pub const tolerance = 2e-5
 pub const spin_error_time = 0.01
 
 // A flight that's under way. `before` is where its last step began.
-pub data Flight { state: State, rate: State, time: F32, step: F32, before: Waypoint, reach: F32 }
+pub data Flight {
+  wind: Vector,
+  state: State,
+  rate: State,
+  time: F32,
+  step: F32,
+  before: Waypoint,
+  reach: F32,
+}
 
 pub fn Flight.new(body: Body, throw: Throw) -> Flight {
-  state = throw.release(body)
+  (wind, state) = (throw.wind_velocity(), throw.release(body))
   before = Waypoint { time: 0.0, position: state.position }
   Flight {
+    wind,
     state,
-    rate: rate_of_change(body, state),
+    rate: rate_of_change(body, wind, state),
     time: 0.0,
     step: first_step,
     before,
@@ -151,27 +160,27 @@ pub fn Flight.landing(self) -> Landing {
 
 // Takes a step unless its error is too large, and either way chooses the size of the next.
 pub fn Flight.after_try(self, body: Body) -> Flight {
-  Attempt { state, rate, error } = attempt(body, @state, @rate, @step)
+  Attempt { state, rate, error } = attempt(body, @wind, @state, @rate, @step)
   step = next_step(@step, error)
   if not (error < 1.0) { return Flight { ..self, step } }
 
   Vector { x, y, .. } = @state.position
   distance = (x * x + y * y).sqrt()
   reach = if @reach < distance { distance } else { @reach }
-  Flight { state, rate, time: @time + @step, step, before: @here(), reach }
+  Flight { wind: @wind, state, rate, time: @time + @step, step, before: @here(), reach }
 }
 
 // Where a step would end, the rate of change there, and the step's squared error.
 pub data Attempt { state: State, rate: State, error: F32 }
 
-pub fn attempt(body: Body, start: State, k1: State, step: F32) -> Attempt {
-  k2 = rate_of_change(body, start + change([k1], to_stage_2, step))
-  k3 = rate_of_change(body, start + change([k1, k2], to_stage_3, step))
-  k4 = rate_of_change(body, start + change([k1, k2, k3], to_stage_4, step))
-  k5 = rate_of_change(body, start + change([k1, k2, k3, k4], to_stage_5, step))
-  k6 = rate_of_change(body, start + change([k1, k2, k3, k4, k5], to_stage_6, step))
+pub fn attempt(body: Body, wind: Vector, start: State, k1: State, step: F32) -> Attempt {
+  k2 = rate_of_change(body, wind, start + change([k1], to_stage_2, step))
+  k3 = rate_of_change(body, wind, start + change([k1, k2], to_stage_3, step))
+  k4 = rate_of_change(body, wind, start + change([k1, k2, k3], to_stage_4, step))
+  k5 = rate_of_change(body, wind, start + change([k1, k2, k3, k4], to_stage_5, step))
+  k6 = rate_of_change(body, wind, start + change([k1, k2, k3, k4, k5], to_stage_6, step))
   state = start + change([k1, k2, k3, k4, k5, k6], to_result, step)
-  rate = rate_of_change(body, state)
+  rate = rate_of_change(body, wind, state)
   slip = change([k1, k2, k3, k4, k5, k6, rate], error_weights, step)
   Attempt { state, rate, error: squared_error(slip, body.mobility.zz) }
 }

@@ -1,5 +1,6 @@
 import ./samples { any_body, birch, middling, usual_throw }
 import ./shape { Hand, Shape }
+import ./throw { Bearing, WindSpeed }
 
 fn middling_body() -> Body { Body(Shape(middling, birch, :right)) }
 
@@ -40,38 +41,69 @@ test "an ordinary right-handed boomerang circles to the left and comes back" {
 test "adaptive steps land within 2 cm of many tiny classical ones" {
   body = middling_body()
   step: F32 = 0.0005
-  var state = usual_throw.release(body)
+  throw = Throw { ..usual_throw, wind: each(0.0, 2.0), wind_from: 45.0 }
+  wind = throw.wind_velocity()
+  var state = throw.release(body)
   while state.position.z > 0.0 {
-    a = rate_of_change(body, state)
-    b = rate_of_change(body, state + a * (step / 2.0))
-    c = rate_of_change(body, state + b * (step / 2.0))
-    d = rate_of_change(body, state + c * step)
+    a = rate_of_change(body, wind, state)
+    b = rate_of_change(body, wind, state + a * (step / 2.0))
+    c = rate_of_change(body, wind, state + b * (step / 2.0))
+    d = rate_of_change(body, wind, state + c * step)
     state += (a + b * 2.0 + c * 2.0 + d) * (step / 6.0)
   }
 
-  landing = fly(body, usual_throw) else panic("it lands")
+  landing = fly(body, throw) else panic("it lands")
   expect (landing.x - state.position.x).hypot(landing.y - state.position.y) < 0.02
 }
 
-fn energy(body: Body, state: State) -> F32 {
+// A wind can do work on a boomerang, so this is measured by someone who drifts with the air.
+fn energy(body: Body, throw: Throw, state: State) -> F32 {
+  airspeed = state.velocity - throw.wind_velocity()
   mobility = body.mobility
   Vector { x, y, z } = state.momentum
   turning =
     mobility.xx * x * x + 2.0 * mobility.xy * x * y + mobility.yy * y * y + mobility.zz * z * z
-  turning / 2.0
-    + (state.velocity.length_squared() / 2.0 + 9.81 * state.position.z) / mobility.linear
+  turning / 2.0 + (airspeed.length_squared() / 2.0 + 9.81 * state.position.z) / mobility.linear
 }
 
 test "every throw comes down, with less energy than it was given" (seed: Int, throw: Throw) {
   body = any_body(seed, throw.hand)
   expect fly(body, throw) is not none
-  expect energy(body, flown_to_ground(body, throw).state) < energy(body, throw.release(body))
+  expect energy(body, throw, flown_to_ground(body, throw).state)
+    < energy(body, throw, throw.release(body))
 }
 
-test "a left-handed flight is the right-handed one in a mirror" (seed: Int) {
-  right = fly(any_body(seed, :right), usual_throw) else panic("it lands")
-  left = fly(any_body(seed, :left), Throw { ..usual_throw, hand: :left })
+test "a left-handed flight is the right-handed one in a mirror" (
+  seed: Int,
+  wind: WindSpeed,
+  wind_from: Bearing,
+) {
+  throw = Throw { ..usual_throw, wind: each(0.0, wind), wind_from }
+  right = fly(any_body(seed, :right), throw) else panic("it lands")
+  left = fly(any_body(seed, :left), Throw { ..throw, hand: :left })
   expect left == Landing { ..right, y: -right.y }
+}
+
+test "a wind from 0 is in your face, and one from 90 is on the side away from your hand" {
+  (hand, wind_from, ahead, left) = each(
+    (Hand.right, 0.0, -2.0, 0.0),
+    (Hand.left, 0.0, -2.0, 0.0),
+    (Hand.right, 90.0, 0.0, -2.0),
+    (Hand.left, 90.0, 0.0, 2.0),
+    (Hand.right, -90.0, 0.0, 2.0),
+    (Hand.right, 180.0, 2.0, 0.0),
+  )
+
+  wind = Throw { ..usual_throw, hand, wind: 2.0, wind_from }.wind_velocity()
+  expect (wind - Vector { x: F32(ahead), y: F32(left), z: 0.0 }).length() < 1e-6
+}
+
+test "a level throw into a headwind is a faster one in still air, carried back by the wind" {
+  level = Throw { ..usual_throw, aim: 0.0 }
+  still = fly(middling_body(), level) else panic("it lands")
+  blown = fly(middling_body(), Throw { ..level, speed: 21.0, wind: 3.0 }) else panic("it lands")
+  expect (blown.time - still.time).abs() < 0.001
+  expect (blown.x - (still.x - 3.0 * still.time)).hypot(blown.y - still.y) < 0.01
 }
 
 test "the path runs from the hand to the landing" (seed: Int, throw: Throw) {

@@ -1,5 +1,5 @@
-// The equations of motion of a flat, rigid body in still air. In the world's axes, x points along
-// the throw, y to the thrower's left and z up. In the body's, z points out of the top face.
+// The equations of motion of a flat, rigid body in a steady wind. In the world's axes, x points
+// along the throw, y to the thrower's left and z up. In the body's, z points out of the top face.
 //
 // They only need arithmetic and square roots, which give the same bits in a vector as alone.
 import vectors { Vec3, vec3 }
@@ -29,7 +29,7 @@ fn Attitude.to_body(self, v: Vector) -> Vector { Attitude { ..self, w: -@w }.to_
 pub data State { position: Vector, velocity: Vector, attitude: Attitude, momentum: Vector }
 pub State is vector
 
-pub fn rate_of_change(body: Body, state: State) -> State {
+pub fn rate_of_change(body: Body, wind: Vector, state: State) -> State {
   State { velocity, attitude, momentum, .. } = state
   mobility = body.mobility
   spin = vec3(
@@ -38,7 +38,7 @@ pub fn rate_of_change(body: Body, state: State) -> State {
     mobility.zz * momentum.z,
   )
 
-  airspeed = attitude.to_body(velocity)
+  airspeed = attitude.to_body(velocity - wind)
   load = total_load(body, airspeed, spin)
   pushed = attitude.to_world(load.force) * mobility.linear
   turned = Attitude {

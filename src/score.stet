@@ -30,14 +30,16 @@ pub fn Brief.is_exactly(self, other: Brief) -> Bool {
   @throw.hand == other.throw.hand and @bits() == other.bits()
 }
 
-fn Brief.bits(self) -> [u64; 7] {
-  Throw { speed, spin, tilt, aim, .. } = @throw
+fn Brief.bits(self) -> [u64; 9] {
+  Throw { speed, spin, tilt, aim, wind, wind_from, .. } = @throw
   Plywood { thickness, density } = @plywood
   [
     speed.bits(),
     spin.bits(),
     tilt.bits(),
     aim.bits(),
+    wind.bits(),
+    wind_from.bits(),
     thickness.bits(),
     density.bits(),
     @reach.bits(),

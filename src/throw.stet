@@ -1,8 +1,8 @@
-// A person's throw, and the state in which a boomerang leaves their hand.
+// A person's throw, the wind that it meets, and the state in which a boomerang leaves their hand.
 import math { tau }
 import vectors { vec3 }
 import ./body { Body }
-import ./motion { Attitude, State }
+import ./motion { Attitude, State, Vector }
 import ./shape { Hand }
 
 // These ranges go well past what an arm can do.
@@ -12,8 +12,28 @@ pub type Speed = F64 where 0.0 <= it <= max_speed, "must be from 0 to 100 metres
 pub type Spin = F64 where 0.0 <= it <= max_spin, "must be from 0 to 50 turns a second"
 pub type Angle = F64 where -90.0 <= it <= 90.0, "must be from -90 to 90 degrees"
 
-// `tilt` is the lean from upright, away from the thrower's head. `aim` is above the horizon.
-pub data Throw { speed: Speed, spin: Spin, tilt: Angle, aim: Angle, hand: Hand }
+const max_wind = 20.0
+pub type WindSpeed = F64 where 0.0 <= it <= max_wind, "must be from 0 to 20 metres a second"
+pub type Bearing = F64 where -180.0 <= it <= 180.0, "must be from -180 to 180 degrees"
+
+pub data Throw {
+  speed: Speed,  // Over the ground.
+  spin: Spin,
+  tilt: Angle,  // The lean from upright, away from the thrower's head.
+  aim: Angle,   // Above the horizon.
+  hand: Hand,
+  wind: WindSpeed = 0.0,
+  wind_from: Bearing = 0.0,  // From straight ahead, and positive away from the throwing hand.
+}
+
+// The air's velocity, in the world's axes.
+pub fn Throw.wind_velocity(self) -> Vector {
+  from = @wind_from.to_radians()
+
+  // Negating would give still air a -0, which could change a bit of a velocity that it's taken
+  // from.
+  vec3(0.0 - @wind * from.cos(), 0.0 - @hand.sign * @wind * from.sin(), 0.0).to_f32()
+}
 
 // Scales the speed and the spin by `effort`, and adds to the tilt, as far as their ranges allow.
 pub fn Throw.varied(self, effort: F64, more_tilt: Angle) -> Throw {
