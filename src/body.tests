@@ -71,3 +71,10 @@ test "the mass is exactly that of its strips, weighed one at a time" (
 
   expect Mass(shape) == total * (plywood.density * metres_per_mm.powi(3))
 }
+
+// The underside's bevel is wider than the top's, so it takes away more wood than the top keeps.
+test "a miscarved copy has its own weight and balance" (seed: Int) {
+  drawn = Mass(Shape(any_genome(seed), birch, :right))
+  deeper = Mass(Shape(any_genome(seed), birch, :right, miscut: 1.0))
+  expect deeper.kilograms < drawn.kilograms and deeper.centre() != drawn.centre()
+}

@@ -75,13 +75,15 @@ pub data Arm { ribs: List<Rib> } where ribs.size == arm_strips + 1
 
 pub data Shape { arms: [Arm; 2], plywood: Plywood }
 
-pub fn Shape.new(genome: Genome, plywood: Plywood, hand: Hand) -> Shape {
+// A `miscut` makes a miscarved copy, whose underside bevels are that much deeper.
+pub fn Shape.new(genome: Genome, plywood: Plywood, hand: Hand, miscut: F64 = 0.0) -> Shape {
   a = ArmPlan {
     side: 1.0,
     length: genome.value(:length_a),
     tip_width: genome.value(:tip_width_a),
     tail: genome.value(:tail_a),
     undercut: genome.value(:undercut_a),
+    miscut,
   }
 
   b = ArmPlan {
@@ -90,6 +92,7 @@ pub fn Shape.new(genome: Genome, plywood: Plywood, hand: Hand) -> Shape {
     tip_width: genome.value(:tip_width_b),
     tail: genome.value(:tail_b),
     undercut: genome.value(:undercut_b),
+    miscut,
   }
 
   Shape { arms: [a.grow(genome, plywood, hand), b.grow(genome, plywood, hand)], plywood }
@@ -115,8 +118,9 @@ const elbow_length = 100.0
 const elbow_bevel = 0.2
 const undercut_width = 0.3
 
-// The genes that differ between the arms. `side` is the sign of y on a right-handed shape's arm.
-data ArmPlan { side: F64, length: F64, tip_width: F64, tail: F64, undercut: F64 }
+// The genes that differ between the arms, and any miscut. `side` is the sign of y on a right-handed
+// shape's arm.
+data ArmPlan { side: F64, length: F64, tip_width: F64, tail: F64, undercut: F64, miscut: F64 }
 
 // The elbow's middle is at the origin, and both arms bend toward positive x.
 fn ArmPlan.grow(self, genome: Genome, plywood: Plywood, hand: Hand) -> Arm {
@@ -167,7 +171,7 @@ fn ArmPlan.width(self, genome: Genome, distance: F64) -> F64 {
 fn ArmPlan.section(self, genome: Genome, plywood: Plywood, distance: F64, chord: F64) -> Section {
   formed = ease(min(distance / elbow_length, 1.0))
   carved = plywood.thickness - edge_thickness
-  below = carved * @undercut * formed
+  below = (carved * @undercut + @miscut).clamp(0.0, carved) * formed
   Section {
     chord,
     thickness: plywood.thickness,

@@ -52,3 +52,36 @@ test "leading edges face anticlockwise for a right hand, and clockwise for a lef
     expect (tip.trailing().cross(tip.leading()) > 0.0) == (hand == :right)
   }
 }
+
+test "a miscarved copy has other depths at its leading edges, and is otherwise the same" (
+  seed: Int,
+  plywood: Plywood,
+  hand: Hand,
+  hundredths: i8,
+) {
+  miscut = F64(hundredths) / 100.0
+  drawn = Shape(any_genome(seed), plywood, hand)
+  for a, arm in Shape(any_genome(seed), plywood, hand, miscut).arms {
+    full_depth = drawn.arms[a].ribs[arm_strips].section.undercut.depth
+    wanted = min(max(full_depth + miscut, 0.0), plywood.thickness - 1.0)
+    for i, rib in arm.ribs {
+      Section { chord, thickness, nose, undercut, .. } = rib.section
+
+      // The bevel's depth grows out of the elbow as its width does.
+      expect undercut.depth.is_near(wanted * undercut.width / (0.3 * chord), 1e-9)
+      expect nose.depth >= 0.0 and (thickness - nose.depth - undercut.depth).is_near(1.0, 1e-9)
+
+      var expected = copy drawn.arms[a].ribs[i]
+      expected.section.undercut.depth = undercut.depth
+      expected.section.nose.depth = nose.depth
+      expect rib == expected
+    }
+  }
+}
+
+test "a miscut stops at no bevel, and at the edge's last millimetre" {
+  (miscut, depth) = each((-1.0, 0.0), (-0.1, 0.2), (0.5, 0.8), (1.0, 1.0))
+  for arm in Shape(middling, Plywood { ..birch, thickness: 2.0 }, :right, miscut).arms {
+    expect arm.ribs[shaft_strips].section.undercut.depth.is_near(depth, 1e-9)
+  }
+}
