@@ -12,7 +12,7 @@ pub type Speed = F64 where 0.0 <= it <= max_speed, "must be from 0 to 100 metres
 pub type Spin = F64 where 0.0 <= it <= max_spin, "must be from 0 to 50 turns a second"
 pub type Angle = F64 where -90.0 <= it <= 90.0, "must be from -90 to 90 degrees"
 
-const max_wind = 20.0
+pub const max_wind = 20.0
 pub type WindSpeed = F64 where 0.0 <= it <= max_wind, "must be from 0 to 20 metres a second"
 pub type Bearing = F64 where -180.0 <= it <= 180.0, "must be from -180 to 180 degrees"
 
