@@ -4,6 +4,7 @@ import /src/plain_search
 import /src/score { Brief, Score }
 import /src/search
 import /src/shape { Plywood }
+import /src/test_flight { Allowances }
 import /src/throw { Throw }
 
 const birch = Plywood { thickness: 6.0, density: 680.0 }
@@ -46,12 +47,31 @@ const cases: List<Case> = [
     generations: 15,
     best: 504_662,
   },
+  Case {
+    name: "an uncertain aim",
+    brief: Brief { throw: usual, plywood: birch, reach: 15.0, allowances: Allowances { aim: 3.0 } },
+    seed: 1,
+    generations: 40,
+    best: 1628,
+  },
+  Case {
+    name: "a wind, and every allowance",
+    brief: Brief {
+      throw: Throw { ..usual, hand: :left, wind: 2.0, wind_from: 45.0 },
+      plywood: birch,
+      reach: 15.0,
+      allowances: Allowances { gust: 1.0, aim: 3.0, carving: 0.3 },
+    },
+    seed: 4,
+    generations: 30,
+    best: 1436,
+  },
 ]
 
 fn main() -> u8 {
   var problems = List<Text>()
   for Case { name, brief, seed, generations, best } in cases {
-    plain = plain_search.evolve(seed, generations, genome => brief.score_alone(brief.shape(genome)))
+    plain = plain_search.evolve(seed, generations, genome => brief.score_alone(genome))
     if plain.winner.score != best {
       problems.push("{name}: the best score is {plain.winner.score}")
     }

@@ -1,5 +1,5 @@
 // Says which flight a search should launch next, and takes the landings in any order. The outcome
-// is that of flying every trial three times, a generation at a time, but it comes sooner:
+// is that of giving every trial all of its flights, a generation at a time, but it comes sooner:
 // - A trial is dropped as soon as its flights so far show that it can't beat its parent.
 // - Lanes don't wait for a generation's last flight. Later generations are bred on the guess that
 //   each open trial will lose, and when one wins, the trials that it affects are bred again.
@@ -11,8 +11,9 @@ import ./evolution {
 import ./flight { Landing }
 import ./model
 import ./odds { Odds, Trust }
-import ./score { Brief, Score, Scorecard, ThrowIndex, flights_per_shape, worst }
+import ./score { Brief, FlightCount, Score, Scorecard, worst }
 import ./shape { Genome }
+import ./test_flight { TestFlight }
 
 // How many generations are under way at once.
 const window_size = 3
@@ -24,16 +25,19 @@ const discount = 0.4
 const worth_without_body = 0.4
 
 // Names a flight. `genome` tells it from the flights of trials that were bred on other guesses.
-pub data Ticket { generation: Size, place: Place, genome: Genome, throw: ThrowIndex }
+pub data Ticket { generation: Size, place: Place, genome: Genome, test: TestFlight }
 
-// `body` is the genome's, if one was kept from an earlier flight.
+// `body` is the one to fly, if one was kept from an earlier flight.
 pub data Order { ticket: Ticket, body: Body? }
 
 pub spec fn Order.has_own_body(self, brief: Brief) -> Bool {
-  if @body is some(body) { identical(body, brief.body(@ticket.genome)) }
+  if @body is some(body) {
+    identical(body, brief.body_for(@ticket.genome, @ticket.test))
+  }
 }
 
-// A founder has no recipe. A trial's throws are launched in order.
+// A founder has no recipe. A trial's flights are launched in order. `body` is never a miscarved
+// copy's, since each of those only flies once.
 data Trial {
   recipe: Recipe?,
   genome: Genome,
@@ -43,10 +47,17 @@ data Trial {
   body: Body?,
 }
 
-fn Trial.new(recipe: Recipe?, genome: Genome, to_beat: Score = worst) -> Trial {
-  claim every brief: Brief { result.is_sound(brief) }
+fn Trial.new(
+  recipe: Recipe?,
+  genome: Genome,
+  flights: FlightCount,
+  to_beat: Score = worst,
+) -> Trial {
+  claim every brief: Brief {
+    brief.test_flights().size != flights or result.is_sound(brief)
+  }
 
-  Trial { recipe, genome, to_beat, launched: 0, card: Scorecard(), body: none }
+  Trial { recipe, genome, to_beat, launched: 0, card: Scorecard(flights), body: none }
 }
 
 // All that it has kept came from its own genome.
@@ -56,7 +67,7 @@ spec fn Trial.is_sound(self, brief: Brief) -> Bool {
 }
 
 fn Trial.has_lost(self) -> Bool { @card.least > @to_beat }
-fn Trial.has_won(self) -> Bool { @card.ended() == flights_per_shape and not @has_lost() }
+fn Trial.has_won(self) -> Bool { @card.ended == @card.size and not @has_lost() }
 fn Trial.is_open(self) -> Bool { not @has_lost() and not @has_won() }
 
 // Until it has won, it counts as having the worst score.
@@ -81,7 +92,7 @@ fn Trial.revise(edit self, genome: Genome, to_beat: Score) {
   }
 
   if genome.is_exactly(@genome) and to_beat == @to_beat { return }
-  self = Trial(@recipe, genome, to_beat)
+  self = Trial(@recipe, genome, @card.size, to_beat)
 }
 
 // `ranked` is of the trials' parents.
@@ -110,11 +121,19 @@ spec fn Generation.has_recipes_of(self, other: Generation) -> Bool {
 }
 
 // Its trials have yet to be bred, and start as copies of `parents`.
-fn Generation.new(recipes: [Recipe; population_size], parents: Population) -> Generation {
-  claim every brief: Brief { result.is_sound(brief) }
+fn Generation.new(
+  recipes: [Recipe; population_size],
+  parents: Population,
+  flights: FlightCount,
+) -> Generation {
+  claim every brief: Brief {
+    brief.test_flights().size != flights or result.is_sound(brief)
+  }
+
   claim every place, trial in result.trials { identical(trial.recipe, some(recipes[place])) }
 
-  trials = List.filled_by(population_size, place => Trial(recipes[place], parents[place].genome))
+  trials =
+    List.filled_by(population_size, place => Trial(recipes[place], parents[place].genome, flights))
   Generation { trials, ranked: evolution.places }
 }
 
@@ -150,12 +169,15 @@ pub type Agenda {
   pub readonly brief: Brief,
   pub readonly seed: Int,
   pub readonly generations: Size,
+  tests: List<TestFlight>,
   rng: Rng,
   left_to_draw: Size,
   lineage: Lineage,
   window: List<Generation>,
   odds: Odds,
 }
+  claim @tests == @brief.test_flights()
+
   // The founders and each generation are either done, under way or still to come.
   claim @lineage.best_scores.size + @window.size + @left_to_draw == @generations + 1
   claim @left_to_draw == 0 or not @window.is_empty()
@@ -181,16 +203,18 @@ pub type Agenda {
 
 pub fn Agenda.new(brief: Brief, seed: Int, generations: Size) -> Agenda {
   Founders { population, rng } = Founders(seed)
-  trials = population.map(founder => Trial(none, founder.genome))
+  tests = brief.test_flights()
+  trials = population.map(founder => Trial(none, founder.genome, tests.size))
   Agenda {
     brief,
     seed,
     generations,
+    tests,
     rng,
     left_to_draw: generations,
     lineage: Lineage(population),
     window: [Generation { trials, ranked: evolution.places }],
-    odds: Odds(),
+    odds: Odds(tests.size),
   }
 }
 
@@ -226,10 +250,10 @@ pub fn Agenda.take_order(edit self) -> Order? {
       if trial.has_won() { trust[place] = bred_right }
       if not trial.is_open() { continue }
 
-      trust[place] *= 1.0 - @odds.of_lasting(flights_per_shape, trial.card.ended())
-      if trial.launched == flights_per_shape { continue }
+      trust[place] *= 1.0 - @odds.of_lasting(@tests.size, trial.card.ended)
+      if trial.launched == @tests.size { continue }
 
-      var worth = full_worth * bred_right * @odds.of_lasting(trial.launched, trial.card.ended())
+      var worth = full_worth * bred_right * @odds.of_lasting(trial.launched, trial.card.ended)
       if trial.launched > 0 and trial.body is none { worth *= worth_without_body }
       if worth > most_worth { (choice, most_worth) = ((ahead, place), worth) }
     }
@@ -246,9 +270,12 @@ fn Agenda.launch(edit self, ahead: Size, place: Place) -> Order {
 
   generation = @lineage.best_scores.size + ahead
   edit trial = @window[ahead].trials[place]
-  ticket = Ticket { generation, place, genome: trial.genome, throw: trial.launched }
+  test = @tests[trial.launched]
   trial.launched += 1
-  Order { ticket, body: trial.body }
+  Order {
+    ticket: Ticket { generation, place, genome: trial.genome, test },
+    body: if test.is_miscarved() { none } else { trial.body },
+  }
 }
 
 // Whether a flight still matters.
@@ -264,18 +291,20 @@ fn Agenda.trial(self, ticket: Ticket) -> edit Trial {
 
 // Saves the trial's other flights from working out its body again.
 pub fn Agenda.keep_body(edit self, ticket: Ticket, body: Body) {
-  proved require identical(body, @brief.body(ticket.genome))
+  proved require identical(body, @brief.body_for(ticket.genome, ticket.test))
 
+  if ticket.test.is_miscarved() { return }
   if @wants(ticket) and @trial(ticket).body is none { @trial(ticket).body = body }
 }
 
 pub fn Agenda.report(edit self, ticket: Ticket, landing: Landing?) {
-  proved require identical(landing, @brief.landing(ticket.genome, ticket.throw))
+  proved require identical(landing, @brief.landing(ticket.genome, ticket.test))
 
   if not @wants(ticket) { return }
 
+  index = @tests.find(ticket.test) else panic("only the brief's own flights are launched")
   edit trial = @trial(ticket)
-  trial.card.record(ticket.throw, landing, @brief.reach)
+  trial.card.record(index, landing, @brief.reach)
   if trial.has_won() { breed(edit @window, @lineage.population) }
 
   while not @window.is_empty() and not @window[0].trials.any(first => first.is_open()) {
@@ -315,7 +344,7 @@ fn Agenda.close_generation(edit self) {
   prove model.are_best_scores(@lineage.best_scores, @brief, @seed)
 
   for trial in closed.trials {
-    if trial.recipe is not none { @odds.learn(trial.card.ended() - Int(trial.has_lost())) }
+    if trial.recipe is not none { @odds.learn(trial.card.ended - Int(trial.has_lost())) }
   }
 
   while @window.size < window_size and @left_to_draw > 0 {
@@ -328,7 +357,7 @@ fn Agenda.close_generation(edit self) {
     invariant @lineage.best_scores.size + @window.size + @left_to_draw == @generations + 1
 
     Draw { recipes, rng } = Draw(@rng)
-    @window.push(Generation(recipes, @lineage.population))
+    @window.push(Generation(recipes, @lineage.population, @tests.size))
     @rng = rng
     @left_to_draw -= 1
   }

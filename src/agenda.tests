@@ -1,13 +1,14 @@
 import ./plain_search
 import ./samples { usual_brief }
+import ./test_flight { Allowances }
 
 // These stand in for flights, and take no time. In a bowl, most trials are close to their parents.
 // On terraces many scores tie, in a fog some flights never end, and on a flat every trial wins.
 type Field = bowl | terraces | fog | flat
 
-fn Field.landing(self, genome: Genome, throw: ThrowIndex) -> Landing? {
-  miss = genome.shares[throw..].sum(share => (share - 0.9).powi(2))
-  if self == :fog and genome.shares[throw] > 0.4 { return none }
+fn Field.landing(self, genome: Genome, test: TestFlight) -> Landing? {
+  miss = genome.shares[Int(test)..].sum(share => (share - 0.9).powi(2))
+  if self == :fog and genome.shares[Int(test)] > 0.4 { return none }
 
   x = match self {
     :bowl | :fog => 1000.0 * miss
@@ -19,14 +20,21 @@ fn Field.landing(self, genome: Genome, throw: ThrowIndex) -> Landing? {
   Landing { x: F32(x), y: 0.0, time: 1.0, reach: F32(reach) }
 }
 
-fn Field.score(self, genome: Genome) -> Score {
-  score.score(@landing(genome, 0), @landing(genome, 1), @landing(genome, 2), 15.0)
+fn Field.score(self, genome: Genome, allowances: Allowances = Allowances {}) -> Score {
+  score.score(allowances.test_flights().map(test => @landing(genome, test)), 15.0)
 }
 
 // Works through an agenda with many flights in the air, which land in a random order. A flight
 // that's no longer wanted may or may not be reported. Returns the outcome, and how many were flown.
-fn Field.search(self, seed: Int, generations: Size, lanes: Int) -> (Outcome?, Int) {
-  var agenda = Agenda(usual_brief, seed, generations), rng = random.new(lanes)
+fn Field.search(
+  self,
+  seed: Int,
+  generations: Size,
+  lanes: Int,
+  allowances: Allowances = Allowances {},
+) -> (Outcome?, Int) {
+  var agenda = Agenda(Brief { ..usual_brief, allowances }, seed, generations)
+  var rng = random.new(lanes)
   var flying = List<Order>(), flown = 0
   loop {
     while flying.size < lanes { flying.push(agenda.take_order() else break) }
@@ -34,7 +42,7 @@ fn Field.search(self, seed: Int, generations: Size, lanes: Int) -> (Outcome?, In
 
     ticket = flying.swap_remove(rng.below(flying.size)).ticket
     if agenda.wants(ticket) or rng.chance(0.5) {
-      agenda.report(ticket, @landing(ticket.genome, ticket.throw))
+      agenda.report(ticket, @landing(ticket.genome, ticket.test))
     }
 
     flown += 1
@@ -46,10 +54,13 @@ test "any order of landings gives the plain outcome" (
   seed: Int,
   rounds: u8,
   lanes: u8,
+  has_allowance: [Bool; 3],
 ) {
+  [gust, aim, carving] = has_allowance
+  allowances = Allowances { gust: F64(Int(gust)), aim: F64(Int(aim)), carving: F64(Int(carving)) }
   generations = Int(rounds % 12)
-  expected = plain_search.evolve(seed, generations, genome => field.score(genome))
-  expect field.search(seed, generations, Int(lanes) + 1).0 == expected
+  expected = plain_search.evolve(seed, generations, genome => field.score(genome, allowances))
+  expect field.search(seed, generations, Int(lanes) + 1, allowances).0 == expected
 }
 
 test "a longer search gives the plain outcome, in one lane or in more than it can fill" {
@@ -59,8 +70,10 @@ test "a longer search gives the plain outcome, in one lane or in more than it ca
 }
 
 test "a trial is only flown until it has lost" {
-  expect Field.flat.search(1, 10, lanes: 1).1 == 11 * population_size * flights_per_shape
-  expect Field.fog.search(1, 10, lanes: 1).1 < 11 * population_size * flights_per_shape
+  (allowances, flights) = each((Allowances {}, 3), (Allowances { gust: 1.0, carving: 0.5 }, 7))
+  expect Field.flat.search(1, 10, 1, allowances).1 == 11 * population_size * flights
+  expect Field.bowl.search(1, 10, 1, allowances).1 < 11 * population_size * flights
+  expect Field.fog.search(1, 10, lanes: 1).1 < 11 * population_size * 3
 }
 
 fn Field.outcome(self, seed: Int, generations: Size) -> Outcome {

@@ -72,7 +72,7 @@ fn main() -> u8 {
     else return io.report(1, "boomerang: no shape's flight could be followed to the ground")
 
   // This checks the winner's flights against this processor's own vector instructions.
-  if brief.score_alone(design.shape) != outcome.winner.score {
+  if brief.score_alone(outcome.winner.genome) != outcome.winner.score {
     panic("the winner flew differently in a batch than it does alone")
   }
 

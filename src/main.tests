@@ -17,7 +17,7 @@ fn expected_design() -> Design {
     reach: 12.0,
   }
 
-  outcome = plain_search.evolve(7, 1, genome => brief.score_alone(brief.shape(genome)))
+  outcome = plain_search.evolve(7, 1, genome => brief.score_alone(genome))
   Design.flown(brief, outcome.winner.genome) else panic("it lands")
 }
 

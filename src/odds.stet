@@ -1,13 +1,15 @@
 // Guesses how a trial will fare, from how recent ones did. The guesses only choose which flight is
 // launched first, so a bad one costs time but changes no answer.
 import ./evolution { Ranking, leader_count, population_size }
-import ./score { flights_per_shape }
+import ./score { FlightCount }
 
 // `lasted[n]` counts the trials that still hadn't lost after n flights.
-pub type Odds { lasted: [Int; flights_per_shape + 1] }
+pub type Odds { lasted: List<Int> }
 
 // It starts as if it had seen one trial fare in each way.
-pub fn Odds.new() -> Odds { Odds { lasted: [4, 3, 2, 1] } }
+pub fn Odds.new(flights: FlightCount) -> Odds {
+  Odds { lasted: List.filled_by(flights + 1, n => flights + 1 - n) }
+}
 
 // The counts are halved when they reach this, so that older trials fade.
 const memory = 128

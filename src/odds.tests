@@ -1,5 +1,5 @@
 test "the odds follow the latest trials, and never rule a win out" {
-  var odds = Odds()
+  var odds = Odds(3)
   for _ in 0..1000 { odds.learn(3) }
   expect odds.of_lasting(3, so_far: 0) > 0.9
 

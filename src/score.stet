@@ -1,11 +1,11 @@
-// Judges how well boomerangs come back. Nobody throws the same way twice, so each is also flown
-// with a softer and a harder throw, which keeps a lucky fluke from winning.
+// Judges how well boomerangs come back, by where their test flights land.
 part proofs/score
 
 import parallel
 import ./body { Body }
 import ./flight { Landing }
 import ./shape { Genome, Plywood, Shape }
+import ./test_flight { Allowances, TestFlight }
 import ./throw { Throw }
 
 // Roughly the miss, in millimetres, so lower is better.
@@ -17,7 +17,12 @@ pub const worst: Score = Int.max_value()
 pub type Reach = F64 where 0.0 <= it <= 1000.0, "must be from 0 to 1000 metres"
 
 // What the woodworker asks for. `reach` is how far out it should fly, at least.
-pub data Brief { throw: Throw, plywood: Plywood, reach: Reach }
+pub data Brief {
+  throw: Throw,
+  plywood: Plywood,
+  reach: Reach,
+  allowances: Allowances = Allowances {},
+}
 
 pub fn Brief.shape(self, genome: Genome) -> Shape { Shape(genome, @plywood, @throw.hand) }
 
@@ -30,7 +35,7 @@ pub fn Brief.is_exactly(self, other: Brief) -> Bool {
   @throw.hand == other.throw.hand and @bits() == other.bits()
 }
 
-fn Brief.bits(self) -> [u64; 9] {
+fn Brief.bits(self) -> [u64; 12] {
   Throw { speed, spin, tilt, aim, wind, wind_from, .. } = @throw
   Plywood { thickness, density } = @plywood
   [
@@ -43,108 +48,113 @@ fn Brief.bits(self) -> [u64; 9] {
     thickness.bits(),
     density.bits(),
     @reach.bits(),
+    @allowances.gust.bits(),
+    @allowances.aim.bits(),
+    @allowances.carving.bits(),
   ]
 }
 
-pub const flights_per_shape = 3
+pub fn Brief.test_flights(self) -> List<TestFlight> { @allowances.test_flights() }
 
-// One of a brief's `throws`.
-pub type ThrowIndex = Int where 0 <= it < flights_per_shape
+pub fn Brief.throw_for(self, test: TestFlight) -> Throw { test.throw(@throw, @allowances) }
 
-pub fn Brief.throws(self) -> [Throw; flights_per_shape] {
-  claim never panics
+// The body of a genome's own shape, or of its miscarved copy.
+pub fn Brief.body_for(self, genome: Genome, test: TestFlight) -> Body {
+  claim test.is_miscarved() or identical(result, @body(genome))
 
-  [@throw, @throw.varied(0.95, -3.0), @throw.varied(1.05, 3.0)]
+  Body(Shape(genome, @plywood, @throw.hand, test.miscut(@allowances)))
 }
 
-// Where a genome's own shape comes down with one of the throws, when it's flown alone.
-pub spec fn Brief.landing(self, genome: Genome, throw: ThrowIndex) -> Landing? {
-  flight.fly(@body(genome), @throws()[throw])
+// Where one of a genome's test flights comes down, when it's flown alone.
+pub spec fn Brief.landing(self, genome: Genome, test: TestFlight) -> Landing? {
+  flight.fly(@body_for(genome, test), @throw_for(test))
 }
 
-pub spec fn Brief.landings(self, genome: Genome) -> Landings {
+pub spec fn Brief.landings(self, genome: Genome) -> [Landing?] {
   opaque
 
-  claim every throw in 0..flights_per_shape { identical(result[throw], @landing(genome, throw)) }
+  claim result.size == @test_flights().size
+  claim every i, test in @test_flights() { identical(result[i], @landing(genome, test)) }
 
-  [@landing(genome, 0), @landing(genome, 1), @landing(genome, 2)]
+  @test_flights().map(test => @landing(genome, test))
 }
 
 // What a genome's shape scores when all of its flights are flown, each alone.
 pub spec fn Brief.own_score(self, genome: Genome) -> Score { score_of(@landings(genome), @reach) }
 
-// The score from the plain version's flights.
-pub fn Brief.score_alone(self, shape: Shape) -> Score {
-  body = Body(shape)
-  landings = parallel.map(@throws(), throw => flight.fly(body, throw))
-  score(landings[0], landings[1], landings[2], @reach)
+// Flies each test flight in the plain version.
+pub fn Brief.landings_alone(self, genome: Genome) -> List<Landing?> {
+  claim identical(result, @landings(genome))
+
+  parallel.map(@test_flights(), test => flight.fly(@body_for(genome, test), @throw_for(test)))
 }
 
-// Where each of a brief's throws came down, if it did.
-pub type Landings = [Landing?; flights_per_shape]
+pub fn Brief.score_alone(self, genome: Genome) -> Score { score(@landings_alone(genome), @reach) }
+
+// How many test flights a shape gets.
+pub type FlightCount = Int where 3 <= it <= 9
 
 const flawless = Landing { x: 0.0, y: 0.0, time: 0.0, reach: F32.infinity() }
 
 // A shape's flights so far. Those that haven't ended count as flawless, so `least` is the lowest
 // score that the shape could still get, and is its score once they've all ended.
 pub type Scorecard {
-  landings: Landings,
-  has_ended: [Bool; flights_per_shape],
+  pub readonly size: FlightCount,
+  landings: List<Landing?>,
+  has_ended: List<Bool>,
+  pub readonly ended: Size,
   pub readonly least: Score,
 }
-
-pub fn Scorecard.ended(self) -> Size {
-  Int(@has_ended[0]) + Int(@has_ended[1]) + Int(@has_ended[2])
-}
+  claim @landings.size == @size and @has_ended.size == @size
+  claim @ended == @has_ended.count(has_ended => has_ended)
 
 // Whether the flights that have ended are among these.
-pub spec fn Scorecard.is_part_of(self, whole: Landings, reach: Reach) -> Bool {
+pub spec fn Scorecard.is_part_of(self, whole: [Landing?], reach: Reach) -> Bool {
   opaque
 
-  @least == score_of(@landings, reach) and every throw in 0..flights_per_shape {
-    identical(@landings[throw], if @has_ended[throw] { whole[throw] } else { some(flawless) })
+  claim if result { whole.size == @size }
+
+  whole.size == @size and @least == score_of(@landings, reach) and every i in 0..@size {
+    identical(@landings[i], if @has_ended[i] { whole[i] } else { some(flawless) })
   }
 }
 
 // A trial that's dropped for its `least` could never have won.
-pub proof fn never_overstates(card: Scorecard, whole: Landings, reach: Reach) {
+pub proof fn never_overstates(card: Scorecard, whole: [Landing?], reach: Reach) {
   require card.is_part_of(whole, reach)
   claim card.least <= score_of(whole, reach)
-  claim if card.ended() == flights_per_shape { card.least == score_of(whole, reach) }
+  claim if card.ended == card.size { card.least == score_of(whole, reach) }
 
-  flawless_costs_nothing(reach)
-  if card.landings is [some(a), some(b), some(c)] and whole is [some(x), some(y), some(z)] {
-    more_weighs_more(Faults.of(a, b, c, reach), Faults.of(x, y, z, reach))
-  }
+  flawless_scores_no_more(card.landings, whole, reach)
 }
 
-pub fn Scorecard.new() -> Scorecard {
-  claim result.ended() == 0
-  claim every whole: Landings {
-    every reach: Reach { result.is_part_of(whole, reach) }
+pub fn Scorecard.new(size: FlightCount) -> Scorecard {
+  claim result.size == size and result.ended == 0
+  claim every whole: List<Landing?> {
+    every reach: Reach { whole.size != size or result.is_part_of(whole, reach) }
   }
 
-  prove every reach: Reach { score_of([some(flawless); 3], reach) == 0 } by {
-    flawless_costs_nothing(reach)
+  landings = List.filled(size, some(flawless))
+  prove every reach: Reach { score_of(landings, reach) == 0 } by {
+    flawless_costs_nothing(landings, reach)
   }
 
-  Scorecard {
-    landings: [flawless; flights_per_shape],
-    has_ended: [false; flights_per_shape],
-    least: 0,
-  }
+  Scorecard { size, landings, has_ended: List.filled(size, false), ended: 0, least: 0 }
 }
 
-pub fn Scorecard.record(edit self, throw: ThrowIndex, landing: Landing?, reach: Reach) {
-  claim every whole: Landings {
-    if (old self).is_part_of(whole, reach) and identical(whole[throw], landing) {
+// `index` is the flight's place among the test flights.
+pub fn Scorecard.record(edit self, index: Size, landing: Landing?, reach: Reach) {
+  require index < @size
+  claim every whole: List<Landing?> {
+    if (old self).is_part_of(whole, reach) and identical(whole[index], landing) {
       @is_part_of(whole, reach)
     }
   }
 
-  @landings[throw] = landing
-  @has_ended[throw] = true
-  @least = score(@landings[0], @landings[1], @landings[2], reach)
+  @landings[index] = landing
+  @has_ended[index] = true
+  @ended = @has_ended.count(has_ended => has_ended)
+  @least = score(@landings, reach)
 }
 
 // In metres. This is further than any F32 can say.
@@ -153,45 +163,50 @@ type Distance = F64 where 0.0 <= it <= 1e40
 fn distance(metres: F64) -> Distance { Distance.of(metres) else not_finite() }
 fn not_finite() -> never { panic("a step is only taken if its numbers are finite") }
 
-pub fn score(usual: Landing?, softer: Landing?, harder: Landing?, reach: Reach) -> Score {
-  claim result == score_of([usual, softer, harder], reach)
+// The first landing is the planned flight's, which counts twice.
+pub fn score(landings: [Landing?], reach: Reach) -> Score {
+  claim result == score_of(landings, reach)
 
-  (some(main), some(soft), some(hard)) = (usual, softer, harder) else return worst
-  miss = (2.0 * distance(main.miss()) + distance(soft.miss()) + distance(hard.miss())) / 4.0
-  shortfall = distance(max(reach - main.reach, 0.0))
+  planned = landings[0] else return worst
+  var total = distance(planned.miss())
+  for i, landing in landings {
+    invariant total_miss(landings, i) is some(so_far) and identical(so_far, total)
+
+    total += distance((landing else return worst).miss())
+  }
+
+  miss = total / F64(landings.size + 1)
+  shortfall = distance(max(reach - planned.reach, 0.0))
   ((miss + shortfall / 2.0) * 1000.0).round().to_int(0, worst) else not_finite()
 }
 
 // The score, for claims. It's the worst where `score` would panic, so that it always has a value.
-pub spec fn score_of(landings: Landings, reach: Reach) -> Score {
+pub spec fn score_of(landings: [Landing?], reach: Reach) -> Score {
   opaque
 
-  [some(main), some(soft), some(hard)] = landings else return worst
-  Faults.of(main, soft, hard, reach).weight()
+  total = total_miss(landings, landings.size) else return worst
+  planned = landings[0] else return worst
+  Faults { total, shares: landings.size + 1, shortfall: max(reach - planned.reach, 0.0) }.weight()
 }
 
-// Each throw's miss, and the shortfall in reach.
-spec data Faults { main: F64, soft: F64, hard: F64, shortfall: F64 }
-
-spec fn Faults.of(main: Landing, soft: Landing, hard: Landing, reach: Reach) -> Faults {
-  Faults {
-    main: main.miss(),
-    soft: soft.miss(),
-    hard: hard.miss(),
-    shortfall: max(reach - main.reach, 0.0),
-  }
+// The planned flight's miss, plus those of the first `count` flights, if they all have one.
+spec fn total_miss(landings: [Landing?], count: Int) -> F64? {
+  if count <= 0 { return miss_at(landings, 0) }
+  (try total_miss(landings, count - 1)) + (try miss_at(landings, count - 1))
 }
 
-spec fn Faults.are_distances(self) -> Bool {
-  0.0 <= @main <= 1e40
-    and 0.0 <= @soft <= 1e40
-    and 0.0 <= @hard <= 1e40
-    and 0.0 <= @shortfall <= 1e40
+spec fn miss_at(landings: [Landing?], index: Int) -> F64? {
+  if not (0 <= index < landings.size) { return none }
+  miss = (try landings[index]).miss()
+  if 0.0 <= miss <= 1e40 { miss } else { none }
 }
 
-spec fn Faults.miss(self) -> F64 { (2.0 * @main + @soft + @hard) / 4.0 }
+// The misses' total, how many went into it, and the shortfall in reach.
+spec data Faults { total: F64, shares: Int, shortfall: F64 }
+
+spec fn Faults.miss(self) -> F64 { @total / F64(@shares) }
 spec fn Faults.millimetres(self) -> F64 { (@miss() + @shortfall / 2.0) * 1000.0 }
 
 spec fn Faults.weight(self) -> Score {
-  if @are_distances() { @millimetres().round().to_int(0, worst) else worst } else { worst }
+  if 0.0 <= @shortfall <= 1e40 { @millimetres().round().to_int(0, worst) else worst } else { worst }
 }

@@ -1,47 +1,53 @@
 import random
 import ./flight { fly }
-import ./samples { any_body, any_genome, usual_brief, usual_throw }
+import ./samples { any_body, any_genome, birch, usual_brief, usual_throw }
 import ./shape { Hand }
 
 fn landed(x: F32, y: F32, reach: F32 = 20.0) -> Landing { Landing { x, y, time: 5.0, reach } }
 
 const home = landed(0.0, 0.0)
 
-expect score(home, home, home, 15.0) == 0
-expect score(landed(3.0, -4.0), home, home, 15.0) == 2500
-expect score(home, landed(3.0, -4.0), landed(0.0, 1.0), 15.0) == 1500
-expect score(home, none, home, 15.0) == worst
+expect score([home, home, home], 15.0) == 0
+expect score([landed(3.0, -4.0), home, home], 15.0) == 2500
+expect score([home, landed(3.0, -4.0), landed(0.0, 1.0)], 15.0) == 1500
+expect score([home, none, home], 15.0) == worst
+
+// With more flights, each has a smaller share, and only the planned one's reach counts.
+expect score([landed(3.0, 0.0), home, home, home, landed(0.0, 6.0, reach: 6.0)], 15.0) == 2000
+expect score([landed(0.0, 0.0, reach: 13.0), home, home, home, home], 15.0) == 1000
+expect score([home, home, home, home, none], 15.0) == worst
 
 // Dropping it at your feet isn't a return.
-expect score(landed(0.0, 0.0, reach: 0.0), home, home, 15.0) == 7500
+expect score([landed(0.0, 0.0, reach: 0.0), home, home], 15.0) == 7500
 
 test "a scorecard rises to the score, whichever flight ends first" {
   landings: [Landing?; 3] = [landed(3.0, -4.0, reach: 13.0), landed(0.0, 1.0), landed(2.0, 0.0)]
   (order, expected) = each(([0, 1, 2], [3500, 3750, 4250]), ([2, 1, 0], [500, 750, 4250]))
-  var card = Scorecard()
+  var card = Scorecard(3)
   for i, throw in order {
     card.record(throw, landings[throw], 15.0)
-    expect card.ended() == i + 1 and card.least == expected[i]
+    expect card.ended == i + 1 and card.least == expected[i]
   }
 }
 
 test "a flight that's recorded twice doesn't stand in for another" {
-  var card = Scorecard()
+  var card = Scorecard(3)
   for _ in 0..3 { card.record(1, landed(0.0, 1.0), 15.0) }
-  expect card.ended() == 1 and card.least == 250
+  expect card.ended == 1 and card.least == 250
 }
 
 // A trial that was dropped on too high a bound might have won.
-test "a scorecard never overstates the score" (places: [[i16; 3]?; 3], reach: Reach, seed: Int) {
-  landings = places.map(place => {
+test "a scorecard never overstates the score" (places: [[i16; 3]?; 9], reach: Reach, seed: Int) {
+  size = each(3, 5, 7, 9)
+  landings = places[..size].map(place => {
     [x, y, out] = try place
     some(landed(F32(x) / 300.0, F32(y) / 300.0, F32(out).abs() / 30.0))
   })
 
-  whole = score(landings[0], landings[1], landings[2], reach)
-  var card = Scorecard(), rng = random.new(seed)
-  for throw in rng.sample([0, 1, 2], 3) {
-    card.record(throw, landings[throw], reach)
+  whole = score(landings, reach)
+  var card = Scorecard(size), rng = random.new(seed)
+  for index in rng.sample(List.filled_by(size, i => i), size) {
+    card.record(index, landings[index], reach)
     expect card.least <= whole
   }
 
@@ -55,11 +61,35 @@ test "each shape is scored by its own three flights" {
   harder = Throw { ..throw, speed: 21.0, spin: 10.5, tilt: 23.0 }
   expected = [1, 2, 3].map(seed => {
     body = any_body(seed, hand)
-    score(fly(body, throw), fly(body, softer), fly(body, harder), 15.0)
+    score([fly(body, throw), fly(body, softer), fly(body, harder)], 15.0)
   })
 
   brief = Brief { ..usual_brief, throw }
-  expect [1, 2, 3].map(seed => brief.score_alone(brief.shape(any_genome(seed)))) == expected
+  expect [1, 2, 3].map(seed => brief.score_alone(any_genome(seed))) == expected
+}
+
+test "with every allowance, it's scored by nine flights in the wind" {
+  (genome, hand) = (any_genome(1), each(Hand.all))
+  throw = Throw { ..usual_throw, speed: 20.0, hand, wind: 2.0, wind_from: 30.0 }
+  body = Body(Shape(genome, birch, hand))
+  landings = [
+    fly(body, throw),
+    fly(body, Throw { ..throw, speed: 19.0, spin: 9.5, tilt: 17.0 }),
+    fly(body, Throw { ..throw, speed: 21.0, spin: 10.5, tilt: 23.0 }),
+    fly(body, Throw { ..throw, wind: 1.0 }),
+    fly(body, Throw { ..throw, wind: 3.0 }),
+    fly(body, Throw { ..throw, aim: 6.0 }),
+    fly(body, Throw { ..throw, aim: 14.0 }),
+    fly(Body(Shape(genome, birch, hand, miscut: -0.5)), throw),
+    fly(Body(Shape(genome, birch, hand, miscut: 0.5)), throw),
+  ]
+
+  allowances = Allowances { gust: 1.0, aim: 4.0, carving: 0.5 }
+  brief = Brief { ..usual_brief, throw, reach: 0.0, allowances }
+  expect brief.landings_alone(genome) == landings
+
+  misses = landings.map(landing => (landing else panic("it lands")).miss())
+  expect F64(brief.score_alone(genome)).is_near((misses[0] + misses.sum()) * 100.0, 0.501)
 }
 
 test "a throw at the ends of the ranges can be varied" {

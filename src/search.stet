@@ -49,10 +49,10 @@ type Crew {
   tickets: List<Ticket?> = List.filled(lane_count, none),
   orders: List<Order?> = List.filled(lane_count, none),
 }
-  // Each lane will land just where its ticket's genome and throw would alone.
+  // Each lane will land just where its ticket's flight would alone.
   claim @tickets.size == lane_count and every k in 0..lane_count {
     if @tickets[k] is some(ticket) {
-      identical(@batch.fate(k), @brief.landing(ticket.genome, ticket.throw))
+      identical(@batch.fate(k), @brief.landing(ticket.genome, ticket.test))
     }
   }
 
@@ -69,8 +69,8 @@ fn Crew.after_shift(take self) -> Crew {
 // Carries out a lane's order, if it has one.
 fn Crew.launch(edit self, k: Lane) {
   edit order = @orders[k] else return
-  body = order.body else @brief.body(order.ticket.genome)
-  @batch.launch(k, body, @brief.throws()[order.ticket.throw])
+  body = order.body else @brief.body_for(order.ticket.genome, order.ticket.test)
+  @batch.launch(k, body, @brief.throw_for(order.ticket.test))
   @tickets[k] = order.ticket
   order.body = body
 }

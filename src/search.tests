@@ -4,7 +4,7 @@ import ./samples { usual_brief }
 import ./throw { Throw }
 
 fn plain_outcome(brief: Brief, seed: Int, generations: Size) -> Outcome {
-  plain_search.evolve(seed, generations, genome => brief.score_alone(brief.shape(genome)))
+  plain_search.evolve(seed, generations, genome => brief.score_alone(genome))
 }
 
 test "the usual search starts as the plain one does" {

@@ -1,35 +1,19 @@
 // Why a scorecard's bound holds, although its floats are rounded.
 part of score
 
-proof fn flawless_costs_nothing(reach: Reach) {
-  claim flawless.miss() == 0.0 and max(reach - flawless.reach, 0.0) == 0.0
-  claim score_of([some(flawless); flights_per_shape], reach) == 0
-
-  no_faults_weigh_nothing(Faults.of(flawless, flawless, flawless, reach))
+proof fn flawless_costs_nothing(landings: [Landing?], reach: Reach) {
+  require 3 <= landings.size <= 9
+  require every landing in landings { identical(landing, some(flawless)) }
+  claim score_of(landings, reach) == 0
 }
 
-proof fn no_faults_weigh_nothing(faults: Faults) {
-  require faults.main == 0.0, faults.soft == 0.0, faults.hard == 0.0, faults.shortfall == 0.0
-  claim faults.weight() == 0
-
-  prove faults.millimetres() == 0.0
-}
-
-proof fn more_weighs_more(less: Faults, more: Faults) {
-  require if more.are_distances() {
-    0.0 <= less.main <= more.main
-      and 0.0 <= less.soft <= more.soft
-      and 0.0 <= less.hard <= more.hard
-      and 0.0 <= less.shortfall <= more.shortfall
+proof fn flawless_scores_no_more(less: [Landing?], more: [Landing?], reach: Reach) {
+  require 3 <= less.size <= 9, less.size == more.size
+  require every i, landing in less {
+    identical(landing, more[i]) or identical(landing, some(flawless))
   }
 
-  claim less.weight() <= more.weight()
-
-  if more.are_distances() {
-    prove 0.0 <= less.miss() <= more.miss() <= 1e41
-    prove 0.0 <= less.millimetres() <= more.millimetres() <= 1e45
-    rounding_keeps_order(less.millimetres(), more.millimetres())
-  }
+  claim score_of(less, reach) <= score_of(more, reach)
 }
 
 proof fn rounding_keeps_order(less: F64, more: F64) {
