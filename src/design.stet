@@ -1,46 +1,55 @@
-// A shape together with its flight. All that's printed comes from a Design, so a shape can't be
+// A shape together with its flights. All that's printed comes from a Design, so a shape can't be
 // shown beside another one's landing.
 import parallel
 import ./body { Body, Mass }
 import ./flight { Landing, Waypoint }
 import ./score { Brief }
 import ./shape { Genome, Shape }
+import ./test_flight { TestFlight }
 
+// `landing` and `path` are the planned flight's. `landings` has one for each of the test flights.
 pub type Design {
   pub readonly brief: Brief,
+  pub readonly genome: Genome,
   pub readonly shape: Shape,
   pub readonly landing: Landing,
   pub readonly path: List<Waypoint>,
+  pub readonly landings: List<Landing?>,
 }
+  claim identical(@shape, @brief.shape(@genome)) and identical(@landings, @brief.landings(@genome))
   claim flight.fly(Body(@shape), @brief.throw) is some(flown) and identical(flown, @landing)
   claim identical(@path, flight.path(Body(@shape), @brief.throw))
 
-// Flies the shape alone, in the plain version. Returns none if that flight doesn't end.
+// Flies the shape alone, in the plain version. Returns none if the planned flight doesn't end.
 pub fn Design.flown(brief: Brief, genome: Genome) -> Design? {
   claim if result is some(design) {
-    identical(design.brief, brief) and identical(design.shape, brief.shape(genome))
+    identical(design.brief, brief)
+      and identical(design.genome, genome)
+      and identical(design.shape, brief.shape(genome))
   }
 
   // However badly it misses, it isn't refused.
   claim (result is none) == (flight.fly(Body(brief.shape(genome)), brief.throw) is none)
 
   shape = brief.shape(genome)
-  body = Body(shape)
-  (landing, path) = parallel.both_complete(
-    () => flight.fly(body, brief.throw),
-    () => flight.path(body, brief.throw),
+  (landings, path) = parallel.both_complete(
+    () => brief.landings_alone(genome),
+    () => flight.path(Body(shape), brief.throw),
   )
 
-  Design { brief, shape, landing: try landing, path }
+  Design { brief, genome, shape, landing: try landings[0], path, landings }
 }
 
 // In metres.
 const bad_miss = 5.0
 
+fn warning(miss: F64) -> Str {
+  if miss > bad_miss { " That's a BAD MISS." } else { "" }
+}
+
 pub fn Design.verdict(self) -> Text {
   miss = @landing.miss()
-  warning = if miss > bad_miss { " That's a BAD MISS." } else { "" }
-  "In simulation it landed {miss.to_fixed(1)} m from the thrower.{warning}"
+  "In simulation it landed {miss.to_fixed(1)} m from the thrower.{warning(miss)}"
 }
 
 // A number that was asked for. With all of its digits, a line could run off the paper.
@@ -57,9 +66,20 @@ pub fn Design.summary(self) -> List<Text> {
       + "tilted {shown(throw.tilt)} degrees, aimed {shown(throw.aim)} degrees up.",
     "Wood: {shown(plywood.thickness)} mm plywood at {shown(plywood.density)} kg/m3, "
       + "which weighs {grams.to_fixed(0)} g once it's carved.",
-    "Flight: {@landing.time.to_fixed(1)} s in still air, "
-      + "{@landing.reach.to_fixed(1)} m out and {height.to_fixed(1)} m up.",
   ]
+
+  if throw.wind > 0.0 or @brief.allowances.gust > 0.0 {
+    side = if (throw.wind_from >= 0.0) == (throw.hand == :right) { "left" } else { "right" }
+    lines.push(
+      "Wind: {shown(throw.wind)} m/s, from {shown(throw.wind_from.abs())} degrees to the {side}."
+    )
+  }
+
+  air = if throw.wind > 0.0 { "that wind" } else { "still air" }
+  lines.push(
+    "Flight: {@landing.time.to_fixed(1)} s in {air}, "
+      + "{@landing.reach.to_fixed(1)} m out and {height.to_fixed(1)} m up."
+  )
 
   // A shortfall isn't mentioned if it's too small to show in the line above.
   reach = F64(@landing.reach)
@@ -68,4 +88,62 @@ pub fn Design.summary(self) -> List<Text> {
   }
 
   lines
+}
+
+// What's said about the test flights. The table's lines are spaced for letters of equal width.
+pub data TestReport { allowed: Text, table: List<Text>, worst: Text }
+
+// There's none for still air with no allowances.
+pub fn Design.test_report(self) -> TestReport? {
+  allowances = @brief.allowances
+  if @brief.throw.wind == 0.0 and allowances.are_none() { return none }
+
+  tests = @brief.test_flights()
+  var table: List<Text> = ["test flight     m ahead    m left    m away"]
+  for i, test in tests { table.push(table_row(test, @landings[i])) }
+
+  worst = find_worst(@landings)
+  TestReport {
+    allowed: "Allowed either way: wind {shown(allowances.gust)} m/s, "
+      + "aim {shown(allowances.aim)} degrees, carving {shown(allowances.carving)} mm.",
+    table,
+    worst: worst_line(tests[worst], @landings[worst]),
+  }
+}
+
+fn table_row(test: TestFlight, landing: Landing?) -> Text {
+  label = test.label.pad_end(13)
+  at = landing else return "{label}   no landing"
+
+  // Without `round_to`, a tiny negative number would be "-0.0".
+  numbers = [F64(at.x).round_to(1), F64(at.y).round_to(1), at.miss()]
+  label + numbers.map(number => number.to_fixed(1).pad_start(10)).join("")
+}
+
+fn worst_line(test: TestFlight, landing: Landing?) -> Text {
+  miss = landing?.miss() else return "Its worst test flight didn't land ({test.label})."
+  "Its worst test flight landed {miss.to_fixed(1)} m from the thrower ({test.label}).{warning(miss)}"
+}
+
+// The first flight that didn't land, or else the first of those that missed by most.
+fn find_worst(landings: [Landing?]) -> Size {
+  require landings.size > 0
+  claim result < landings.size
+  claim if landings[result] is some(worst) {
+    every i, landing in landings {
+      landing is some(other)
+        and not (other.miss() > worst.miss())
+        and not (i < result and other.miss() == worst.miss())
+    }
+  } else {
+    every landing in landings[..result] { landing is not none }
+  }
+
+  var worst = 0, furthest = -F64.infinity()
+  for i, landing in landings {
+    miss = landing?.miss() else return i
+    if miss > furthest { (worst, furthest) = (i, miss) }
+  }
+
+  worst
 }

@@ -1,4 +1,6 @@
 import ./samples { any_genome, middling, usual_brief, usual_throw }
+import ./shape { Hand }
+import ./test_flight { Allowances }
 import ./throw { Throw }
 
 test "a shape that flies off is reported as a bad miss" {
@@ -50,3 +52,63 @@ test "the summary rounds what was asked for to three places" {
   design = Design.flown(Brief { ..usual_brief, throw }, middling) else panic("it lands")
   expect design.summary()[0].contains("22.352 m/s, 9.877 turns a second, tilted 0 degrees")
 }
+
+fn flown_in(throw: Throw, allowances: Allowances = Allowances {}) -> Design {
+  Design.flown(Brief { ..usual_brief, throw, allowances }, middling) else panic("it lands")
+}
+
+test "the wind's line gives its real side, and an angle without a sign" {
+  (hand, wind_from, words) = each(
+    (Hand.right, 45.0, "45 degrees to the left"),
+    (Hand.right, -180.0, "180 degrees to the right"),
+    (Hand.right, 0.0, "0 degrees to the left"),
+    (Hand.right, -0.0, "0 degrees to the left"),
+    (Hand.left, 0.0, "0 degrees to the right"),
+    (Hand.left, 12.34567, "12.346 degrees to the right"),
+    (Hand.left, -60.0, "60 degrees to the left"),
+  )
+
+  lines = flown_in(Throw { ..usual_throw, hand, wind: 2.0, wind_from }).summary()
+  expect lines[2] == "Wind: 2 m/s, from {words}."
+  expect lines[3].contains(" s in that wind, ")
+}
+
+test "a gust has a line on the wind, though the planned flight is in still air" {
+  lines = flown_in(Throw { ..usual_throw, wind_from: 45.0 }, Allowances { gust: 1.0 }).summary()
+  expect lines[2] == "Wind: 0 m/s, from 45 degrees to the left."
+  expect lines[3] == "Flight: 2.8 s in still air, 13.4 m out and 7.1 m up."
+}
+
+test "the test flights are listed just if there's a wind or an allowance" {
+  (wind, allowances, rows) = each(
+    (0.0, Allowances {}, 0),
+    (0.5, Allowances {}, 4),
+    (0.0, Allowances { gust: 1.0 }, 6),
+    (0.0, Allowances { aim: 1.0 }, 6),
+    (0.0, Allowances { carving: 1.0 }, 6),
+  )
+
+  design = flown_in(Throw { ..usual_throw, wind, wind_from: 120.0 }, allowances)
+  expect (design.test_report()?.table.size else 0) == rows
+  expect design.summary()[2].starts_with("Wind:") == (wind > 0.0 or allowances.gust > 0.0)
+}
+
+fn landed(x: F32, y: F32) -> Landing? { Landing { x, y, time: 3.0, reach: 15.0 } }
+
+// The worst is chosen before rounding, and is the first on a tie.
+expect find_worst([landed(1.0, 0.0), landed(2.01, 0.0), landed(0.0, -2.02)]) == 2
+expect find_worst([landed(1.0, 0.0), landed(3.0, 4.0), landed(-5.0, 0.0)]) == 1
+expect find_worst([landed(0.0, 0.0), landed(0.0, 0.0), landed(0.0, 0.0)]) == 0
+expect find_worst([landed(99.0, 0.0), none, landed(100.0, 0.0), none]) == 1
+
+expect table_row(:stronger_wind, landed(-0.04, -12.26))
+  == "stronger wind       0.0     -12.3      12.3"
+
+expect table_row(:deeper_cut, none) == "deeper cut      no landing"
+expect worst_line(:deeper_cut, none) == "Its worst test flight didn't land (deeper cut)."
+
+expect worst_line(:lower_aim, landed(3.0, 4.0))
+  == "Its worst test flight landed 5.0 m from the thrower (lower aim)."
+
+expect worst_line(:lower_aim, landed(3.0, 4.01))
+  == "Its worst test flight landed 5.0 m from the thrower (lower aim). That's a BAD MISS."

@@ -10,31 +10,46 @@ import ./score { Brief, Reach, Score }
 import ./search
 import ./shape { Density, Hand, Plywood, Thickness }
 import ./templates { Paper }
-import ./throw { Angle, Speed, Spin, Throw }
+import ./test_flight { AimError, Allowances, CarvingError, Gust }
+import ./throw { Angle, Bearing, Speed, Spin, Throw, WindSpeed }
 
 // Breeds a plywood boomerang to suit your throw, and makes full-size templates for carving it.
 data Options {
-  file: cli.File,              // the PDF to save the templates in
-  speed: Speed = 24.0,         // how fast you throw, in metres a second
-  spin: Spin = 10.0,           // turns a second as it leaves your hand
-  tilt: Angle = 20.0,          // degrees from upright, leaning away from your head
-  hand: Hand = :right,         // the hand that you throw with
-  aim: Angle = 10.0,           // degrees above the horizon
-  reach: Reach = 15.0,         // how many metres out it should fly, at least
+  file: cli.File,  // the PDF to save the templates in
+  speed: Speed = 24.0,  // how fast you throw, in metres a second
+  spin: Spin = 10.0,  // turns a second as it leaves your hand
+  tilt: Angle = 20.0,  // degrees from upright, leaning away from your head
+  hand: Hand = :right,  // the hand that you throw with
+  aim: Angle = 10.0,  // degrees above the horizon
+  reach: Reach = 15.0,  // how many metres out it should fly, at least
   thickness: Thickness = 6.0,  // of your plywood, in millimetres
-  density: Density = 680.0,    // of your plywood, in kg/m3
-  generations: Size = 40,      // how long to breed
-  seed: Int = 1,               // another number gives another boomerang
-  paper: Paper = :a4,          // the size of your printer's pages
+  density: Density = 680.0,  // of your plywood, in kg/m3
+  wind: WindSpeed = 0.0,  // in metres a second
+  wind_from: Bearing = 45.0,  // degrees from straight ahead, positive away from your throwing hand
+  gust: Gust = 0.0,  // how much the wind may rise or fall, in metres a second
+  aim_error: AimError = 0.0,  // how many degrees high or low you may aim
+  carving_error: CarvingError = 0.0,  // how many millimetres off an underside bevel's depth may be
+  generations: Size = 40,  // how long to breed
+  seed: Int = 1,  // another number gives another boomerang
+  paper: Paper = :a4,  // the size of your printer's pages
 }
 
 Options is cli.Cli { file as "FILE", hand as "--hand", paper as "--paper" }
 
 fn Options.brief(self) -> Brief {
   Brief {
-    throw: Throw { speed: @speed, spin: @spin, tilt: @tilt, aim: @aim, hand: @hand },
+    throw: Throw {
+      speed: @speed,
+      spin: @spin,
+      tilt: @tilt,
+      aim: @aim,
+      hand: @hand,
+      wind: @wind,
+      wind_from: @wind_from,
+    },
     plywood: Plywood { thickness: @thickness, density: @density },
     reach: @reach,
+    allowances: Allowances { gust: @gust, aim: @aim_error, carving: @carving_error },
   }
 }
 
@@ -58,10 +73,14 @@ fn search_report(outcome: Outcome) -> Text {
 }
 
 fn main() -> u8 {
-  // What's drawn is the search's winner, flown with the throw that it was bred for.
+  // What's drawn is the search's winner, flown with the throw that it was bred for. The landings
+  // that are listed are the ones that gave it its score.
   claim before booklet.pages(drawn, _) {
     any search.run(asked, _, _, _) returned found {
-      identical(drawn.brief, asked) and identical(drawn.shape, asked.shape(found.winner.genome))
+      identical(drawn.brief, asked)
+        and identical(drawn.shape, asked.shape(found.winner.genome))
+        and identical(drawn.landings, asked.landings(found.winner.genome))
+        and score.score_of(drawn.landings, asked.reach) == found.winner.score
     }
   }
 
@@ -72,7 +91,7 @@ fn main() -> u8 {
     else return io.report(1, "boomerang: no shape's flight could be followed to the ground")
 
   // This checks the winner's flights against this processor's own vector instructions.
-  if brief.score_alone(outcome.winner.genome) != outcome.winner.score {
+  if score.score(design.landings, brief.reach) != outcome.winner.score {
     panic("the winner flew differently in a batch than it does alone")
   }
 
@@ -85,6 +104,10 @@ fn main() -> u8 {
   Console.print(plot.path_text(design.path))
   Console.print(design.summary().join("\n"))
   Console.print(design.verdict())
+  if design.test_report() is some(tests) {
+    Console.print("\n{tests.allowed}\n{tests.table.join("\n")}\n{tests.worst}")
+  }
+
   Console.print("\nThe PDF has {pages.size} pages. Print them at actual size.")
   0
 }

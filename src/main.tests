@@ -7,14 +7,24 @@ import ./samples { middling }
 fn with_tool(scene: fn()) { scenarios.run(main, autostart: false, scene) }
 
 const every_option = "--speed 21 --spin 9 --tilt 25 --hand left --aim 8 --reach 12 --thickness 5"
-  + " --density 600 --generations 1 --seed 7 --paper letter mine.pdf"
+  + " --density 600 --wind 1.5 --wind-from -30 --gust 0.5 --aim-error 2 --carving-error 0.1"
+  + " --generations 1 --seed 7 --paper letter mine.pdf"
 
 // What `every_option` should give.
 fn expected_design() -> Design {
   brief = Brief {
-    throw: Throw { speed: 21.0, spin: 9.0, tilt: 25.0, aim: 8.0, hand: :left },
+    throw: Throw {
+      speed: 21.0,
+      spin: 9.0,
+      tilt: 25.0,
+      aim: 8.0,
+      hand: :left,
+      wind: 1.5,
+      wind_from: -30.0,
+    },
     plywood: Plywood { thickness: 5.0, density: 600.0 },
     reach: 12.0,
+    allowances: Allowances { gust: 0.5, aim: 2.0, carving: 0.1 },
   }
 
   outcome = plain_search.evolve(7, 1, genome => brief.score_alone(genome))
@@ -29,6 +39,9 @@ test "it reports and draws the winner for the options that were given" with scen
     expect run.stdout.contains("compared 64 shapes")
     expect run.stdout.contains(plot.path_text(design.path))
     expect run.stdout.contains(design.summary().join("\n") + "\n" + design.verdict())
+
+    tests = design.test_report() else panic("it has a wind")
+    expect run.stdout.contains("\n\n{tests.allowed}\n{tests.table.join("\n")}\n{tests.worst}\n\n")
     expect read_file("mine.pdf") == pdf.document(Paper.letter.size, booklet.pages(design, :letter))
   })
 }
@@ -44,14 +57,35 @@ test "it fails if the templates can't be saved" with scenarios {
 test "a number that's out of range is refused by its option's name" with scenarios {
   with_tool(() => {
     for arguments in [
-      "--speed -1", "--speed NaN", "--spin 51", "--tilt 91", "--aim Infinity", "--hand both",
-      "--thickness 1", "--density 0", "--reach -1", "--generations -1",
+      "--speed -1",
+      "--speed NaN",
+      "--spin 51",
+      "--tilt 91",
+      "--aim Infinity",
+      "--hand both",
+      "--thickness 1",
+      "--density 0",
+      "--reach -1",
+      "--generations -1",
+      "--wind -0.1",
+      "--wind 20.5",
+      "--wind NaN",
+      "--wind-from 181",
+      "--wind-from -181",
+      "--gust -1",
+      "--gust 10.1",
+      "--aim-error -1",
+      "--aim-error 21",
+      "--carving-error -0.1",
+      "--carving-error 1.1",
     ] {
       run = run_command("{arguments} mine.pdf")
       expect run.exit_code == 2 and run.stdout == ""
       expect run.stderr.contains(arguments.cut(' ').0)
       expect read_file("mine.pdf") is none
     }
+
+    expect run_command("mine.pdf --wind 20.5").stderr.contains("from 0 to 20 ")
   })
 }
 
