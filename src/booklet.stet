@@ -1,7 +1,7 @@
 // The whole PDF: a page on the flight, a page on carving, and then the templates.
 import vectors { vec2 }
 import ./bounds { Bounds }
-import ./design { Design }
+import ./design { Design, TestReport }
 import ./flight { Waypoint }
 import ./pdf { Page }
 import ./plot
@@ -26,31 +26,53 @@ fn text_page(design: Design, paper: Paper, title: Str, lines: [Text]) -> Page {
   var page = Page()
   page.write(place(paper, 0.0, 5.0), :title, title)
   page.write(place(paper, 0.0, 12.0), :strong, design.verdict())
-  for i, line in lines {
-    page.write(place(paper, 0.0, 19.0 + 5.0 * F64(i)), :body, line)
-  }
+  for i, line in lines { page.write(place(paper, 0.0, line_down(i)), :body, line) }
 
   page
 }
 
+// How far down a text page one of its lines is.
+fn line_down(index: Size) -> F64 { 19.0 + 5.0 * F64(index) }
+
+// Returns how far down the last line is.
+fn write_tests(edit page: Page, paper: Paper, top: F64, tests: TestReport) -> F64 {
+  page.write(place(paper, 0.0, top), :body, tests.allowed)
+  for i, line in tests.table {
+    page.write(place(paper, 0.0, top + 5.0 + 4.0 * F64(i)), :fixed_width, line)
+  }
+
+  bottom = top + 6.0 + 4.0 * F64(tests.table.size)
+  page.write(place(paper, 0.0, bottom), :strong, tests.worst)
+  bottom
+}
+
 fn flight_page(design: Design, paper: Paper) -> Page {
-  var page = text_page(design, paper, "Your boomerang, and its predicted flight", design.summary())
+  summary = design.summary()
+  var page = text_page(design, paper, "Your boomerang, and its predicted flight", summary)
   path = design.path
 
+  // These are how far down the drawings' two headings are. Both rows give up room to the tests.
+  var upper = 44.0, lower = 168.0
+  if design.test_report() is some(tests) {
+    taken = write_tests(edit page, paper, line_down(summary.size) + 2.0, tests) + 9.0 - upper
+    upper += taken
+    lower += 0.4 * taken
+  }
+
   page.write(
-    place(paper, 0.0, 44.0),
+    place(paper, 0.0, upper),
     :strong,
     "From above. You stand at T and throw up the page. It lands at X.",
   )
-  above = Bounds { low: place(paper, 0.0, 155.0), high: place(paper, 186.0, 48.0) }
+  above = Bounds { low: place(paper, 0.0, lower - 13.0), high: place(paper, 186.0, upper + 4.0) }
   draw_path(edit page, above, path, plot.from_above)
 
-  page.write(place(paper, 0.0, 168.0), :strong, "From behind you")
-  behind = Bounds { low: place(paper, 0.0, 248.0), high: place(paper, 110.0, 172.0) }
+  page.write(place(paper, 0.0, lower), :strong, "From behind you")
+  behind = Bounds { low: place(paper, 0.0, 248.0), high: place(paper, 110.0, lower + 4.0) }
   draw_path(edit page, behind, path, at => vec2(-at.position.y, at.position.z).to_f64())
 
-  page.write(place(paper, 120.0, 168.0), :strong, "How the templates fit together")
-  key = Bounds { low: place(paper, 120.0, 248.0), high: place(paper, 186.0, 172.0) }
+  page.write(place(paper, 120.0, lower), :strong, "How the templates fit together")
+  key = Bounds { low: place(paper, 120.0, 248.0), high: place(paper, 186.0, lower + 4.0) }
   draw_tiling(edit page, key, design, paper)
   page
 }

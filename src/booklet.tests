@@ -4,6 +4,7 @@ import ./read_pdf { Printed, Stroke, read_pages }
 import ./samples { any_genome, middling, usual_brief }
 import ./score { Brief }
 import ./shape { Gene, Hand, Plywood }
+import ./test_flight { Allowances }
 import ./throw { Throw }
 
 fn printed(design: Design, paper: Paper) -> List<Printed> {
@@ -49,9 +50,21 @@ test "the words stay on the paper, and clear of each other" (
 test "so do numbers with every digit that a float has, beside the thickest sections" {
   tiny = 0.0000012345678901234567
   brief = Brief {
-    throw: Throw { speed: 22.352000000000004, spin: tiny, tilt: -tiny, aim: -tiny, hand: :right },
+    throw: Throw {
+      speed: 22.352000000000004,
+      spin: tiny,
+      tilt: -tiny,
+      aim: -tiny,
+      hand: :right,
+      wind: each(0.0, 19.87654321),
+      wind_from: -179.87654321,
+    },
     plywood: Plywood { thickness: 24.999999999999996, density: 1499.9999999999998 },
     reach: 999.9999999999999,
+    allowances: each(
+      Allowances {},
+      Allowances { gust: 9.87654321, aim: 19.87654321, carving: 0.87654321 },
+    ),
   }
 
   expect_legible(Design.flown(brief, any_genome(1)) else panic("it lands"), each(Paper.all))
@@ -73,6 +86,25 @@ test "two times that are close on a map can both be read" {
   [_, _, first, second] = page.labels.filter(label => label.text == "1 s" or label.text == "2 s")
     else panic("both maps have both")
   expect not first.overlaps(second)
+}
+
+test "the first page has the report's lines, and the other pages are as many as without them" (
+  seed: Int,
+  brief: Brief,
+  paper: Paper,
+) {
+  design = Design.flown(brief, any_genome(seed)) else panic("it lands")
+  booklet = printed(design, paper)
+  var lines = [design.verdict()] + design.summary()
+  if design.test_report() is some(tests) {
+    lines += [tests.allowed] + tests.table + [tests.worst]
+    for label in booklet[0].labels {
+      expect (label.font == "/Fixed") == tests.table.has(label.text)
+    }
+  }
+
+  expect booklet[0].texts()[1..lines.size + 1] == lines
+  expect booklet.size == 2 + templates.pages(design, paper).size
 }
 
 // What one of the first page's maps shows, in metres to the right of and above its mark T. They're

@@ -18,9 +18,10 @@ pub table Font | resource: Str | height: F64 {
   strong       | "Bold"        | 3.6
   body         | "Plain"       | 3.4
   small        | "Plain"       | 2.8
+  fixed_width  | "Fixed"       | 3.4
 }
 
-pub type Page { operators: Text }
+pub type Page { operators: Text, has_fixed_width: Bool = false }
 
 pub fn Page.new() -> Page { Page { operators: "" } }
 
@@ -40,6 +41,7 @@ pub fn Page.shade(edit self, corners: [Point]) { @operators.add("0.9 g\n{path(co
 pub fn Page.write(edit self, at: Point, font: Font, text: Str, along: Point = vec2(1.0, 0.0)) {
   if not text.is_ascii() { panic("the pages only have our own words, which are ASCII") }
 
+  if font == :fixed_width { @has_fixed_width = true }
   escaped = text.replace("\\", "\\\\").replace("(", "\\(").replace(")", "\\)")
   matrix = "{pair(along)} {pair(vec2(-along.y, along.x))} {pair(at)}"
   @operators.add("0 g BT /{font.resource} {font.height} Tf {matrix} Tm ({escaped}) Tj ET\n")
@@ -47,6 +49,7 @@ pub fn Page.write(edit self, at: Point, font: Font, text: Str, along: Point = ve
 
 // Adds the part of another page's drawing that's inside the window.
 pub fn Page.show_through(edit self, window: Bounds, drawing: Page) {
+  if drawing.has_fixed_width { @has_fixed_width = true }
   @operators.add("q {pair(window.low)} {pair(window.extent())} re W n\n{drawing.operators}Q\n")
 }
 
@@ -71,18 +74,16 @@ pub fn document(size: Point, pages: [Page]) -> Text {
   kids = List.filled_by(pages.size, i => "{5 + 2 * i} 0 R").join(" ")
   file.add_object("<< /Type /Catalog /Pages 2 0 R /ViewerPreferences << /PrintScaling /None >> >>")
   file.add_object("<< /Type /Pages /Count {pages.size} /Kids [{kids}] >>")
-  for font in ["Helvetica", "Helvetica-Bold"] {
-    file.add_object(
-      "<< /Type /Font /Subtype /Type1 /BaseFont /{font} /Encoding /WinAnsiEncoding >>"
-    )
-  }
+  file.add_font("Helvetica")
+  file.add_font("Helvetica-Bold")
 
   // This sets the scale to millimetres, and rounds the ends and corners of lines.
   setup = "{points_per_mm} 0 0 {points_per_mm} 0 0 cm 1 J 1 j\n"
   for page in pages {
+    fixed = if page.has_fixed_width { " /Fixed {5 + 2 * pages.size} 0 R" } else { "" }
     file.add_object(
       "<< /Type /Page /Parent 2 0 R /MediaBox [0 0 {pair(size * points_per_mm)}]"
-        + " /Resources << /Font << /Plain 3 0 R /Bold 4 0 R >> >>"
+        + " /Resources << /Font << /Plain 3 0 R /Bold 4 0 R{fixed} >> >>"
         + " /Contents {file.object_starts.size + 2} 0 R >>"
     )
 
@@ -90,6 +91,8 @@ pub fn document(size: Point, pages: [Page]) -> Text {
     file.add_object("<< /Length {length} >>\nstream\n{setup}{page.operators}\nendstream")
   }
 
+  // This font comes last, so that a file without it numbers its other objects just the same.
+  if pages.any(page => page.has_fixed_width) { file.add_font("Courier") }
   file.finished()
 }
 
@@ -98,6 +101,10 @@ data File { text: Text = "%PDF-1.6\n", object_starts: List<Size> = [] }
 fn File.add_object(edit self, object: Str) {
   @object_starts.push(@text.size)
   @text.add("{@object_starts.size} 0 obj\n{object}\nendobj\n")
+}
+
+fn File.add_font(edit self, name: Str) {
+  @add_object("<< /Type /Font /Subtype /Type1 /BaseFont /{name} /Encoding /WinAnsiEncoding >>")
 }
 
 // Adds the index of the objects.

@@ -29,3 +29,14 @@ test "each drawing is as long as it says" {
     expect digits.to_int() is some(length) and rest[length..].starts_with("\nendstream")
   }
 }
+
+test "the fixed-width font is only in a file that uses it, where its pages can find it" {
+  var page = Page()
+  page.write(vec2(10.0, 10.0), :body, "words")
+  expect not document(vec2(100.0, 100.0), [page, Page()]).contains("Courier")
+
+  page.write(vec2(10.0, 20.0), :fixed_width, "numbers")
+  file = document(vec2(100.0, 100.0), [page, Page()])
+  expect file.contains("/Fixed 9 0 R")
+  expect file.contains("\n9 0 obj\n<< /Type /Font /Subtype /Type1 /BaseFont /Courier ")
+}

@@ -8,7 +8,7 @@ pub data Stroke { pen: Pen, points: List<Point> }
 
 // A text, whose baseline starts `at` a place and runs `along` a unit vector. One that `is_clipped`
 // only shows inside the page's window.
-pub data Label { text: Text, at: Point, along: Point, height: F64, is_bold: Bool, is_clipped: Bool }
+pub data Label { text: Text, at: Point, along: Point, height: F64, font: Text, is_clipped: Bool }
 
 // The fonts' published widths for the characters from ' ' to '~', in thousandths of their height.
 const plain_widths = [
@@ -29,7 +29,13 @@ const bold_widths = [
 
 // The corners of the room that it takes, from the tails of its letters to their tops.
 pub fn Label.corners(self) -> List<Point> {
-  widths = if @is_bold { bold_widths } else { plain_widths }
+  widths = match @font {
+    "/Plain" => plain_widths
+    "/Bold" => bold_widths
+    "/Fixed" => [600; 95]
+    else => panic("a known font")
+  }
+
   length = @along * (@height * F64(@text.bytes.sum(byte => widths[byte - ' '])) / 1000.0)
   up = vec2(-@along.y, @along.x) * @height
   (low, high) = (@at - up * 0.21, @at + up * 0.72)
@@ -72,11 +78,11 @@ fn read_page(drawing: Str) -> Printed {
     numbers = line.words().filter_map(word => word.to_float())
     if line.ends_with(" Tj ET") {
       page.labels.push(Label {
-        text: (line.cut('(').1 else panic("a text")).trim_suffix(") Tj ET"),
+        text: (line.cut('(').1 else panic("a text")).trim_suffix(") Tj ET").replace("\\", ""),
         at: vec2(numbers[6], numbers[7]) * unit,
         along: vec2(numbers[2], numbers[3]),
         height: numbers[1] * unit,
-        is_bold: line.contains(" /Bold "),
+        font: line.words().get(3) else panic("a font"),
         is_clipped: page.window is not none,
       })
     } else if line.contains(" cm") {
