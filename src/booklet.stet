@@ -8,6 +8,7 @@ import ./plot
 import ./section { Section, edge_thickness }
 import ./shape { Point }
 import ./templates { Paper, Tiling, arm_names, margin, size_text, stations }
+import ./throw { Throw }
 
 pub fn pages(design: Design, paper: Paper) -> List<Page> {
   // No template is left out, or laid out for other paper.
@@ -65,16 +66,22 @@ fn flight_page(design: Design, paper: Paper) -> Page {
     "From above. You stand at T and throw up the page. It lands at X.",
   )
   above = Bounds { low: place(paper, 0.0, lower - 13.0), high: place(paper, 186.0, upper + 4.0) }
-  draw_path(edit page, above, path, plot.from_above)
+  draw_path(edit page, above, path, wind_direction(design.brief.throw), plot.from_above)
 
   page.write(place(paper, 0.0, lower), :strong, "From behind you")
   behind = Bounds { low: place(paper, 0.0, 248.0), high: place(paper, 110.0, lower + 4.0) }
-  draw_path(edit page, behind, path, at => vec2(-at.position.y, at.position.z).to_f64())
+  draw_path(edit page, behind, path, wind: none, at => vec2(-at.position.y, at.position.z).to_f64())
 
   page.write(place(paper, 120.0, lower), :strong, "How the templates fit together")
   key = Bounds { low: place(paper, 120.0, 248.0), high: place(paper, 186.0, lower + 4.0) }
   draw_tiling(edit page, key, design, paper)
   page
+}
+
+// The way that any wind blows on the map from above, as a unit vector.
+fn wind_direction(throw: Throw) -> Point? {
+  if throw.wind == 0.0 { return none }
+  plot.seen_from_above(Throw { ..throw, wind: 1.0 }.wind_velocity())
 }
 
 // Shows `subject` as large as it fits, in the top left of `room`.
@@ -87,9 +94,44 @@ fn View.on_page(self, point: Point) -> Point {
 
 fn View.all_on_page(self, points: [Point]) -> List<Point> { points.map(point => @on_page(point)) }
 
-fn draw_path(edit page: Page, room: Bounds, path: [Waypoint], project: fn(Waypoint) -> Point) {
+// What a map keeps for the wind's arrow, at its top right. It's wide enough to hold the arrow clear
+// of the path's labels.
+const wind_room = vec2(34.0, 24.0)
+
+// Shows more ground, to the right of the subject and if need be below it.
+fn View.with_wind_room(self) -> View {
+  Bounds { low, high } = @subject
+  more = wind_room / @subject.scale_into(@room.extent() - vec2(wind_room.x, 0.0))
+  View {
+    ..self,
+    subject: Bounds {
+      low: vec2(low.x, min(low.y, high.y - more.y)),
+      high: high + vec2(more.x, 0.0),
+    },
+  }
+}
+
+fn draw_wind(edit page: Page, top_right: Point, along: Point) {
+  middle = top_right - vec2(11.0, 10.0)
+  (tail, tip) = (middle - along * 7.0, middle + along * 7.0)
+  (neck, across) = (tip - along * 3.5, vec2(-along.y, along.x) * 1.8)
+  page.line([tail, tip], :heavy)
+  page.line([neck + across, tip, neck - across], :heavy)
+  page.write(middle - vec2(3.0, 11.5), :small, "wind")
+}
+
+// `wind` is a unit vector on the page, if the map is to have an arrow.
+fn draw_path(
+  edit page: Page,
+  room: Bounds,
+  path: [Waypoint],
+  wind: Point?,
+  project: fn(Waypoint) -> Point,
+) {
   points = path.map(project)
-  view = View { subject: Bounds.around(points).padded(2.0), room }
+  var view = View { subject: Bounds.around(points).padded(2.0), room }
+  if wind is not none { view = view.with_wind_room() }
+
   var spacing = 1.0
   while spacing * view.subject.scale_into(room.extent()) < 3.0 { spacing *= 5.0 }
 
@@ -116,6 +158,8 @@ fn draw_path(edit page: Page, room: Bounds, path: [Waypoint], project: fn(Waypoi
     page.outline(Bounds.around([mark.at]).padded(0.5).corners(), :heavy)
     page.write(mark.at + mark.side.offset, :small, mark.label)
   }
+
+  if wind is some(along) { draw_wind(edit page, view.on_page(view.subject.high), along) }
 }
 
 // Where a label starts, from the place that it names.

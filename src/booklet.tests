@@ -5,7 +5,6 @@ import ./samples { any_genome, middling, usual_brief }
 import ./score { Brief }
 import ./shape { Gene, Hand, Plywood }
 import ./test_flight { Allowances }
-import ./throw { Throw }
 
 fn printed(design: Design, paper: Paper) -> List<Printed> {
   read_pages(pdf.document(paper.size, pages(design, paper)))
@@ -196,6 +195,50 @@ test "the maps show a returning flight to scale, for either hand" {
 
 test "the maps show any flight to scale" (seed: Int, brief: Brief, paper: Paper) {
   expect_maps(Design.flown(brief, any_genome(seed)) else panic("it lands"), paper)
+}
+
+// The way that the arrow points, if the map from above has one. It follows that map's marks.
+fn read_arrow(page: Printed) -> Point? {
+  [_, frame, heavy, ..] = page.strokes.chunks_by(stroke => stroke.pen) else panic("it has a map")
+  shaft = heavy[heavy.size - 2].points
+  head = heavy[heavy.size - 1].points
+  expect page.texts().has("wind") == (head.size == 3)
+  if head.size != 3 { return none }
+
+  // Its barbs sweep back from its tip.
+  along = (shaft[1] - shaft[0]) / (shaft[1] - shaft[0]).length()
+  expect head[1] == shaft[1] and [head[0], head[2]].all(barb => (barb - head[1]).dot(along) < -2.0)
+
+  // It's on the map, and clear of the path and the words.
+  expect (shaft + head).all(point => Bounds.around(frame[0].points).holds(point))
+  arrow = Bounds.around(shaft + head).padded(0.5)
+  expect not heavy[0].points.any(point => arrow.holds(point))
+  expect not page.labels.any(label => Bounds.around(label.corners()).overlaps(arrow))
+  along
+}
+
+test "a wind in your face points down the page, and one from your left points to the right" {
+  (hand, wind_from, right, up) = each(
+    (Hand.right, 0.0, 0.0, -1.0),
+    (Hand.right, 90.0, 1.0, 0.0),
+    (Hand.left, 90.0, -1.0, 0.0),
+    (Hand.left, 180.0, 0.0, 1.0),
+  )
+
+  throw = Throw { ..usual_brief.throw, hand, wind: each(1e-300, 2.0), wind_from }
+  design = Design.flown(Brief { ..usual_brief, throw }, middling) else panic("it lands")
+  expect read_arrow(printed(design, :a4)[0]) is some(along)
+    and (along - vec2(right, up)).length() < 0.001
+}
+
+test "any wind has an arrow, and still air has none" (seed: Int, brief: Brief, paper: Paper) {
+  design = Design.flown(brief, any_genome(seed)) else panic("it lands")
+  arrow = read_arrow(printed(design, paper)[0])
+  expect (arrow is not none) == (brief.throw.wind > 0.0)
+  if arrow is some(along) {
+    from = brief.throw.wind_from.to_radians()
+    expect (along - vec2(brief.throw.hand.sign * from.sin(), -from.cos())).length() < 0.001
+  }
 }
 
 // `wording` has a # for each size, which has to be the flown one to the nearest 0.01 mm.

@@ -2,10 +2,12 @@
 import vectors { vec2 }
 import ./bounds { Bounds }
 import ./flight { Waypoint }
+import ./motion { Vector }
 import ./shape { Point }
 
 // A place on a map on which the thrower faces up the page, in metres.
-pub fn from_above(at: Waypoint) -> Point { vec2(-at.position.y, at.position.x).to_f64() }
+pub fn from_above(at: Waypoint) -> Point { seen_from_above(at.position) }
+pub fn seen_from_above(vector: Vector) -> Point { vec2(-vector.y, vector.x).to_f64() }
 
 // Up to nine waypoints at round times, for numbering a path by.
 pub fn milestones(path: [Waypoint]) -> List<Waypoint> {
