@@ -282,3 +282,13 @@ test "a section gives the same depth as the template does" {
   undersides = booklet[1].texts().filter(text => text.starts_with("Leading edge, underside"))
   expect undersides[1].cut_text(" x ").1 == "1.74 mm"
 }
+
+test "the sections and the templates never show a miscarved copy" (
+  seed: Int,
+  allowances: Allowances,
+) {
+  plain = Design.flown(usual_brief, any_genome(seed)) else panic("it lands")
+  allowing =
+    Design.flown(Brief { ..usual_brief, allowances }, any_genome(seed)) else panic("it lands")
+  expect printed(allowing, :a4)[1..] == printed(plain, :a4)[1..]
+}

@@ -13,6 +13,7 @@ while read -r printed saved options; do
   done
 done <<END
 2252135392 3226869268 --seed 1
+2252135392 3226869268 --wind 0 --wind-from 120 --gust 0 --aim-error 0 --carving-error 0
 2053730107 3001889315 --generations 0
 1099314750 3652331560 --generations 1 --seed -5 --paper letter
 511405411 2544862772 --generations 400 --speed 19 --spin 11 --tilt 28 --hand left --thickness 7 --reach 25

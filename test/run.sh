@@ -25,12 +25,15 @@ grep -qF "$(grep 'In simulation' short.txt)" left.txt
 [ "$(grep -c 'BAD MISS' miss.pdf)" = "$(grep -c '/Type /Page ' miss.pdf)" ]
 
 # The ends of the ranges all give a design.
+storm='--wind 20 --wind-from -180 --gust 10 --aim-error 20 --carving-error 1'
 for wood in '--thickness 2 --density 100' '--thickness 25 --density 1500'; do
   for speed in 0 100; do
     for spin in 0 50; do
       for angles in '--tilt -90 --aim 90' '--tilt 90 --aim 0' '--tilt 0 --aim -90'; do
         "$PROGRAM" edge.pdf $wood $angles --speed $speed --spin $spin --generations 0 > edge.txt
         grep -q 'In simulation it landed [0-9]' edge.pdf
+        "$PROGRAM" edge.pdf $wood $angles --speed $speed --spin $spin --generations 0 $storm > edge.txt
+        grep -q 'Its worst test flight' edge.pdf
       done
     done
   done
