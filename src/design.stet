@@ -37,6 +37,8 @@ pub fn Design.flown(brief: Brief, genome: Genome) -> Design? {
     () => flight.path(Body(shape), brief.throw),
   )
 
+  prove identical(landings[0], flight.fly(brief.body(genome), brief.throw))
+  prove identical(brief.body(genome), Body(shape))
   Design { brief, genome, shape, landing: try landings[0], path, landings }
 }
 
@@ -139,10 +141,21 @@ fn find_worst(landings: [Landing?]) -> Size {
     every landing in landings[..result] { landing is not none }
   }
 
-  var worst = 0, furthest = -F64.infinity()
+  var worst = 0, furthest = 0.0
   for i, landing in landings {
+    invariant worst < max(i, 1) and (i > 0 or worst == 0)
+    invariant if i > 0 {
+      landings[worst] is some(at) and identical(at.miss(), furthest)
+    }
+
+    invariant every j, before in landings[..i] {
+      before is some(other)
+        and not (other.miss() > furthest)
+        and not (j < worst and other.miss() == furthest)
+    }
+
     miss = landing?.miss() else return i
-    if miss > furthest { (worst, furthest) = (i, miss) }
+    if i == 0 or miss > furthest { (worst, furthest) = (i, miss) }
   }
 
   worst

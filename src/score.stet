@@ -62,6 +62,7 @@ pub fn Brief.throw_for(self, test: TestFlight) -> Throw { test.throw(@throw, @al
 pub fn Brief.body_for(self, genome: Genome, test: TestFlight) -> Body {
   claim test.is_miscarved() or identical(result, @body(genome))
 
+  if not test.is_miscarved() { return @body(genome) }
   Body(Shape(genome, @plywood, @throw.hand, test.miscut(@allowances)))
 }
 
@@ -85,6 +86,7 @@ pub spec fn Brief.own_score(self, genome: Genome) -> Score { score_of(@landings(
 // Flies each test flight in the plain version.
 pub fn Brief.landings_alone(self, genome: Genome) -> List<Landing?> {
   claim identical(result, @landings(genome))
+  claim identical(result[0], flight.fly(@body(genome), @throw))
 
   parallel.map(@test_flights(), test => flight.fly(@body_for(genome, test), @throw_for(test)))
 }
@@ -167,10 +169,15 @@ fn not_finite() -> never { panic("a step is only taken if its numbers are finite
 pub fn score(landings: [Landing?], reach: Reach) -> Score {
   claim result == score_of(landings, reach)
 
+  proof no_total_without(landings, 0, landings.size)
   planned = landings[0] else return worst
   var total = distance(planned.miss())
   for i, landing in landings {
     invariant total_miss(landings, i) is some(so_far) and identical(so_far, total)
+
+    prove if landing is none { total_miss(landings, landings.size) is none } by {
+      no_total_without(landings, i, landings.size)
+    }
 
     total += distance((landing else return worst).miss())
   }
@@ -186,7 +193,7 @@ pub spec fn score_of(landings: [Landing?], reach: Reach) -> Score {
 
   total = total_miss(landings, landings.size) else return worst
   planned = landings[0] else return worst
-  Faults { total, shares: landings.size + 1, shortfall: max(reach - planned.reach, 0.0) }.weight()
+  Faults.of(total, landings.size, planned, reach).weight()
 }
 
 // The planned flight's miss, plus those of the first `count` flights, if they all have one.
@@ -202,9 +209,13 @@ spec fn miss_at(landings: [Landing?], index: Int) -> F64? {
 }
 
 // The misses' total, how many went into it, and the shortfall in reach.
-spec data Faults { total: F64, shares: Int, shortfall: F64 }
+spec data Faults { total: F64, shares: F64, shortfall: F64 }
 
-spec fn Faults.miss(self) -> F64 { @total / F64(@shares) }
+spec fn Faults.of(total: F64, flights: Int, planned: Landing, reach: Reach) -> Faults {
+  Faults { total, shares: F64(flights + 1), shortfall: max(reach - planned.reach, 0.0) }
+}
+
+spec fn Faults.miss(self) -> F64 { @total / @shares }
 spec fn Faults.millimetres(self) -> F64 { (@miss() + @shortfall / 2.0) * 1000.0 }
 
 spec fn Faults.weight(self) -> Score {
