@@ -169,7 +169,6 @@ fn not_finite() -> never { panic("a step is only taken if its numbers are finite
 pub fn score(landings: [Landing?], reach: Reach) -> Score {
   claim result == score_of(landings, reach)
 
-  proof no_total_without(landings, 0, landings.size)
   planned = landings[0] else return worst
   var total = distance(planned.miss())
   for i, landing in landings {

@@ -38,7 +38,6 @@ proof fn no_faults_weigh_nothing(faults: Faults) {
   require faults.total == 0.0, faults.shortfall == 0.0, 4.0 <= faults.shares <= 10.0
   claim faults.weight() == 0
 
-  prove faults.miss() == 0.0
   prove faults.millimetres() == 0.0
 }
 
@@ -84,7 +83,6 @@ proof fn sums_keep_order(a: F64, b: F64, x: F64, y: F64, count: Int) {
   claim 0.0 <= a + x <= b + y <= F64(count + 1) * 2e40
 
   prove 0.0 <= b <= 2e41
-  prove 0.0 <= a + x <= b + x <= b + y
   prove b + y <= F64(count + 1) * 2e40 by { cases count }
 }
 
