@@ -10,12 +10,17 @@ fn printed(design: Design, paper: Paper) -> List<Printed> {
   read_pages(pdf.document(paper.size, pages(design, paper)))
 }
 
+// A generated brief is seldom this calm, and the first page then has another layout.
+fn calmed(brief: Brief) -> Brief {
+  Brief { ..brief, throw: Throw { ..brief.throw, wind: 0.0 }, allowances: Allowances {} }
+}
+
 test "every page has the verdict, and the first two keep their drawings on the paper" (
   seed: Int,
   brief: Brief,
   paper: Paper,
 ) {
-  design = Design.flown(brief, any_genome(seed)) else panic("it lands")
+  design = Design.flown(each(brief, calmed(brief)), any_genome(seed)) else panic("it lands")
   booklet = printed(design, paper)
   for page in booklet { expect page.texts().has(design.verdict()) }
   for stroke in booklet[0].strokes + booklet[1].strokes {
@@ -43,7 +48,10 @@ test "the words stay on the paper, and clear of each other" (
   brief: Brief,
   paper: Paper,
 ) {
-  expect_legible(Design.flown(brief, any_genome(seed)) else panic("it lands"), paper)
+  expect_legible(
+    Design.flown(each(brief, calmed(brief)), any_genome(seed)) else panic("it lands"),
+    paper,
+  )
 }
 
 test "so do numbers with every digit that a float has, beside the thickest sections" {
@@ -92,7 +100,7 @@ test "the first page has the report's lines, and the other pages are as many as 
   brief: Brief,
   paper: Paper,
 ) {
-  design = Design.flown(brief, any_genome(seed)) else panic("it lands")
+  design = Design.flown(each(brief, calmed(brief)), any_genome(seed)) else panic("it lands")
   booklet = printed(design, paper)
   var lines = [design.verdict()] + design.summary()
   if design.test_report() is some(tests) {
@@ -194,7 +202,10 @@ test "the maps show a returning flight to scale, for either hand" {
 }
 
 test "the maps show any flight to scale" (seed: Int, brief: Brief, paper: Paper) {
-  expect_maps(Design.flown(brief, any_genome(seed)) else panic("it lands"), paper)
+  expect_maps(
+    Design.flown(each(brief, calmed(brief)), any_genome(seed)) else panic("it lands"),
+    paper,
+  )
 }
 
 // The way that the arrow points, if the map from above has one. It follows that map's marks.
@@ -232,9 +243,9 @@ test "a wind in your face points down the page, and one from your left points to
 }
 
 test "any wind has an arrow, and still air has none" (seed: Int, brief: Brief, paper: Paper) {
-  design = Design.flown(brief, any_genome(seed)) else panic("it lands")
+  design = Design.flown(each(brief, calmed(brief)), any_genome(seed)) else panic("it lands")
   arrow = read_arrow(printed(design, paper)[0])
-  expect (arrow is not none) == (brief.throw.wind > 0.0)
+  expect (arrow is not none) == (design.brief.throw.wind > 0.0)
   if arrow is some(along) {
     from = brief.throw.wind_from.to_radians()
     expect (along - vec2(brief.throw.hand.sign * from.sin(), -from.cos())).length() < 0.001
