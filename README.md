@@ -10,19 +10,31 @@ a PDF with full-size carving templates that tile across A4 or Letter pages.
 `--help` lists the other options, such as your plywood's `--thickness` and how far out it should
 `--reach`. Another `--seed` gives another boomerang.
 
+For a real day, give the wind, and how far the wind, your aim and your carving may be off:
+
+    tmp/boomerang tmp/mine.pdf --wind 2 --wind-from 45 --gust 1 --aim-error 5 --carving-error 0.5
+
+`--wind` and `--gust` are in metres a second, `--aim-error` in degrees and `--carving-error` in
+millimetres. `--wind-from` is 0 in your face, and positive from a right-hander's left or a
+left-hander's right. The search then breeds for all of that, and the report and the PDF's first page
+list where each test flight landed, and name the worst.
+
 Print the PDF at actual size. Its first page shows the flight, and its second says how to carve,
 with full-size sections. On the templates, the heavy line is the saw cut, the shaded bands are the
 bevels on top, and a dotted line is the limit of the bevel under a leading edge. The numbers give
 that bevel's depth, in millimetres. Take care over them, since a twentieth of a millimetre can move
-the simulated landing by half a metre, and now and then by several. Every page says how far from you
-the shape landed in simulation.
+the simulated landing by half a metre, and now and then by several, unless you've allowed for carving
+error. Every page says how far from you the shape landed in simulation.
 
 ## How it works
 - **Shapes** have 13 genes, for the elbow, the arms' lengths, widths and curl, and the bevels.
 - **A flight** is a rigid body with 12 blade elements, under adaptive Dormand-Prince steps. Each
   element's lift and pitching moment come from its bevels, by thin-airfoil theory with a stall.
-- **A score** is the average miss over your throw, which counts twice, a softer one and a harder
-  one. Half of any shortfall in reach is added.
+- **Test flights** are your planned throw, a softer one and a harder one, all in the wind. Each
+  allowance adds two: a weaker and a stronger wind, a lower and a higher aim, or a copy whose
+  underside bevels are cut shallower and one whose are cut deeper.
+- **A score** is their average miss, with the planned flight counted twice. Half of any shortfall in
+  that flight's reach is added.
 - **The search** is differential evolution on 32 shapes at a time. By default it compares 1,312, in
   a few thousand flights. Each of up to 8 cores flies 16 at once in vector lanes, and a lane takes
   the next flight as soon as its own has landed.
@@ -32,25 +44,30 @@ the shape landed in simulation.
 
 On a shared four-core Xeon with AVX-512, the usual search took about 0.12 s, and one of 2,000
 generations about 5.5 s, in 3.3 MB of memory. With AVX2 the usual one took about 0.16 s.
-slow/load.sh is the run of searches that it was timed on.
+slow/load.sh is the run of searches that it was timed on. With all nine test flights, the usual
+search takes about twice as long.
 
 ## How sure it is
 **Proved,** for calls that return:
 - A shape that's launched in a lane of a batch gets the same landing place, time and reach as it
-  does alone in the plain version, bit for bit, whatever the other lanes do. The two share the code
-  that weighs a shape, releases it and finds its touchdown.
-- Each landing that the search counts is that of the trial's own shape and throw, though lanes are
-  reused, flights are dropped in the air and bodies are kept.
+  does alone in the plain version, bit for bit, whatever the other lanes and their winds do. The two
+  share the code that weighs a shape, releases it, points the wind and finds its touchdown.
+- Each landing that the search counts is that of the trial's own shape, or its miscarved copy, in
+  that test flight's conditions, though lanes are reused, flights are dropped in the air and bodies
+  are kept.
 - A trial that's dropped early could never have beaten its parent, however the floats round.
 - The search gets the same winner and best scores as src/model.stet, which takes a generation at a
   time and flies every flight alone. That holds on any number of cores, whichever flight lands
-  first. The two share the code that draws random numbers, ranks and breeds genes, builds a shape,
-  varies your throw and measures a miss.
+  first. The two share the code that draws random numbers, ranks and breeds genes, builds a shape
+  or a miscarved copy, chooses the test flights and their conditions, and measures a miss.
 - There's a best score for the founders and for each generation, and it never worsens. The winner
-  has the last one, which is the score of its own three flights.
-- The design that's handed to the page layout is that winner's shape. Its landing is that of that
-  shape with your throw, its path ends there, and no miss is too bad to make a design. The rest of
-  the path is only tested.
+  has the last one, which is the score of its own test flights.
+- The design that's handed to the page layout is that winner's shape, with no miscut. Its landing
+  is that of that shape with your planned throw, its path ends there, and no miss is too bad to make
+  a design. The rest of the path is only tested.
+- That design's list of landings has each test flight's, flown alone, and gives the winning score.
+- The flight that's picked as the worst is the first that didn't land, or else the first of those
+  that missed by most. Printing the list and naming that flight are only tested.
 - The tiles cover the whole outline with no gap between them, each is the size of a page's frame,
   and each gets a page of the booklet. The proof stops there: tracing the outline, drawing the pages
   and saving them are only tested.
@@ -59,8 +76,8 @@ slow/load.sh is the run of searches that it was timed on.
 - The library that shares work among cores hands back this search's own agenda and batches. The
   search's proofs rest on that, since they can't see inside it.
 - The shape's outline is within a metre of its elbow each way, which the tiles' proof rests on.
-- The shape that's drawn, flown alone, gets the score that won. This tries the processor's own
-  vector instructions.
+- The shape that's drawn, given its test flights alone, gets the score that won. This tries the
+  processor's own vector instructions.
 
 **Only tested:**
 - That the search ends, finds a boomerang that comes back, and breeds by differential evolution.
@@ -70,16 +87,23 @@ slow/load.sh is the run of searches that it was timed on.
 - That the templates show the design. Tests read the PDF back, tape its pages together, and compare
   the outline, the bevels' limits and the sections to 0.01 mm. Depths that are blended between the
   numbers come within 1% of the plywood's thickness, plus 0.005 mm for rounding.
+- That the allowances call for the right test flights, that each differs from the planned one in
+  just its own way, and that a miscarved copy differs only in its leading edges' depths.
+- That with no wind and no allowances, the report and the PDF have the bytes that they had before.
+- That the first page has the report's lines, and an arrow that points the way any wind blows. No
+  real search has been seen to list a flight that didn't land, so those words are tested alone.
 - That every page gives the landing, that the first page's maps show the flight to scale, and that
   the words stay on the paper and clear of each other. The tests use their own PDF reader, and no
   real one.
 - That the options reach the search, that the terminal shows its scores and the path, and that a
   flight is only called short if it was.
-- The physics: textbook masses and airfoils, a flight in a vacuum, energy, and a finer integrator.
+- The physics: textbook masses and airfoils, a flight in a vacuum, energy, a finer integrator, and
+  that a headwind acts as a faster throw that drifts.
 - That a left-handed boomerang mirrors a right-handed one, and has its leading edges marked to suit.
 
-**Not checked:** no prediction has been compared with a real throw. The model has no wind, wake or
-warp, and its drag is a rule of thumb, so expect to tune what you carve.
+**Not checked:** no prediction has been compared with a real throw. The model has no wake or warp,
+its wind never changes during a flight, and its drag is a rule of thumb, so expect to tune what you
+carve.
 
 The gate is `stet prove --thorough`, and then `stet test --thorough --scripts`. Without `--thorough`
 the scripts get an unoptimized build, which is too slow for them.
