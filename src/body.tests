@@ -41,19 +41,41 @@ test "the blade elements cover just the area inside the outline" (seed: Int, han
   expect area.is_near(polygon_area(shape.outline()), 0.01)
 }
 
-test "a boomerang weighs what its sections add up to" (seed: Int, hand: Hand) {
-  shape = Shape(any_genome(seed), birch, hand)
+// Where a rib's section balances, seen from above.
+fn section_centre(rib: Rib) -> Point {
+  corners = rib.section.corners().map(((x, y)) => vec2(x, y))
+  var twice_area = 0.0, moment = 0.0
+  for i, corner in corners {
+    next = corners[(i + 1) % corners.size]
+    twice_area += corner.cross(next)
+    moment += corner.cross(next) * (corner.x + next.x) / 3.0
+  }
+
+  rib.at(moment / twice_area)
+}
+
+// By Pappus's theorem, a section sweeps its area times the distance that its centre moves square to
+// it. Round a bend, that isn't as far as the rib's middle moves.
+fn expect_swept_weight(shape: Shape) {
   var volume = 0.0
   for arm in shape.arms {
     areas = arm.ribs.map(rib => polygon_area(rib.section.corners().map(((x, y)) => vec2(x, y))))
     for i in 0..arm_strips {
-      volume += (areas[i] + areas[i + 1]) / 2.0
-        * (arm.ribs[i + 1].middle - arm.ribs[i].middle).length()
+      (near, far) = (arm.ribs[i], arm.ribs[i + 1])
+      moved = (section_centre(far) - section_centre(near)).cross((near.forward + far.forward) / 2.0)
+      volume += (areas[i] + areas[i + 1]) / 2.0 * moved.abs()
     }
   }
 
-  // This sum ignores the arms' bends, so it's a little off.
-  expect (Mass(shape).kilograms / (volume * 680e-9)).is_near(1.0, 0.005)
+  expect (Mass(shape).kilograms / (volume * 680e-9)).is_near(1.0, 0.0005)
+}
+
+test "a boomerang weighs what its sections add up to" (seed: Int, hand: Hand) {
+  expect_swept_weight(Shape(any_genome(seed), birch, hand, miscut: each(0.0, -1.0, 1.0)))
+}
+
+test "so does one whose bends put it 0.5% over a sum along its middle" {
+  expect_swept_weight(Shape(any_genome(-17171822655418), birch, :left))
 }
 
 test "the mass is exactly that of its strips, weighed one at a time" (
