@@ -30,7 +30,8 @@
 - A test flight is kept within the ranges below, and counts even if that makes it like another.
 - A miscarved copy has the error taken from or added to the full depth of each arm's underside
   bevel, which is kept from 0 to the plywood's thickness less 1 mm, and blends into the elbow as
-  usual. The top bevel makes up the difference, and no width changes. It has its own weight and balance.
+  usual. The top bevel makes up the difference, and no width changes. It has its own weight and
+  balance.
 - The score is the average miss, with the planned flight counted twice, plus half of that flight's
   shortfall in reach. The path, the weight and the "In simulation" line are the planned flight's.
 - With a wind or a gust, the report gives the wind, with its real side and an angle without a sign.
@@ -43,8 +44,8 @@
 - A flight is called short if it didn't get as far out as was asked, unless rounding it to the
   0.1 m that's shown makes up the difference.
 - The model takes speeds of 0 to 100 m/s, spins of 0 to 50 turns a second, angles of -90 to 90
-  degrees, a reach of 0 to 1000 m, and plywood of 2 to 25 mm and 100 to 1500 kg/m3. It takes winds of
-  0 to 20 m/s from -180 to 180 degrees, gusts of 0 to 10 m/s, aim errors of 0 to 20 degrees and
+  degrees, a reach of 0 to 1000 m, and plywood of 2 to 25 mm and 100 to 1500 kg/m3. It takes winds
+  of 0 to 20 m/s from -180 to 180 degrees, gusts of 0 to 10 m/s, aim errors of 0 to 20 degrees and
   carving errors of 0 to 1 mm. Anything else is refused with exit code 2.
 - A flight that hasn't landed after 50,000 tried steps gives its shape the worst score. If the
   winner's planned flight is one of those, or the PDF can't be saved, the exit code is 1.

@@ -23,8 +23,8 @@ Print the PDF at actual size. Its first page shows the flight, and its second sa
 with full-size sections. On the templates, the heavy line is the saw cut, the shaded bands are the
 bevels on top, and a dotted line is the limit of the bevel under a leading edge. The numbers give
 that bevel's depth, in millimetres. Take care over them, since a twentieth of a millimetre can move
-the simulated landing by half a metre, and now and then by several, unless you've allowed for carving
-error. Every page says how far from you the shape landed in simulation.
+the simulated landing by half a metre, and now and then by several, unless you've allowed for
+carving error. Every page says how far from you the shape landed in simulation.
 
 ## How it works
 - **Shapes** have 13 genes, for the elbow, the arms' lengths, widths and curl, and the bevels.
