@@ -1,8 +1,10 @@
 # Notes
 
 ## Open questions
-- Should a gust with no wind get an arrow? The map shows the planned flight, which is then in still
-  air, so it has none. The "Wind:" line still gives the gust's direction.
+- Is it right to scale each shape to the board before it's flown? The ticket says to "just scale it
+  down", but a smaller boomerang flies differently, so scaling the winner afterward would break rules
+  3 and 6. The search therefore breeds for the board. It may then pick another winner, even when the
+  one that I'd get with no board would have fitted.
 
 ## Rules that must always hold
 1. A shape flies exactly the same in a batch as it does alone, whatever else is in the batch.
@@ -14,8 +16,10 @@
 6. Each listed landing is that of the templates' shape, or its miscarved copy, flown alone in just
    those conditions. The winning score comes from exactly those flights, and none is worse than the
    one that's called worst.
-7. With no wind and no allowances, I get the report and the PDF that I got before there were any,
-   as quickly.
+7. With no wind, no allowances and no board, I get the report and the PDF that I got before there
+   were any, as quickly.
+8. The saw line fits in the blank that I'm told, and that blank fits my board.
+9. Without `--board`, I get the report and the PDF that I got before there was one, as quickly.
 
 ## Other rules
 - The boomerang leaves the hand 1.8 m up. It has landed when its balance point reaches the ground,
@@ -41,6 +45,14 @@
   worst, and has one "no landing" in place of its three numbers.
 - The PDF's first page has those lines too, and its maps shrink to make room. With a wind, the map
   from above has an arrow that points the way it blows. The arrow's length doesn't show its speed.
+  A gust with no wind has no arrow.
+- A board is two runs of digits joined by a small x, in either order. Its longer side is from 250 to
+  3000 mm, and its shorter at least 150. Anything else is refused with exit code 2.
+- A shape that's too big for the board has its outline and its bevels' widths scaled by one factor,
+  to leave less than 1 mm on the tighter side. Its thickness and depths stay, and its miscarved
+  copies are scaled just as it is. A shape that fits is left alone. Nothing is allowed for the kerf.
+- With a board, "Blank:" follows "Wood:" in the report and on the PDF's first page. Each size has its
+  longer side first, and the blank's sides are rounded up to whole millimetres.
 - A flight is called short if it didn't get as far out as was asked, unless rounding it to the
   0.1 m that's shown makes up the difference.
 - The model takes speeds of 0 to 100 m/s, spins of 0 to 50 turns a second, angles of -90 to 90
