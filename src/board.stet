@@ -1,0 +1,26 @@
+// The offcut that a boomerang has to come out of, and the blank that it takes from it. Lengths are
+// in millimetres.
+import ./bounds { Bounds }
+import ./shape { Point, Shape }
+
+type LongSide = Int where 250 <= it <= 3000
+type ShortSide = Int where 150 <= it <= 3000
+pub data Board { longer: LongSide, shorter: ShortSide } where shorter <= longer
+
+// The smallest rectangle round the saw line, along the templates' grid, in whole millimetres.
+pub data Blank { longer: Int, shorter: Int }
+
+pub fn Blank.new(shape: Shape) -> Blank {
+  sides = longer_first(shape)
+  Blank { longer: Int(sides.x.ceil()), shorter: Int(sides.y.ceil()) }
+}
+
+// How far the saw line stretches along the grid, each way.
+fn longer_first(shape: Shape) -> Point {
+  extent = Bounds.around(shape.outline()).extent()
+  Point { x: max(extent.x, extent.y), y: min(extent.x, extent.y) }
+}
+
+pub fn Board.has_room_for(self, blank: Blank) -> Bool {
+  blank.longer <= @longer and blank.shorter <= @shorter
+}
