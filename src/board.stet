@@ -24,3 +24,18 @@ fn longer_first(shape: Shape) -> Point {
 pub fn Board.has_room_for(self, blank: Blank) -> Bool {
   blank.longer <= @longer and blank.shorter <= @shorter
 }
+
+// What's left on the tighter side of a shape that was too big. With nothing, the floats' rounding
+// could take the blank to the next millimetre.
+const spare = 0.01
+
+// Shrinks a shape until it fits, which takes one go at most.
+pub fn Board.fit(self, take shape: Shape) -> Shape {
+  var fitted = shape
+  while not @has_room_for(Blank(fitted)) {
+    sides = longer_first(fitted)
+    fitted.shrink(min((F64(@longer) - spare) / sides.x, (F64(@shorter) - spare) / sides.y))
+  }
+
+  fitted
+}

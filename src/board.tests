@@ -1,5 +1,5 @@
-import ./samples { any_genome, birch }
-import ./shape { Hand }
+import ./samples { any_genome, any_small_board, birch, middling, smallest_board }
+import ./shape { Hand, Plywood }
 
 // How far apart the saw line's furthest points are along the grid, with the longer way first.
 fn measured(shape: Shape) -> List<F64> {
@@ -22,3 +22,54 @@ const offcut = Board { longer: 350, shorter: 200 }
 expect offcut.has_room_for(Blank { longer: 350, shorter: 200 })
 expect not offcut.has_room_for(Blank { longer: 351, shorter: 100 })
 expect not offcut.has_room_for(Blank { longer: 201, shorter: 201 })
+
+test "a shape that fits is left alone, and any other only just fits" (
+  seed: Int,
+  hand: Hand,
+  generated: Board,
+) {
+  board = each(generated, any_small_board(seed), smallest_board)
+  shape = Shape(any_genome(seed), birch, hand)
+  fitted = board.fit(shape)
+  (before, after) = (measured(shape), measured(fitted))
+  if before[0] <= F64(board.longer) and before[1] <= F64(board.shorter) {
+    expect fitted == shape
+  } else {
+    expect 0.0 <= min(F64(board.longer) - after[0], F64(board.shorter) - after[1]) < 1.0
+  }
+}
+
+test "a board that's just the blank's size is enough, and a millimetre less isn't" {
+  shape = Shape(middling, birch, :right)
+  Blank { longer, shorter } = Blank(shape)
+  expect Board { longer, shorter }.fit(shape) == shape
+  expect Blank(Board { longer: longer - 1, shorter }.fit(shape)).longer == longer - 1
+  expect Blank(Board { longer, shorter: shorter - 1 }.fit(shape)).shorter == shorter - 1
+}
+
+test "the outline and the bevels' widths shrink by one factor, and nothing else does" (
+  seed: Int,
+  plywood: Plywood,
+  hand: Hand,
+) {
+  shape = Shape(any_genome(seed), plywood, hand)
+  fitted = any_small_board(seed).fit(shape)
+  factor = measured(fitted)[0] / measured(shape)[0]
+  expect factor <= 1.0 and fitted.scale.is_near(factor, 1e-9) and fitted.plywood == plywood
+
+  outline = shape.outline()
+  for i, point in fitted.outline() { expect (point - outline[i] * factor).length() < 1e-9 }
+  for a, arm in fitted.arms {
+    for i, rib in arm.ribs {
+      (now, was) = (rib.section, shape.arms[a].ribs[i].section)
+      expect now.thickness == was.thickness
+      for (bevel, whole) in [
+        (now.nose, was.nose),
+        (now.tail, was.tail),
+        (now.undercut, was.undercut),
+      ] {
+        expect bevel.width.is_near(whole.width * factor, 1e-9) and bevel.depth == whole.depth
+      }
+    }
+  }
+}

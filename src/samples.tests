@@ -1,11 +1,13 @@
 // Inputs and measurements that several modules' tests share.
 import random
+import ./board { Board }
 import ./body { Body }
 import ./score { Brief }
 import ./shape { Genome, Hand, Plywood, Point, Shape, Share, gene_count }
 import ./throw { Throw }
 
 pub const birch = Plywood { thickness: 6.0, density: 680.0 }
+pub const smallest_board = Board { longer: 250, shorter: 150 }
 pub const middling = Genome { shares: [Share(0.5); gene_count] }
 pub const usual_throw = Throw { speed: 24.0, spin: 10.0, tilt: 20.0, aim: 10.0, hand: :right }
 pub const usual_brief = Brief { throw: usual_throw, plywood: birch, reach: 15.0 }
@@ -18,6 +20,13 @@ pub fn any_genome(seed: Int) -> Genome {
   }
 
   genome
+}
+
+// Most shapes are too big for it, as they seldom are for a generated board.
+pub fn any_small_board(seed: Int) -> Board {
+  var rng = random.new(seed)
+  (a, b) = (250 + rng.below(200), 150 + rng.below(150))
+  Board { longer: max(a, b), shorter: min(a, b) }
 }
 
 pub fn any_body(seed: Int, hand: Hand) -> Body { Body(Shape(any_genome(seed), birch, hand)) }

@@ -73,7 +73,8 @@ pub const arm_strips = shaft_strips + tip_strips
 // An arm's ribs run from the middle of the elbow to its tip.
 pub data Arm { ribs: List<Rib> } where ribs.size == arm_strips + 1
 
-pub data Shape { arms: [Arm; 2], plywood: Plywood }
+// `scale` is the share that it has of the size that its genes give.
+pub data Shape { arms: [Arm; 2], plywood: Plywood, scale: F64 = 1.0 }
 
 // A `miscut` makes a miscarved copy, whose underside bevels are that much deeper.
 pub fn Shape.new(genome: Genome, plywood: Plywood, hand: Hand, miscut: F64 = 0.0) -> Shape {
@@ -96,6 +97,22 @@ pub fn Shape.new(genome: Genome, plywood: Plywood, hand: Hand, miscut: F64 = 0.0
   }
 
   Shape { arms: [a.grow(genome, plywood, hand), b.grow(genome, plywood, hand)], plywood }
+}
+
+// Scales the outline and the bevels' widths. The thickness and the bevels' depths stay.
+pub fn Shape.shrink(edit self, factor: F64) {
+  require 0.0 < factor < 1.0
+
+  @scale *= factor
+  for edit arm in @arms {
+    for edit rib in arm.ribs {
+      rib.middle *= factor
+      rib.section.chord *= factor
+      rib.section.nose.width *= factor
+      rib.section.tail.width *= factor
+      rib.section.undercut.width *= factor
+    }
+  }
 }
 
 // The corners of the line to saw along, in order.
