@@ -1,5 +1,6 @@
 // Runs whole searches with real flights, on real threads and this processor's vector instructions,
 // and compares them with the plain search. Nothing here depends on the words that are printed.
+import /src/board { Board }
 import /src/plain_search
 import /src/score { Brief, Score }
 import /src/search
@@ -65,6 +66,19 @@ const cases: List<Case> = [
     seed: 4,
     generations: 30,
     best: 1436,
+  },
+  Case {
+    name: "a board that most shapes are too big for, and uncertain carving",
+    brief: Brief {
+      throw: usual,
+      plywood: birch,
+      reach: 15.0,
+      allowances: Allowances { carving: 0.3 },
+      board: Board { longer: 350, shorter: 200 },
+    },
+    seed: 1,
+    generations: 30,
+    best: 1331,
   },
 ]
 

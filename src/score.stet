@@ -2,6 +2,7 @@
 part proofs/score
 
 import parallel
+import ./board { Board }
 import ./body { Body }
 import ./flight { Landing }
 import ./shape { Genome, Plywood, Shape }
@@ -22,9 +23,14 @@ pub data Brief {
   plywood: Plywood,
   reach: Reach,
   allowances: Allowances = Allowances {},
+  board: Board? = none,
 }
 
-pub fn Brief.shape(self, genome: Genome) -> Shape { Shape(genome, @plywood, @throw.hand) }
+// A shape is fitted to the board before it's ever flown, since a smaller one flies differently.
+pub fn Brief.shape(self, genome: Genome, miscut: F64 = 0.0) -> Shape {
+  shape = Shape(genome, @plywood, @throw.hand, miscut)
+  if @board is some(board) { board.fit(shape) } else { shape }
+}
 
 pub fn Brief.body(self, genome: Genome) -> Body { Body(@shape(genome)) }
 
@@ -32,7 +38,7 @@ pub fn Brief.body(self, genome: Genome) -> Body { Body(@shape(genome)) }
 pub fn Brief.is_exactly(self, other: Brief) -> Bool {
   claim result == identical(self, other)
 
-  @throw.hand == other.throw.hand and @bits() == other.bits()
+  @throw.hand == other.throw.hand and @board == other.board and @bits() == other.bits()
 }
 
 fn Brief.bits(self) -> [u64; 12] {
@@ -63,7 +69,7 @@ pub fn Brief.body_for(self, genome: Genome, test: TestFlight) -> Body {
   claim test.is_miscarved() or identical(result, @body(genome))
 
   if not test.is_miscarved() { return @body(genome) }
-  Body(Shape(genome, @plywood, @throw.hand, test.miscut(@allowances)))
+  Body(@shape(genome, test.miscut(@allowances)))
 }
 
 // Where one of a genome's test flights comes down, when it's flown alone.

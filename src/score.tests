@@ -1,6 +1,6 @@
 import random
 import ./flight { fly }
-import ./samples { any_body, any_genome, birch, usual_brief, usual_throw }
+import ./samples { any_body, any_genome, birch, smallest_board, usual_brief, usual_throw }
 import ./shape { Hand }
 
 fn landed(x: F32, y: F32, reach: F32 = 20.0) -> Landing { Landing { x, y, time: 5.0, reach } }
@@ -90,6 +90,23 @@ test "with every allowance, it's scored by nine flights in the wind" {
 
   misses = landings.map(landing => (landing else panic("it lands")).miss())
   expect F64(brief.score_alone(genome)).is_near((misses[0] + misses.sum()) * 100.0, 0.501)
+}
+
+test "with a board, what's flown is the smaller shape, and its miscarved copies are as small" (
+  seed: Int,
+) {
+  genome = any_genome(seed)
+  brief = Brief { ..usual_brief, allowances: Allowances { carving: 0.5 }, board: smallest_board }
+  drawn = smallest_board.fit(Shape(genome, birch, :right))
+  expect brief.shape(genome) == drawn
+
+  landings = brief.landings_alone(genome)
+  for (i, miscut) in [(0, 0.0), (3, -0.5), (4, 0.5)] {
+    var carved = Shape(genome, birch, :right, miscut)
+    if drawn.scale < 1.0 { carved.shrink(drawn.scale) }
+    expect carved.outline() == drawn.outline()
+    expect landings[i] == fly(Body(carved), usual_throw)
+  }
 }
 
 test "a throw at the ends of the ranges can be varied" {

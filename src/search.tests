@@ -1,6 +1,6 @@
 import random
 import ./plain_search
-import ./samples { usual_brief }
+import ./samples { smallest_board, usual_brief }
 import ./throw { Throw }
 
 fn plain_outcome(brief: Brief, seed: Int, generations: Size) -> Outcome {
@@ -9,6 +9,11 @@ fn plain_outcome(brief: Brief, seed: Int, generations: Size) -> Outcome {
 
 test "the usual search starts as the plain one does" {
   expect run(usual_brief, 1, generations: 1, cores: 4) == plain_outcome(usual_brief, 1, 1)
+}
+
+test "so does one that has to shrink its shapes" {
+  brief = Brief { ..usual_brief, board: smallest_board }
+  expect run(brief, 1, generations: 1, cores: 4) == plain_outcome(brief, 1, 1)
 }
 
 // In a test, `run` has one crew out at a time, so this sends them out itself.
