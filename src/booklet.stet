@@ -58,6 +58,8 @@ fn flight_page(design: Design, paper: Paper) -> Page {
     taken = write_tests(edit page, paper, line_down(summary.size) + 2.0, tests) + 9.0 - upper
     upper += taken
     lower += 0.4 * taken
+  } else {
+    upper = max(upper, line_down(summary.size) + 5.0)
   }
 
   page.write(

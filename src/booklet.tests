@@ -1,7 +1,8 @@
+import ./board { Board }
 import ./body { Body }
 import ./motion { Vector }
 import ./read_pdf { Printed, Stroke, read_pages }
-import ./samples { any_genome, middling, usual_brief }
+import ./samples { any_genome, middling, smallest_board, usual_brief }
 import ./score { Brief }
 import ./shape { Gene, Hand, Plywood }
 import ./test_flight { Allowances }
@@ -72,6 +73,7 @@ test "so do numbers with every digit that a float has, beside the thickest secti
       Allowances {},
       Allowances { gust: 9.87654321, aim: 19.87654321, carving: 0.87654321 },
     ),
+    board: each(none, some(smallest_board), some(Board { longer: 3000, shorter: 3000 })),
   }
 
   expect_legible(Design.flown(brief, any_genome(1)) else panic("it lands"), each(Paper.all))
@@ -302,4 +304,11 @@ test "the sections and the templates never show a miscarved copy" (
   allowing =
     Design.flown(Brief { ..usual_brief, allowances }, any_genome(seed)) else panic("it lands")
   expect printed(allowing, :a4)[1..] == printed(plain, :a4)[1..]
+}
+
+test "a board with room for the shape changes no page after the first" (seed: Int, paper: Paper) {
+  plain = Design.flown(usual_brief, any_genome(seed)) else panic("it lands")
+  brief = Brief { ..usual_brief, board: Board { longer: 1220, shorter: 610 } }
+  roomy = Design.flown(brief, any_genome(seed)) else panic("it lands")
+  expect printed(roomy, paper)[1..] == printed(plain, paper)[1..]
 }

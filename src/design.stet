@@ -1,6 +1,7 @@
 // A shape together with its flights. All that's printed comes from a Design, so a shape can't be
 // shown beside another one's landing.
 import parallel
+import ./board { Blank }
 import ./body { Body, Mass }
 import ./flight { Landing, Waypoint }
 import ./score { Brief }
@@ -69,6 +70,14 @@ pub fn Design.summary(self) -> List<Text> {
     "Wood: {shown(plywood.thickness)} mm plywood at {shown(plywood.density)} kg/m3, "
       + "which weighs {grams.to_fixed(0)} g once it's carved.",
   ]
+
+  if @brief.board is some(board) {
+    blank = Blank(@shape)
+    lines.push(
+      "Blank: {blank.longer} x {blank.shorter} mm, "
+        + "from a board of {board.longer} x {board.shorter} mm."
+    )
+  }
 
   if throw.wind > 0.0 or @brief.allowances.gust > 0.0 {
     side = if (throw.wind_from >= 0.0) == (throw.hand == :right) { "left" } else { "right" }

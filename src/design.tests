@@ -1,4 +1,5 @@
-import ./samples { any_genome, middling, usual_brief, usual_throw }
+import ./board { Board }
+import ./samples { any_genome, middling, smallest_board, usual_brief, usual_throw }
 import ./shape { Hand }
 import ./test_flight { Allowances }
 import ./throw { Throw }
@@ -22,6 +23,25 @@ test "the summary says if it didn't fly as far out as was asked" {
 
   modest = Design.flown(Brief { ..usual_brief, reach: 13.0 }, middling) else panic("it lands")
   expect modest.summary() == design.summary()[..3]
+}
+
+test "a board adds the blank straight after the wood, and one with room changes nothing else" {
+  brief = Brief { ..usual_brief, throw: Throw { ..usual_throw, wind: each(0.0, 2.0) } }
+  var lines = (Design.flown(brief, middling) else panic("it lands")).summary()
+  lines.insert(2, "Blank: 419 x 181 mm, from a board of 700 x 350 mm.")
+
+  roomy = Brief { ..brief, board: Board { longer: 700, shorter: 350 } }
+  expect (Design.flown(roomy, middling) else panic("it lands")).summary() == lines
+}
+
+test "the weight, the blank and the flight are those of the shape once it's been shrunk" {
+  design =
+    Design.flown(Brief { ..usual_brief, board: smallest_board }, middling) else panic("it lands")
+  expect design.summary()[1..4] == [
+    "Wood: 6 mm plywood at 680 kg/m3, which weighs 27 g once it's carved.",
+    "Blank: 250 x 109 mm, from a board of 250 x 150 mm.",
+    "Flight: 2.2 s in still air, 11.6 m out and 6.0 m up.",
+  ]
 }
 
 fn is_called_short(design: Design) -> Bool {
