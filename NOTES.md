@@ -51,6 +51,8 @@
 - A shape that's too big for the board has its outline and its bevels' widths scaled by one factor,
   to leave less than 1 mm on the tighter side. Its thickness and depths stay, and its miscarved
   copies are scaled just as it is. A shape that fits is left alone. Nothing is allowed for the kerf.
+- A scaled shape's templates keep their size of type. To make room, the sections' names are outside
+  the saw line, each arm has one pointer to its leading edge, and the balance point's cross is smaller.
 - With a board, "Blank:" follows "Wood:" in the report and on the PDF's first page. Each size has its
   longer side first, and the blank's sides are rounded up to whole millimetres.
 - A flight is called short if it didn't get as far out as was asked, unless rounding it to the

@@ -115,6 +115,8 @@ pub fn Shape.shrink(edit self, factor: F64) {
   }
 }
 
+pub fn Shape.is_shrunk(self) -> Bool { @scale < 1.0 }
+
 // The corners of the line to saw along, in order.
 pub fn Shape.outline(self) -> List<Point> {
   var points = List<Point>()

@@ -21,8 +21,11 @@ fn Paper.frame(self) -> Bounds {
   Bounds { low: vec2(margin, margin + 12.0), high: @size - vec2(margin, margin + 11.0) }
 }
 
-// The least room between the outline and the edge of the whole drawing.
-const clearance = 3.0
+// The least room between the outline and the edge of the whole drawing. A shrunk shape has its
+// sections' names there.
+fn clearance_for(shape: Shape) -> F64 {
+  if shape.is_shrunk() { 8.0 } else { 3.0 }
+}
 
 // A grid of frames that covers a shape. `corner` is its top left, in the shape's coordinates.
 pub data Tiling { corner: Point, tile: Point, rows: Int, columns: Int }
@@ -39,10 +42,11 @@ pub fn Tiling.new(shape: Shape, paper: Paper) -> Tiling {
     panic("a shape fits on the bench")
   }
 
-  Tiling.over(bounds, paper)
+  Tiling.over(bounds, clearance_for(shape), paper)
 }
 
-fn Tiling.over(subject: Bounds, paper: Paper) -> Tiling {
+fn Tiling.over(subject: Bounds, clearance: F64, paper: Paper) -> Tiling {
+  proved require 3.0 <= clearance <= 8.0
   proved require bench.holds(subject.low), bench.holds(subject.high), subject.holds(subject.low)
   claim result.fits(paper)
   claim result.whole().holds(subject.low) and result.whole().holds(subject.high)
@@ -65,7 +69,7 @@ fn Tiling.over(subject: Bounds, paper: Paper) -> Tiling {
 
 // The limits are those of a shape on the bench, and of a page's frame.
 fn tiles_across(length: F64, tile: F64) -> Int {
-  proved require 1.0 <= length <= 2010.0, 100.0 <= tile <= 300.0
+  proved require 1.0 <= length <= 2020.0, 100.0 <= tile <= 300.0
   claim 1 <= result <= 22 and F64(result) * tile >= length - 1e-6
 
   Int((length / tile).ceil())
@@ -169,14 +173,20 @@ fn draw_shape(edit page: Page, shape: Shape, shift: Point) {
   for i, arm in shape.arms {
     draw_bevels(edit page, arm, shift)
     draw_depths(edit page, arm, shift)
-    draw_labels(edit page, arm, arm_names[i], shift)
+    if shape.is_shrunk() {
+      draw_compact_labels(edit page, arm, arm_names[i], shift)
+    } else {
+      draw_labels(edit page, arm, arm_names[i], shift)
+    }
   }
 
   page.outline(shape.outline().map(point => point + shift), :heavy)
 
+  // On a shrunk shape, this can be close to the depths.
   balance = Mass(shape).centre() + shift
-  for bar in [vec2(3.0, 0.0), vec2(0.0, 3.0)] { page.line([balance - bar, balance + bar], :fine) }
-  page.write(balance + vec2(1.5, 1.5), :small, "balance point")
+  (size, to_words) = if shape.is_shrunk() { (1.5, vec2(3.5, -0.8)) } else { (3.0, vec2(1.5, 1.5)) }
+  for bar in [vec2(size, 0.0), vec2(0.0, size)] { page.line([balance - bar, balance + bar], :fine) }
+  page.write(balance + to_words, :small, "balance point")
 }
 
 fn draw_bevels(edit page: Page, arm: Arm, shift: Point) {
@@ -196,7 +206,11 @@ fn draw_bevels(edit page: Page, arm: Arm, shift: Point) {
 fn draw_depths(edit page: Page, arm: Arm, shift: Point) {
   for i in 0..=stations[1] by 2 {
     rib = arm.ribs[i]
-    end = rib.at(0.4 * rib.section.chord) + shift
+    var inset = 0.4 * rib.section.chord
+
+    // Both arms have a number at the elbow, and a shrunk one would bring them together.
+    if i == 0 { inset = min(inset, rib.section.chord / 2.0 - 3.0) }
+    end = rib.at(inset) + shift
     page.line([rib.leading() + shift, end], :fine)
 
     (along, up) = upright(rib)
@@ -221,4 +235,23 @@ fn draw_labels(edit page: Page, arm: Arm, name: Str, shift: Point) {
     page.write(start + up * 1.2, :strong, "{name}{i + 1}", along)
     page.write(rib.middle + shift - along * 9.0 - up * 3.2, :small, pointer, along)
   }
+}
+
+// A shrunk arm has no room for words among its depths, and smaller type would be hard to read. So
+// the names go outside the bend, and one pointer goes beyond the last depth.
+fn draw_compact_labels(edit page: Page, arm: Arm, name: Str, shift: Point) {
+  for i, station in stations {
+    rib = arm.ribs[station]
+    page.line([rib.leading() + shift, rib.trailing() + shift], :fine)
+
+    (along, up) = upright(rib)
+    start = rib.middle + shift - along * (rib.section.chord / 2.0 + 6.3)
+    page.write(start - up * 1.3, :strong, "{name}{i + 1}", along)
+  }
+
+  rib = arm.ribs[(stations[1] + stations[2]) / 2]
+  (along, up) = upright(rib)
+  start = rib.middle + shift - along * 4.5
+  page.write(start + up * 0.6, :small, "leading", along)
+  page.write(start - up * 2.4, :small, if rib.forward.x < 0.0 { "< edge" } else { "edge >" }, along)
 }

@@ -1,14 +1,21 @@
+import ./board { Board }
 import ./flight { fly }
 import ./body { Body }
 import ./pdf { Pen }
 import ./read_pdf { Printed, read_pages }
-import ./samples { any_genome, birch, middling, usual_brief, usual_throw }
+import ./samples {
+  any_genome, any_small_board, birch, middling, smallest_board, usual_brief, usual_throw,
+}
 import ./score { Brief }
 import ./shape { Gene, Genome, Hand, Plywood }
 import ./throw { Throw }
 
-fn any_design(seed: Int, throw: Throw) -> Design {
-  Design.flown(Brief { ..usual_brief, throw }, any_genome(seed)) else panic("it lands")
+fn any_design(seed: Int, throw: Throw, board: Board? = none) -> Design {
+  Design.flown(Brief { ..usual_brief, throw, board }, any_genome(seed)) else panic("it lands")
+}
+
+fn each_board(seed: Int) -> Board? {
+  each(none, some(any_small_board(seed)), some(smallest_board))
 }
 
 fn printed(design: Design, paper: Paper) -> List<Printed> {
@@ -40,7 +47,7 @@ test "the taped pages show the flown outline and bevels, to a hundredth of a mil
   hand: Hand,
   paper: Paper,
 ) {
-  design = any_design(seed, Throw { ..usual_throw, hand })
+  design = any_design(seed, Throw { ..usual_throw, hand }, each_board(seed))
   var flown = design.shape.outline()
   flown.push(flown[0])
   for arm in design.shape.arms {
@@ -65,6 +72,23 @@ test "the taped pages show the flown outline and bevels, to a hundredth of a mil
   for i, point in drawn {
     expect ((point - drawn[0]) - (flown[i] - flown[0])).length() < 0.01
   }
+}
+
+test "the taped saw line fits in the blank that's reported, and that fits the board" (
+  seed: Int,
+  hand: Hand,
+  paper: Paper,
+) {
+  board = each(any_small_board(seed), smallest_board)
+  design = any_design(seed, Throw { ..usual_throw, hand }, board)
+  told = design.summary()[2].words().filter_map(word => word.to_float())
+  expect told[2..] == [F64(board.longer), F64(board.shorter)]
+  expect told[0] <= told[2] and told[1] <= told[3]
+
+  // The file gives each end to a thousandth of a millimetre.
+  sawn = Bounds.around(taped_together(printed(design, paper), :heavy)).extent()
+  expect -0.002 < told[0] - max(sawn.x, sawn.y) < 1.002
+  expect -0.002 < told[1] - min(sawn.x, sawn.y) < 1.002
 }
 
 // Every tile has the whole drawing, behind its window. This is what to take from a place on the
@@ -131,6 +155,36 @@ test "each section's line has its name, and an arrow to the edge that leads for 
   }
 }
 
+test "a shrunk shape has each name beside its line, and an arrow on each arm" (
+  seed: Int,
+  hand: Hand,
+) {
+  design = any_design(seed, Throw { ..usual_throw, hand }, smallest_board)
+  tile = printed(design, :a4)[0]
+  shift = offset(tile, design.shape)
+  for i, name in ["A1", "A2", "A3", "B1", "B2", "B3"] {
+    rib = design.shape.arms[i / 3].ribs[stations[i % 3]]
+    expect tile.lines(:fine).any(line => is_drawn_at(line, shift, [rib.leading(), rib.trailing()]))
+
+    label = tile.labels.first_where(one => one.text == name) else panic("it's named")
+    for corner in label.corners() {
+      from_middle = corner - shift - rib.middle
+      expect 1.0 < from_middle.dot(rib.forward).abs() - rib.section.chord / 2.0 < 7.0
+      expect from_middle.cross(rib.forward).abs() < 2.5
+    }
+  }
+
+  for a, arm in design.shape.arms {
+    at = tile.texts().find("{arm_names[a]}3") else panic("it's named")
+    (rib, arrow) = (arm.ribs[33], tile.labels[at + 2])
+    expect tile.texts()[at + 1] == "leading" and ["edge >", "< edge"].has(arrow.text)
+    expect (arrow.at - shift - rib.middle).length() < 6.0
+    pointing = if arrow.text.ends_with(">") { arrow.along } else { -arrow.along }
+    expect (pointing - rib.forward).length() < 0.002
+    expect (rib.middle.cross(pointing) > 0.0) == (hand == :right)
+  }
+}
+
 // The depth that's written at the end of a line from a rib's leading edge, if there is one.
 fn depth_marked(tile: Printed, shift: Point, rib: Rib) -> F64? {
   line = try tile.lines(:fine).first_where(line => {
@@ -166,8 +220,8 @@ fn carved(design: Design) -> Shape {
 }
 
 // The numbers are rounded to a hundredth of a millimetre, and the curve bows a little between them.
-fn expect_true_depths(genome: Genome, plywood: Plywood, hand: Hand) {
-  brief = Brief { ..usual_brief, plywood, throw: Throw { ..usual_throw, hand } }
+fn expect_true_depths(genome: Genome, plywood: Plywood, hand: Hand, board: Board?) {
+  brief = Brief { ..usual_brief, plywood, throw: Throw { ..usual_throw, hand }, board }
   design = Design.flown(brief, genome) else panic("it lands")
   slack = 0.005 + plywood.thickness / 100.0
   for a, arm in carved(design).arms {
@@ -180,14 +234,19 @@ fn expect_true_depths(genome: Genome, plywood: Plywood, hand: Hand) {
 }
 
 test "carving to the numbers gives the flown depths" (seed: Int, plywood: Plywood, hand: Hand) {
-  expect_true_depths(any_genome(seed), plywood, hand)
+  expect_true_depths(any_genome(seed), plywood, hand, each_board(seed))
 }
 
 test "it does for the deepest undercuts, on the shortest and longest arms" {
   var genome = middling
   for gene in [Gene.undercut_a, :undercut_b, :length_a] { genome.shares[Int(gene)] = 1.0 }
   genome.shares[Int(Gene.length_b)] = 0.0
-  expect_true_depths(genome, Plywood { ..birch, thickness: each(2.0, 6.0, 25.0) }, :right)
+  expect_true_depths(
+    genome,
+    Plywood { ..birch, thickness: each(2.0, 6.0, 25.0) },
+    :right,
+    each_board(1),
+  )
 }
 
 test "a boomerang that's carved to the numbers lands where the flown one did" {
@@ -196,14 +255,7 @@ test "a boomerang that's carved to the numbers lands where the flown one did" {
   expect (landing.x - design.landing.x).hypot(landing.y - design.landing.y) < 0.02
 }
 
-test "the drawing's words are all on the pages, and clear of each other" (
-  seed: Int,
-  plywood: Plywood,
-  hand: Hand,
-  paper: Paper,
-) {
-  brief = Brief { ..usual_brief, plywood, throw: Throw { ..usual_throw, hand } }
-  design = Design.flown(brief, any_genome(seed)) else panic("it lands")
+fn expect_clear_words(design: Design, paper: Paper) {
   tile = printed(design, paper)[0]
   (shift, whole) = (offset(tile, design.shape), Tiling(design.shape, paper).whole())
   labels = tile.labels.filter(label => label.is_clipped)
@@ -212,6 +264,32 @@ test "the drawing's words are all on the pages, and clear of each other" (
     expect labels[..i].filter(other => label.overlaps(other)).map(other => (label.text, other.text))
       == []
   }
+}
+
+test "the drawing's words are all on the pages, and clear of each other" (
+  seed: Int,
+  plywood: Plywood,
+  hand: Hand,
+  paper: Paper,
+) {
+  throw = Throw { ..usual_throw, hand }
+  brief = Brief { ..usual_brief, plywood, throw, board: each_board(seed) }
+  expect_clear_words(Design.flown(brief, any_genome(seed)) else panic("it lands"), paper)
+}
+
+// Some of these have their balance point right beside a depth.
+test "they are on the smallest board, with the outline's genes at their ends" {
+  var genome = any_genome(347)
+  ends = each(0..256)
+  for i in 0..=Int(Gene.hook) { genome.shares[i] = F64((ends >> i) & 1) }
+
+  brief = Brief {
+    ..usual_brief,
+    throw: Throw { ..usual_throw, hand: :left },
+    board: smallest_board,
+  }
+
+  expect_clear_words(Design.flown(brief, genome) else panic("it lands"), :a4)
 }
 
 // The other tests read the first tile alone, or only some pens.
