@@ -7,6 +7,21 @@ type LongSide = Int where 250 <= it <= 3000
 type ShortSide = Int where 150 <= it <= 3000
 pub data Board { longer: LongSide, shorter: ShortSide } where shorter <= longer
 
+pub Board is Shown {
+  fn text(self) -> Text { "{@longer}x{@shorter}" }
+}
+
+pub Board is FromText {
+  misfit = "must be like 350x200, in whole millimetres, with the longer side from 250 to "
+    + "3000 and the shorter at least 150"
+
+  fn read(text: Str) -> Board? {
+    (first, second) = text.cut('x')
+    (a, b) = (try first.parse_digits(10), try (try second).parse_digits(10))
+    Board { longer: try LongSide.of(max(a, b)), shorter: try ShortSide.of(min(a, b)) }
+  }
+}
+
 // The smallest rectangle round the saw line, along the templates' grid, in whole millimetres.
 pub data Blank { longer: Int, shorter: Int }
 

@@ -19,6 +19,16 @@ test "the blank is the saw line's size, rounded up" (seed: Int, hand: Hand) {
 
 const offcut = Board { longer: 350, shorter: 200 }
 
+expect Board.read("350x200") == offcut and Board.read("200x350") == offcut
+expect Board.read("150x250") == smallest_board
+expect Board.read("3000x3000") == Board { longer: 3000, shorter: 3000 }
+
+test "two sides are a board just if they're in range, in either order" {
+  (a, b) = (each(0, 149, 150, 249, 250, 3000, 3001), each(0, 149, 150, 249, 250, 3000, 3001))
+  is_allowed = 150 <= a <= 3000 and 150 <= b <= 3000 and (a >= 250 or b >= 250)
+  expect (Board.read("{a}x{b}") is not none) == is_allowed
+}
+
 expect offcut.has_room_for(Blank { longer: 350, shorter: 200 })
 expect not offcut.has_room_for(Blank { longer: 351, shorter: 100 })
 expect not offcut.has_room_for(Blank { longer: 201, shorter: 201 })

@@ -1,6 +1,7 @@
 import cli
 import cores
 import io
+import ./board { Board }
 import ./booklet
 import ./design { Design }
 import ./evolution { Outcome, population_size }
@@ -24,6 +25,7 @@ data Options {
   reach: Reach = 15.0,  // how many metres out it should fly, at least
   thickness: Thickness = 6.0,  // of your plywood, in millimetres
   density: Density = 680.0,  // of your plywood, in kg/m3
+  board: Board?,  // the sides of your offcut in whole millimetres, such as 350x200
   wind: WindSpeed = 0.0,  // in metres a second
   wind_from: Bearing = 45.0,  // degrees from straight ahead, positive away from your throwing hand
   gust: Gust = 0.0,  // how much the wind may rise or fall, in metres a second
@@ -34,7 +36,9 @@ data Options {
   paper: Paper = :a4,  // the size of your printer's pages
 }
 
-Options is cli.Cli { file as "FILE", hand as "--hand", paper as "--paper" }
+Options is cli.Cli {
+  file as "FILE", hand as "--hand", board as "--board NxN", paper as "--paper"
+}
 
 fn Options.brief(self) -> Brief {
   Brief {
@@ -50,6 +54,7 @@ fn Options.brief(self) -> Brief {
     plywood: Plywood { thickness: @thickness, density: @density },
     reach: @reach,
     allowances: Allowances { gust: @gust, aim: @aim_error, carving: @carving_error },
+    board: @board,
   }
 }
 

@@ -8,7 +8,7 @@ fn with_tool(scene: fn()) { scenarios.run(main, autostart: false, scene) }
 
 const every_option = "--speed 21 --spin 9 --tilt 25 --hand left --aim 8 --reach 12 --thickness 5"
   + " --density 600 --wind 1.5 --wind-from -30 --gust 0.5 --aim-error 2 --carving-error 0.1"
-  + " --generations 1 --seed 7 --paper letter mine.pdf"
+  + " --board 160x260 --generations 1 --seed 7 --paper letter mine.pdf"
 
 // What `every_option` should give.
 fn expected_design() -> Design {
@@ -25,6 +25,7 @@ fn expected_design() -> Design {
     plywood: Plywood { thickness: 5.0, density: 600.0 },
     reach: 12.0,
     allowances: Allowances { gust: 0.5, aim: 2.0, carving: 0.1 },
+    board: Board { longer: 260, shorter: 160 },
   }
 
   outcome = plain_search.evolve(7, 1, genome => brief.score_alone(genome))
@@ -33,6 +34,7 @@ fn expected_design() -> Design {
 
 test "it reports and draws the winner for the options that were given" with scenarios {
   design = expected_design()
+  expect design.shape.is_shrunk()
   with_tool(() => {
     run = run_command(every_option)
     expect run.exit_code == 0 and run.stderr == ""
@@ -78,6 +80,22 @@ test "a number that's out of range is refused by its option's name" with scenari
       "--aim-error 21",
       "--carving-error -0.1",
       "--carving-error 1.1",
+      "--board 249x249",
+      "--board 149x600",
+      "--board 3001x400",
+      "--board 700.5x350",
+      "--board 350",
+      "--board 350x",
+      "--board x200",
+      "--board 350X200",
+      "--board 350*200",
+      "--board 350x200x6",
+      "--board 350x200mm",
+      "--board +350x200",
+      "--board 350x-200",
+      "--board -350x200",
+      "--board 1e3x200",
+      "--board 99999999999999999999x200",
     ] {
       run = run_command("{arguments} mine.pdf")
       expect run.exit_code == 2 and run.stdout == ""
