@@ -206,9 +206,10 @@ fn draw_bevels(edit page: Page, arm: Arm, shift: Point) {
 fn draw_depths(edit page: Page, arm: Arm, shift: Point) {
   for i in 0..=stations[1] by 2 {
     rib = arm.ribs[i]
-    var inset = 0.4 * rib.section.chord
 
-    // Both arms have a number at the elbow, and a shrunk one would bring them together.
+    // On a shrunk arm, a number has to move to keep off the dotted line, whose dots would pass for
+    // decimal points. At the elbow it has to keep off the other arm's number.
+    var inset = max(0.4 * rib.section.chord, rib.section.undercut.width + 3.1)
     if i == 0 { inset = min(inset, rib.section.chord / 2.0 - 3.0) }
     end = rib.at(inset) + shift
     page.line([rib.leading() + shift, end], :fine)

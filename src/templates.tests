@@ -189,7 +189,7 @@ test "a shrunk shape has each name beside its line, and an arrow on each arm" (
 fn depth_marked(tile: Printed, shift: Point, rib: Rib) -> F64? {
   line = try tile.lines(:fine).first_where(line => {
     (line[0] - shift - rib.leading()).length() < 0.01
-      and (line[1] - line[0]).length() < rib.section.chord / 2.0
+      and (line[1] - line[0]).length() < 0.6 * rib.section.chord
   })
 
   drawn = tile.labels.filter(label => label.is_clipped)
@@ -217,6 +217,16 @@ fn carved(design: Design) -> Shape {
   }
 
   shape
+}
+
+test "the dotted line doesn't run through a depth" (seed: Int, hand: Hand) {
+  tile = printed(any_design(seed, Throw { ..usual_throw, hand }, each_board(seed)), :a4)[0]
+  dots = tile.lines(:dotted).flat_map(line => line)
+  for label in tile.labels.filter(label => label.text.to_float() is not none) {
+    // A number is 0.8 mm above its rib, and four characters are 5.5 mm wide.
+    on_rib = dots.map(dot => dot - label.at).filter(dot => dot.cross(label.along).abs() < 1.0)
+    expect on_rib.size > 0 and not on_rib.any(dot => -0.2 < dot.dot(label.along) < 5.7)
+  }
 }
 
 // The numbers are rounded to a hundredth of a millimetre, and the curve bows a little between them.
