@@ -26,14 +26,28 @@ pub Board is FromText {
 pub data Blank { longer: Int, shorter: Int }
 
 pub fn Blank.new(shape: Shape) -> Blank {
-  sides = longer_first(shape)
-  Blank { longer: Int(sides.x.ceil()), shorter: Int(sides.y.ceil()) }
+  claim are_within(shape.outline(), result.longer, result.shorter)
+    or are_within(shape.outline(), result.shorter, result.longer)
+
+  bounds = Bounds.on_bench(shape.outline())
+  (width, height) = (rounded_up(bounds.extent().x), rounded_up(bounds.extent().y))
+  prove are_within(shape.outline(), width, height)
+  Blank { longer: max(width, height), shorter: min(width, height) }
 }
 
-// How far the saw line stretches along the grid, each way.
-fn longer_first(shape: Shape) -> Point {
-  extent = Bounds.around(shape.outline()).extent()
-  Point { x: max(extent.x, extent.y), y: min(extent.x, extent.y) }
+// The limit is that of a shape on the bench.
+fn rounded_up(length: F64) -> Int {
+  proved require 0.0 <= length <= 2000.0
+  claim 0 <= result <= 2000 and length <= F64(result)
+
+  Int(length.ceil())
+}
+
+// No two of the points are further apart than this, across the grid or up it.
+spec fn are_within(points: [Point], width: Int, height: Int) -> Bool {
+  0 <= width <= 2000 and 0 <= height <= 2000 and every a in points {
+    every b in points { a.x - b.x <= F64(width) and a.y - b.y <= F64(height) }
+  }
 }
 
 pub fn Board.has_room_for(self, blank: Blank) -> Bool {
@@ -44,12 +58,16 @@ pub fn Board.has_room_for(self, blank: Blank) -> Bool {
 // could take the blank to the next millimetre.
 const spare = 0.01
 
-// Shrinks a shape until it fits, which takes one go at most.
+// Shrinks a shape if it's too big.
 pub fn Board.fit(self, take shape: Shape) -> Shape {
+  claim never panics  // The search's claims need every genome to have a shape.
+
+  extent = Bounds.around(shape.outline()).extent()
+  (length, breadth) = (max(extent.x, extent.y), min(extent.x, extent.y))
+  (longer, shorter) = (F64(@longer), F64(@shorter))
   var fitted = shape
-  while not @has_room_for(Blank(fitted)) {
-    sides = longer_first(fitted)
-    fitted.shrink(min((F64(@longer) - spare) / sides.x, (F64(@shorter) - spare) / sides.y))
+  if length > longer or breadth > shorter {
+    fitted.shrink(min((longer - spare) / length, (shorter - spare) / breadth))
   }
 
   fitted

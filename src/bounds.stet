@@ -21,6 +21,22 @@ pub fn Bounds.around(points: [Point]) -> Bounds {
   Bounds { low, high }
 }
 
+// The genes' ranges keep every shape well inside this.
+pub const bench = Bounds { low: vec2(-1000.0, -1000.0), high: vec2(1000.0, 1000.0) }
+
+// The bounds of a shape's outline, with the limits that proofs about their floats need.
+pub fn Bounds.on_bench(outline: [Point]) -> Bounds {
+  claim bench.holds(result.low) and bench.holds(result.high) and result.holds(result.low)
+  claim every point in outline { result.holds(point) }
+
+  bounds = Bounds.around(outline)
+  if not (bench.holds(bounds.low) and bench.holds(bounds.high) and bounds.holds(bounds.low)) {
+    panic("a shape fits on the bench")
+  }
+
+  bounds
+}
+
 pub fn Bounds.holds(self, point: Point) -> Bool {
   @low.x <= point.x <= @high.x and @low.y <= point.y <= @high.y
 }

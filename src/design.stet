@@ -20,6 +20,9 @@ pub type Design {
   claim identical(@shape, @brief.shape(@genome)) and identical(@landings, @brief.landings(@genome))
   claim flight.fly(Body(@shape), @brief.throw) is some(flown) and identical(flown, @landing)
   claim identical(@path, flight.path(Body(@shape), @brief.throw))
+  claim if @brief.board is some(board) {
+    Blank(@shape).longer <= board.longer and Blank(@shape).shorter <= board.shorter
+  }
 
 // Flies the shape alone, in the plain version. Returns none if the planned flight doesn't end.
 pub fn Design.flown(brief: Brief, genome: Genome) -> Design? {
@@ -33,6 +36,10 @@ pub fn Design.flown(brief: Brief, genome: Genome) -> Design? {
   claim (result is none) == (flight.fly(Body(brief.shape(genome)), brief.throw) is none)
 
   shape = brief.shape(genome)
+  if brief.board is some(board) and not board.has_room_for(Blank(shape)) {
+    panic("a shape is shrunk until it fits the board")
+  }
+
   (landings, path) = parallel.both_complete(
     () => brief.landings_alone(genome),
     () => flight.path(Body(shape), brief.throw),

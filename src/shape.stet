@@ -101,8 +101,6 @@ pub fn Shape.new(genome: Genome, plywood: Plywood, hand: Hand, miscut: F64 = 0.0
 
 // Scales the outline and the bevels' widths. The thickness and the bevels' depths stay.
 pub fn Shape.shrink(edit self, factor: F64) {
-  require 0.0 < factor < 1.0
-
   @scale *= factor
   for edit arm in @arms {
     for edit rib in arm.ribs {

@@ -3,7 +3,7 @@ part proofs/templates
 
 import vectors { vec2 }
 import ./body { Mass }
-import ./bounds { Bounds }
+import ./bounds { Bounds, bench }
 import ./design { Design, shown }
 import ./pdf { Page }
 import ./shape { Arm, Point, Rib, Shape }
@@ -30,19 +30,11 @@ fn clearance_for(shape: Shape) -> F64 {
 // A grid of frames that covers a shape. `corner` is its top left, in the shape's coordinates.
 pub data Tiling { corner: Point, tile: Point, rows: Int, columns: Int }
 
-// The genes' ranges keep every shape well inside this.
-const bench = Bounds { low: vec2(-1000.0, -1000.0), high: vec2(1000.0, 1000.0) }
-
 pub fn Tiling.new(shape: Shape, paper: Paper) -> Tiling {
   claim result.fits(paper)
   claim every point in shape.outline() { result.whole().holds(point) }
 
-  bounds = Bounds.around(shape.outline())
-  if not (bench.holds(bounds.low) and bench.holds(bounds.high) and bounds.holds(bounds.low)) {
-    panic("a shape fits on the bench")
-  }
-
-  Tiling.over(bounds, clearance_for(shape), paper)
+  Tiling.over(Bounds.on_bench(shape.outline()), clearance_for(shape), paper)
 }
 
 fn Tiling.over(subject: Bounds, clearance: F64, paper: Paper) -> Tiling {
