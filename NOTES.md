@@ -2,9 +2,9 @@
 
 ## Open questions
 - Is it right to scale each shape to the board before it's flown? The ticket says to "just scale it
-  down", but a smaller boomerang flies differently, so scaling the winner afterward would break rules
-  3 and 6. The search therefore breeds for the board. It may then pick another winner, even when the
-  one that I'd get with no board would have fitted.
+  down", but a smaller boomerang flies differently, so scaling the winner afterward would break
+  rules 3 and 6. The search therefore breeds for the board. It may then pick another winner, even
+  when the one that I'd get with no board would have fitted.
 
 ## Rules that must always hold
 1. A shape flies exactly the same in a batch as it does alone, whatever else is in the batch.
@@ -52,9 +52,10 @@
   to leave less than 1 mm on the tighter side. Its thickness and depths stay, and its miscarved
   copies are scaled just as it is. A shape that fits is left alone. Nothing is allowed for the kerf.
 - A scaled shape's templates keep their size of type. To make room, the sections' names are outside
-  the saw line, each arm has one pointer to its leading edge, and the balance point's cross is smaller.
-- With a board, "Blank:" follows "Wood:" in the report and on the PDF's first page. Each size has its
-  longer side first, and the blank's sides are rounded up to whole millimetres.
+  the saw line, each arm has one pointer to its leading edge, and the balance point's cross is
+  smaller.
+- With a board, "Blank:" follows "Wood:" in the report and on the PDF's first page. Each size has
+  its longer side first, and the blank's sides are rounded up to whole millimetres.
 - A flight is called short if it didn't get as far out as was asked, unless rounding it to the
   0.1 m that's shown makes up the difference.
 - The model takes speeds of 0 to 100 m/s, spins of 0 to 50 turns a second, angles of -90 to 90

@@ -19,6 +19,19 @@ millimetres. `--wind-from` is 0 in your face, and positive from a right-hander's
 left-hander's right. The search then breeds for all of that, and the report and the PDF's first page
 list where each test flight landed, and name the worst.
 
+To make it fit an offcut, give the board's sides in whole millimetres, in either order:
+
+    tmp/boomerang tmp/mine.pdf --board 350x200
+
+The longer side must be from 250 to 3000, and the shorter at least 150. The report and the PDF's
+first page then give the blank, which is the smallest rectangle round the saw line whose sides run
+along the templates' grid. It fits if its longer side is at most the board's longer, and its shorter
+at most the board's shorter. No other angle is tried, and nothing is allowed for the saw's kerf.
+
+A shape that's too big is scaled down until it just fits, keeping its thickness and its bevels'
+depths. That's done before it's flown, so the landings and the weight are those of what you'll
+carve. The search breeds for your board, and may find another winner than it does without one.
+
 Print the PDF at actual size. Its first page shows the flight, and its second says how to carve,
 with full-size sections. On the templates, the heavy line is the saw cut, the shaded bands are the
 bevels on top, and a dotted line is the limit of the bevel under a leading edge. The numbers give
@@ -45,7 +58,7 @@ carving error. Every page says how far from you the shape landed in simulation.
 On a shared four-core Xeon with AVX-512, the usual search took about 0.12 s, and one of 2,000
 generations about 5.5 s, in 3.3 MB of memory. With AVX2 the usual one took about 0.16 s.
 slow/load.sh is the run of searches that it was timed on. With all nine test flights, the usual
-search takes about twice as long.
+search takes about twice as long, and on the smallest board nearly so.
 
 ## How sure it is
 **Proved,** for calls that return:
@@ -59,7 +72,8 @@ search takes about twice as long.
 - The search gets the same winner and best scores as src/model.stet, which takes a generation at a
   time and flies every flight alone. That holds on any number of cores, whichever flight lands
   first. The two share the code that draws random numbers, ranks and breeds genes, builds a shape
-  or a miscarved copy, chooses the test flights and their conditions, and measures a miss.
+  or a miscarved copy and fits it to the board, chooses the test flights and their conditions, and
+  measures a miss.
 - There's a best score for the founders and for each generation, and it never worsens. The winner
   has the last one, which is the score of its own test flights.
 - The design that's handed to the page layout is that winner's shape, with no miscut. Its landing
@@ -71,11 +85,15 @@ search takes about twice as long.
 - The tiles cover the whole outline with no gap between them, each is the size of a page's frame,
   and each gets a page of the booklet. The proof stops there: tracing the outline, drawing the pages
   and saving them are only tested.
+- The outline is no longer or wider than the blank that's worked out for it. That the blank is the
+  smallest one, and printing it, are only tested.
 
 **Checked on every run,** with a panic if it's false:
 - The library that shares work among cores hands back this search's own agenda and batches. The
   search's proofs rest on that, since they can't see inside it.
-- The shape's outline is within a metre of its elbow each way, which the tiles' proof rests on.
+- The shape's outline is within a metre of its elbow each way, which the proofs of the tiles and the
+  blank rest on.
+- The blank of the shape that's drawn fits the board.
 - The shape that's drawn, given its test flights alone, gets the score that won. This tries the
   processor's own vector instructions.
 
@@ -89,7 +107,11 @@ search takes about twice as long.
   numbers come within 1% of the plywood's thickness, plus 0.005 mm for rounding.
 - That the allowances call for the right test flights, that each differs from the planned one in
   just its own way, and that a miscarved copy differs only in its leading edges' depths.
-- That with no wind and no allowances, the report and the PDF have the bytes that they had before.
+- That a shape that's too big shrinks by one factor, keeps its depths and has under 1 mm to spare,
+  that its miscarved copies shrink alike, and that a shape that fits is left alone. The taped pages'
+  saw line is measured against the reported blank too.
+- That with no board, the report and the PDF have the bytes that they had before there were boards.
+  With no wind and no allowances either, they have those from before there were any.
 - That the first page has the report's lines, and an arrow that points the way any wind blows. No
   real search has been seen to list a flight that didn't land, so those words are tested alone.
 - That every page gives the landing, that the first page's maps show the flight to scale, and that

@@ -4,7 +4,7 @@ set -e
 
 later_pages() { sed '1,/^endstream/d; /^xref/,$d' "$1"; }
 
-# Takes a board that has room for every shape, and then the other options.
+# Takes a board that has room to spare, and then the other options.
 expect_report() {
   board=$1
   shift
