@@ -61,41 +61,41 @@ slow/load.sh is the run of searches that it was timed on. With all nine test fli
 search takes about twice as long, and on the smallest board nearly so.
 
 ## How sure it is
-**Proved,** for calls that return:
-- A shape that's launched in a lane of a batch gets the same landing place, time and reach as it
-  does alone in the plain version, bit for bit, whatever the other lanes and their winds do. The two
-  share the code that weighs a shape, releases it, points the wind and finds its touchdown.
-- Each landing that the search counts is that of the trial's own shape, or its miscarved copy, in
-  that test flight's conditions, though lanes are reused, flights are dropped in the air and bodies
-  are kept.
-- A trial that's dropped early could never have beaten its parent, however the floats round.
-- The search gets the same winner and best scores as src/model.stet, which takes a generation at a
-  time and flies every flight alone. That holds on any number of cores, whichever flight lands
-  first. The two share the code that draws random numbers, ranks and breeds genes, builds a shape
-  or a miscarved copy and fits it to the board, chooses the test flights and their conditions, and
-  measures a miss.
-- There's a best score for the founders and for each generation, and it never worsens. The winner
-  has the last one, which is the score of its own test flights.
-- The design that's handed to the page layout is that winner's shape, with no miscut. Its landing
-  is that of that shape with your planned throw, its path ends there, and no miss is too bad to make
-  a design. The rest of the path is only tested.
-- That design's list of landings has each test flight's, flown alone, and gives the winning score.
+**Proved,** for any run that finishes:
+- A shape gets exactly the same landing place, time and reach in a batch as it does alone, whatever
+  else is in the batch.
+- Each landing that counts toward a shape's score is from that shape, or its miscarved copy, in that
+  test flight's conditions.
+- The shortcuts change no answer. On any number of cores, the search gets the same winner and best
+  scores as a slow one that flies every flight alone (src/model.stet). A shape that's dropped early
+  could never have beaten its parent.
+- The best score never worsens from one generation to the next. The last one is the winner's, and
+  comes from its own test flights.
+- The PDF is made from the winning shape, never a miscarved copy, however badly it missed. The
+  landing is that shape's with your planned throw, and the path ends there.
+- The test flights' landings are the winner's, and give the winning score.
 - The flight that's picked as the worst is the first that didn't land, or else the first of those
-  that missed by most. Printing the list and naming that flight are only tested.
-- The tiles cover the whole outline with no gap between them, each is the size of a page's frame,
-  and each gets a page of the booklet. The proof stops there: tracing the outline, drawing the pages
-  and saving them are only tested.
-- The outline is no longer or wider than the blank that's worked out for it. That the blank is the
-  smallest one, and printing it, are only tested.
+  that missed by most.
+- The templates are laid out to cover the whole outline at full size, with no gaps, and none is left
+  out of the PDF.
+- The outline is no longer or wider than its blank.
 
-**Checked on every run,** with a panic if it's false:
-- The library that shares work among cores hands back this search's own agenda and batches. The
-  search's proofs rest on that, since they can't see inside it.
-- The shape's outline is within a metre of its elbow each way, which the proofs of the tiles and the
-  blank rest on.
-- The blank of the shape that's drawn fits the board.
-- The shape that's drawn, given its test flights alone, gets the score that won. This tries the
-  processor's own vector instructions.
+These proofs leave out two things, which are only tested:
+- **Whether the model is right.** They show that the fast and the slow versions agree, so they'd
+  miss a mistake in what the two share. That includes breeding, building and weighing a shape or a
+  miscarved copy, fitting it to the board, choosing the test flights and their conditions, the
+  release, the wind's direction, the touchdown and measuring a miss.
+- **What goes in and what comes out.** That's reading your options, tracing the outline, the path
+  before it lands, that the blank is the smallest one, and all that's drawn, printed or saved.
+
+**Checked on every run,** which stops with a panic if one is false:
+- If you gave a board, the blank fits it.
+- The shape that's drawn gets the winning score when it's flown alone. This tries your processor's
+  own vector instructions.
+- The outline is within a metre of its elbow each way. The proofs about the templates and the blank
+  rely on that.
+- The library that shares work among cores hands back this search's own work. The search's proofs
+  rely on that, since they can't see inside it.
 
 **Only tested:**
 - That the search ends, finds a boomerang that comes back, and breeds by differential evolution.
