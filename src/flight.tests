@@ -115,6 +115,13 @@ test "the path runs from the hand to the landing" (seed: Int, throw: Throw) {
   expect waypoints.map(at => at.position.xy().length()).max() == reach
 }
 
+test "a flight that bottoms out 1 mm over the ground has landed there" {
+  throw = Throw { ..usual_throw, speed: 16.0, tilt: 30.0, aim: 5.0 }
+  landing = fly(any_body(32, :right), throw) else panic("it lands")
+  expect F64(landing.time).is_near(3.44, 0.02)
+  expect (landing.x + 0.5).hypot(landing.y - 1.21) < 0.05
+}
+
 expect fly(middling_body(), usual_throw, max_tries: 20) is none
 expect next_step(0.01, F32.nan()) < 0.0021
 expect next_step(0.01, 0.0) == longest_step
