@@ -36,6 +36,34 @@ pub fn fly(body: Body, throw: Throw, max_tries: u16 = usual_max_tries) -> Landin
   none
 }
 
+// Where a flight would be after this many tries, if nothing ever stopped it.
+spec fn unstopped(body: Body, flight: Flight, tries: Int) -> Flight {
+  if tries <= 0 { flight } else { unstopped(body, flight.after_try(body), tries - 1) }
+}
+
+// No flight goes on from a step that leaves it rising from under 0.2 m. Unless it had landed
+// already, it lands straight below, at that time.
+pub proof fn stops_in_the_grass(body: Body, flight: Flight, tries: Int, max_tries: Int) {
+  require 1 <= tries <= max_tries
+
+  spec now = unstopped(body, flight, tries)
+  claim if 0.0 <= now.state.position.z < 0.2 and now.state.velocity.z > 0.0 {
+    ending(body, flight, max_tries) is some(landing)
+      and if ending(body, flight, tries - 1) is some(earlier) {
+        identical(landing, earlier)
+      } else {
+        identical(
+          (landing.x, landing.y, landing.time),
+          (now.state.position.x, now.state.position.y, now.time),
+        )
+      }
+  }
+
+  if tries > 1 {
+    stops_in_the_grass(body, flight.after_try(body), tries - 1, max_tries - 1)
+  }
+}
+
 pub data Waypoint { time: F32, position: Vector }
 
 // Where `fly` takes it, at every step from the hand to the ground.

@@ -1,3 +1,4 @@
+import random
 import ./samples { any_body, birch, middling, usual_throw }
 import ./shape { Hand, Shape }
 import ./throw { Bearing, WindSpeed }
@@ -120,6 +121,43 @@ test "a flight that bottoms out 1 mm over the ground has landed there" {
   landing = fly(any_body(32, :right), throw) else panic("it lands")
   expect F64(landing.time).is_near(3.44, 0.02)
   expect (landing.x + 0.5).hypot(landing.y - 1.21) < 0.05
+}
+
+// Some of these pull out of their dive in the grass, some above it, and some too late.
+fn any_dive(seed: Int, hand: Hand) -> Throw {
+  var rng = random.new(seed)
+  Throw { ..usual_throw, tilt: 50.0 + 40.0 * rng.float(), aim: -15.0 - 25.0 * rng.float(), hand }
+}
+
+test "a flight and its path end at the first step that's underground, or rising from under 0.2 m" {
+  var skims = 0, escapes = 0
+  for seed in 0..200 {
+    hand = Hand.all[seed % 2]
+    (body, throw) = (any_body(seed, hand), any_dive(seed, hand))
+    var end = Flight(body, throw), has_escaped = false
+    while end.state.position.z >= 0.0 {
+      if end.state.velocity.z > 0.0 {
+        if end.state.position.z < 0.2 { break }
+        if end.state.position.z < 0.4 { has_escaped = true }
+      }
+
+      end = end.after_try(body)
+    }
+
+    Landing { x, y, time, .. } = fly(body, throw) else panic("it lands")
+    waypoints = path(body, throw)
+    expect end.before.time <= time <= end.time
+    expect waypoints.last() == Waypoint { time, position: Vector { x, y, z: 0.0 } }
+    if end.state.position.z >= 0.0 {
+      expect (x, y, time) == (end.state.position.x, end.state.position.y, end.time)
+      expect waypoints[waypoints.size - 2] == end.here()
+      skims += 1
+    }
+
+    if has_escaped { escapes += 1 }
+  }
+
+  expect skims >= 10 and escapes >= 10
 }
 
 expect fly(middling_body(), usual_throw, max_tries: 20) is none
