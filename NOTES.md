@@ -16,14 +16,16 @@
 6. Each listed landing is that of the templates' shape, or its miscarved copy, flown alone in just
    those conditions. The winning score comes from exactly those flights, and none is worse than the
    one that's called worst.
-7. With no wind, no allowances and no board, I get the report and the PDF that I got before there
-   were any, as quickly.
+7. With no wind, no allowances and no board, those options cost me no time, and change nothing in
+   the report or the PDF.
 8. The saw line fits in the blank that I'm told, and that blank fits my board.
-9. Without `--board`, I get the report and the PDF that I got before there was one, as quickly.
+9. Without `--board`, no shape is scaled, no blank is given, and the search is no slower for it.
+10. No flight that's scored or shown flies on after rising from under 0.2 m.
 
 ## Other rules
-- The boomerang leaves the hand 1.8 m up. It has landed when its balance point reaches the ground,
-  and the miss is measured from there to the thrower's feet. Over 5 m is called a bad miss.
+- The boomerang leaves the hand 1.8 m up. Its miss is measured from where it lands to the thrower's
+  feet. Over 5 m is called a bad miss.
+- When the grass stops a flight, its path drops straight to the ground from there.
 - The wind is level, steady and the same at every height. The throw, the path, the reach and the
   misses are measured over the ground. From 0 degrees it blows in the thrower's face, and a positive
   angle is from a right-hander's left, or a left-hander's right.

@@ -43,6 +43,9 @@ carving error. Every page says how far from you the shape landed in simulation.
 - **Shapes** have 13 genes, for the elbow, the arms' lengths, widths and curl, and the bevels.
 - **A flight** is a rigid body with 12 blade elements, under adaptive Dormand-Prince steps. Each
   element's lift and pitching moment come from its bevels, by thin-airfoil theory with a stall.
+- **A landing** is where the balance point reaches the ground. The grass stops a flight too, at the
+  first step that finishes with the balance point off the ground, under 0.2 m up, and with an upward
+  velocity. It has then landed straight below that point, at that time.
 - **Test flights** are your planned throw, a softer one and a harder one, all in the wind. Each
   allowance adds two: a weaker and a stronger wind, a lower and a higher aim, or a copy whose
   underside bevels are cut shallower and one whose are cut deeper.
@@ -64,6 +67,8 @@ search takes about twice as long, and on the smallest board nearly so.
 **Proved,** for any run that finishes:
 - A shape gets exactly the same landing place, time and reach in a batch as it does alone, whatever
   else is in the batch.
+- No flight goes on from a step that leaves it rising from under 0.2 m. It lands straight below, at
+  that time. That the grass stops no other flight is only tested.
 - Each landing that counts toward a shape's score is from that shape, or its miscarved copy, in that
   test flight's conditions.
 - The shortcuts change no answer. On any number of cores, the search gets the same winner and best
@@ -84,7 +89,7 @@ These proofs leave out two things, which are only tested:
 - **Whether the model is right.** They show that the fast and the slow versions agree, so they'd
   miss a mistake in what the two share. That includes breeding, building and weighing a shape or a
   miscarved copy, fitting it to the board, choosing the test flights and their conditions, the
-  release, the wind's direction, the touchdown and measuring a miss.
+  release, the wind's direction, where a step crosses the ground, and measuring a miss.
 - **What goes in and what comes out.** That's reading your options, tracing the outline, the path
   before it lands, that the blank is the smallest one, and all that's drawn, printed or saved.
 
@@ -110,8 +115,8 @@ These proofs leave out two things, which are only tested:
 - That a shape that's too big shrinks by one factor, keeps its depths and has under 1 mm to spare,
   that its miscarved copies shrink alike, and that a shape that fits is left alone. The taped pages'
   saw line is measured against the reported blank too.
-- That with no board, the report and the PDF have the bytes that they had before there were boards.
-  With no wind and no allowances either, they have those from before there were any.
+- That the same options give the same bytes on any number of cores, and that a wind and allowances
+  of 0 are the same as none.
 - That the first page has the report's lines, and an arrow that points the way any wind blows. No
   real search has been seen to list a flight that didn't land, so those words are tested alone.
 - That every page gives the landing, that the first page's maps show the flight to scale, and that

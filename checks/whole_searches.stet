@@ -21,7 +21,7 @@ const cases: List<Case> = [
     brief: Brief { throw: usual, plywood: birch, reach: 15.0 },
     seed: 1,
     generations: 40,
-    best: 764,
+    best: 719,
   },
   Case {
     name: "a long one, in which few trials win",
@@ -32,7 +32,7 @@ const cases: List<Case> = [
     },
     seed: -5,
     generations: 150,
-    best: 2986,
+    best: 2978,
   },
   Case {
     name: "a drop, in which scores tie",
@@ -53,7 +53,7 @@ const cases: List<Case> = [
     brief: Brief { throw: usual, plywood: birch, reach: 15.0, allowances: Allowances { aim: 3.0 } },
     seed: 1,
     generations: 40,
-    best: 1628,
+    best: 1376,
   },
   Case {
     name: "a wind, and every allowance",
@@ -65,7 +65,7 @@ const cases: List<Case> = [
     },
     seed: 4,
     generations: 30,
-    best: 1436,
+    best: 1344,
   },
   Case {
     name: "a board that most shapes are too big for, and uncertain carving",
@@ -78,7 +78,7 @@ const cases: List<Case> = [
     },
     seed: 1,
     generations: 30,
-    best: 1331,
+    best: 1323,
   },
 ]
 

@@ -4,7 +4,7 @@
 import ./batch_motion { Bodies, States, at_rest, no_bodies, rates_of_change }
 import ./body { Body }
 import ./flight {
-  Flight, Landing, Waypoint, error_weights, longest_step, spin_error_time, tolerance,
+  Flight, Landing, Waypoint, error_weights, grass_height, longest_step, spin_error_time, tolerance,
   usual_max_tries,
 }
 import ./motion { State }
@@ -65,16 +65,19 @@ simd fn Batch.try_steps(edit self, most_tries: u16) -> u16 {
     identical(@fate_after(k, uncounted: result), (old self).fate(k))
   }
 
-  // A lane that has ended is stepped too, but has no ground to meet, and nothing reads it.
-  var limit = most_tries, ground = splat(-F32.infinity())
+  // A lane that has ended is stepped too, but has no ground or grass, and nothing reads it.
+  var limit = most_tries, ground = splat(-F32.infinity()), grass = splat(-F32.infinity())
   for k in 0..lane_count {
     invariant every lane in 0..k {
-      if @progress[lane] is :flying(left) { limit <= left and ground.lanes[lane] == 0.0 }
+      if @progress[lane] is :flying(left) {
+        limit <= left and ground.lanes[lane] == 0.0 and grass.lanes[lane] == grass_height
+      }
     }
 
     :flying(tries_left) = @progress[k] else continue
     limit = min(limit, tries_left)
     ground.lanes[k] = 0.0
+    grass.lanes[k] = grass_height
   }
 
   for done in 0..limit {
@@ -87,7 +90,8 @@ simd fn Batch.try_steps(edit self, most_tries: u16) -> u16 {
     }
 
     @flights.try_step(@bodies)
-    if any_less(@flights.state.position.z, ground) { return done + 1 }
+    lowest = if_less(zeros, @flights.state.velocity.z, grass, ground)
+    if any_less(@flights.state.position.z, lowest) { return done + 1 }
   }
 
   limit
@@ -96,7 +100,7 @@ simd fn Batch.try_steps(edit self, most_tries: u16) -> u16 {
 // Counts the tries that a lane has just made, which may end its flight.
 fn Batch.count_tries(edit self, k: Lane, tries: u16) {
   :flying(tries_left) = @progress[k] else return
-  @progress[k] = if tries > 0 and @flights.state.position.z.lanes[k] < 0.0 {
+  @progress[k] = if tries > 0 and @flights.lane(k).is_down() {
     :ended(@flights.lane(k).landing())
   } else if tries >= tries_left {
     :ended(none)

@@ -1,4 +1,4 @@
-import ./samples { any_body, usual_throw }
+import ./samples { any_body, any_dive, usual_throw }
 
 // Each lane takes the next body as soon as its own has landed.
 fn fly_all(bodies: [Body], throw: Throw, max_tries: u16 = usual_max_tries) -> List<Landing?> {
@@ -50,6 +50,11 @@ test "batches that are empty, part full, full and refilled give the plain flight
 test "any throw gives the plain flights' bits" (seed: u32, throw: Throw) {
   set_time_limit(120s)
   bodies = List.filled_by(18, i => any_body(Int(seed) + i, throw.hand))
+  expect bits(fly_all(bodies, throw, 600)) == bits(fly_each(bodies, throw, 600))
+}
+
+test "dives that end in the grass give the plain flights' bits" {
+  (bodies, throw) = (some_bodies(40), any_dive(each(0..4), :right))
   expect bits(fly_all(bodies, throw, 600)) == bits(fly_each(bodies, throw, 600))
 }
 

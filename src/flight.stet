@@ -87,6 +87,7 @@ pub fn path(body: Body, throw: Throw) -> List<Waypoint> {
     if waypoints.last() != flight.here() { waypoints.push(flight.here()) }
     flight = flight.after_try(body)
     if flight.is_down() {
+      if not flight.is_underground() { waypoints.push(flight.here()) }
       Landing { x, y, time, .. } = flight.landing()
       waypoints.push(Waypoint { time, position: Vector { x, y, z: 0.0 } })
       break
@@ -175,15 +176,29 @@ pub fn Flight.new(body: Body, throw: Throw) -> Flight {
 
 fn Flight.here(self) -> Waypoint { Waypoint { time: @time, position: @state.position } }
 
-pub fn Flight.is_down(self) -> Bool { @state.position.z < 0.0 }
+// A boomerang that's lower than this can fall to the ground, but can't rise again.
+pub const grass_height = 0.2
 
-// Where the last step crossed the ground.
+pub fn Flight.is_down(self) -> Bool {
+  @state.position.z < if 0.0 < @state.velocity.z { grass_height } else { 0.0 }
+}
+
+fn Flight.is_underground(self) -> Bool { @state.position.z < 0.0 }
+
+// Where the last step crossed the ground, or else straight below where the grass stopped it.
 pub fn Flight.landing(self) -> Landing {
+  Waypoint { time, position } = if @is_underground() { @crossing() } else { @here() }
+  Vector { x, y, .. } = position
+  Landing { x, y, time, reach: max(@reach, (x * x + y * y).sqrt()) }
+}
+
+fn Flight.crossing(self) -> Waypoint {
   (from, to) = (@before.position, @state.position)
   share = from.z / (from.z - to.z)
-  Vector { x, y, .. } = from + (to - from) * share
-  time = @before.time + (@time - @before.time) * share
-  Landing { x, y, time, reach: max(@reach, (x * x + y * y).sqrt()) }
+  Waypoint {
+    time: @before.time + (@time - @before.time) * share,
+    position: from + (to - from) * share,
+  }
 }
 
 // Takes a step unless its error is too large, and either way chooses the size of the next.

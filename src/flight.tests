@@ -1,5 +1,4 @@
-import random
-import ./samples { any_body, birch, middling, usual_throw }
+import ./samples { any_body, any_dive, birch, middling, usual_throw }
 import ./shape { Hand, Shape }
 import ./throw { Bearing, WindSpeed }
 
@@ -119,14 +118,8 @@ test "the path runs from the hand to the landing" (seed: Int, throw: Throw) {
 test "a flight that bottoms out 1 mm over the ground has landed there" {
   throw = Throw { ..usual_throw, speed: 16.0, tilt: 30.0, aim: 5.0 }
   landing = fly(any_body(32, :right), throw) else panic("it lands")
-  expect F64(landing.time).is_near(3.44, 0.02)
-  expect (landing.x + 0.5).hypot(landing.y - 1.21) < 0.05
-}
-
-// Some of these pull out of their dive in the grass, some above it, and some too late.
-fn any_dive(seed: Int, hand: Hand) -> Throw {
-  var rng = random.new(seed)
-  Throw { ..usual_throw, tilt: 50.0 + 40.0 * rng.float(), aim: -15.0 - 25.0 * rng.float(), hand }
+  expect F64(landing.time).is_near(3.436, 0.001)
+  expect (landing.x + 0.469).hypot(landing.y - 1.268) < 0.01
 }
 
 test "a flight and its path end at the first step that's underground, or rising from under 0.2 m" {

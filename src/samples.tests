@@ -29,6 +29,12 @@ pub fn any_small_board(seed: Int) -> Board {
   Board { longer: max(a, b), shorter: min(a, b) }
 }
 
+// Some of these pull out of their dive in the grass, some above it, and some too late.
+pub fn any_dive(seed: Int, hand: Hand) -> Throw {
+  var rng = random.new(seed)
+  Throw { ..usual_throw, tilt: 50.0 + 40.0 * rng.float(), aim: -15.0 - 25.0 * rng.float(), hand }
+}
+
 pub fn any_body(seed: Int, hand: Hand) -> Body { Body(Shape(any_genome(seed), birch, hand)) }
 
 pub fn polygon_area(corners: [Point]) -> F64 {

@@ -12,11 +12,11 @@ while read -r printed saved options; do
     [ "${pdf_sum% *}" = "$saved" ] || { echo "another PDF on $cores cores: $options"; exit 1; }
   done
 done <<END
-2252135392 3226869268 --seed 1
-2252135392 3226869268 --wind 0 --wind-from 120 --gust 0 --aim-error 0 --carving-error 0
+1230179555 75340852 --seed 1
+1230179555 75340852 --wind 0 --wind-from 120 --gust 0 --aim-error 0 --carving-error 0
 2053730107 3001889315 --generations 0
 1099314750 3652331560 --generations 1 --seed -5 --paper letter
-511405411 2544862772 --generations 400 --speed 19 --spin 11 --tilt 28 --hand left --thickness 7 --reach 25
+1148794718 3925987305 --generations 400 --speed 19 --spin 11 --tilt 28 --hand left --thickness 7 --reach 25
 3545378441 772498240 --generations 150 --speed 0 --spin 0 --reach 0
 3996201913 2947378828 --generations 150 --aim -90 --speed 100
 2034197635 788603635 --generations 10 --spin 0 --reach 1000

@@ -28,23 +28,21 @@ generation  best score
          2       1.576
          5       1.569
          6       1.478
-        13       1.463
-        14       1.143
-        16       1.111
-        17       1.105
-        19       0.849
-        31       0.825
-        34       0.764
-        40       0.764
+         7       1.453
+         9       1.164
+        12       1.114
+        20       1.088
+        23       0.719
+        40       0.719
 
 From above, you stand at T and throw up the page. It lands at X.
 
                   ...........
              ......         ......
-           ...                   .1..
-         2.                          ..
+          ....                   .1..
+        .2.                         ...
        ..                             ...
-      ..                                ...
+      ..                                ..
      ..                                   ..
      .                                     ..
     ..                                      .
@@ -52,29 +50,29 @@ From above, you stand at T and throw up the page. It lands at X.
     ..                                       ..
      .                                        .
      ..                                       .
-      .3                                       .
+      3                                       ..
        ..                                      .
         ..                                     .
-          ..                                   .
+         ...                                   .
             ...                              ..TX
-              ....                        ....
-                  ....4.            .....5.
-                        .............
+              .....                      ....
+                  ...4..           .....5.
+                       .............
 
     seconds   m ahead    m left      m up
 T       0.0       0.0       0.0       1.8
 1       0.5       9.8       4.2       3.8
 2       1.0       8.8      12.5       5.4
-3       1.5       2.1      13.2       5.3
-4       2.0      -1.7       8.3       3.6
-5       2.5      -1.2       1.9       0.9
-X       2.7       0.0      -0.1       0.0
+3       1.5       2.2      13.3       5.5
+4       2.0      -1.7       8.6       3.8
+5       2.5      -1.5       2.4       1.0
+X       2.7       0.0       0.0       0.0
 
 Throw: right-handed, 24 m/s, 10 turns a second, tilted 20 degrees, aimed 10 degrees up.
-Wood: 6 mm plywood at 680 kg/m3, which weighs 79 g once it's carved.
-Blank: 387 x 214 mm, from a board of 700 x 350 mm.
-Flight: 2.7 s in still air, 15.4 m out and 5.6 m up.
-In simulation it landed 0.1 m from the thrower.
+Wood: 6 mm plywood at 680 kg/m3, which weighs 85 g once it's carved.
+Blank: 392 x 214 mm, from a board of 700 x 350 mm.
+Flight: 2.7 s in still air, 15.3 m out and 5.7 m up.
+In simulation it landed 0.0 m from the thrower.
 
 The PDF has 6 pages. Print them at actual size.
 END
@@ -134,134 +132,131 @@ generation  best score
          5      14.853
          6      14.557
          8      14.532
-         9      14.478
-        11      14.042
-        22      13.934
-        26      13.720
-        28      13.603
-        29      13.595
-        30      13.557
-        34      13.411
-        40      13.411
+        11      14.403
+        17      14.131
+        26      13.891
+        31      13.842
+        32      13.820
+        40      13.820
 
 From above, you stand at T and throw up the page. It lands at X.
 
-                 ..........
-             ....          .....
-          ...                  .1.
-        ..2                      ...
-       ..                          ...
+                 ...........
+             .....         ....1
+          ...                  ...
+        2..                       ...
+       ..                           ..
       ..                             ..
      ..                               ..
      .                                 .
-    ..                                 ..
-    .                                   .
-    .                                   .
     ..                                  .
-     .                                  .
-     .3                                 .
-      ..                                TX
-       ...                              .6
-         ..                            ..
-          ...                         ..
-             ...                    ...
-                ....4          ....5
-                    ............
+    .                                   .
+    .                                   ..
+    ..                                   .
+     .                                   .
+     ..                                  .
+      .3                                 TX
+       ..                               ..
+        ...                            ..
+          ...                        .5.
+            ....                   ...
+               ......         ......
+                    ...4.......
 
     seconds   m ahead    m left      m up
 T       0.0       0.0       0.0       1.8
-1       0.5      10.0       3.7       3.3
-2       1.0       9.4      12.8       3.0
-3       1.5       0.6      14.5       1.8
-4       2.0      -4.7       8.4       1.2
-5       2.5      -4.2       2.4       1.1
-6       3.0      -0.8       0.0       0.4
-X       3.1       0.1       0.0       0.0
+1       0.5       9.9       3.8       3.3
+2       1.0       8.4      12.7       3.4
+3       1.5      -0.3      13.3       2.7
+4       2.0      -4.6       6.9       1.9
+5       2.5      -2.6       1.3       0.9
+X       2.8      -0.3       0.0       0.0
 
 Throw: right-handed, 24 m/s, 10 turns a second, tilted 20 degrees, aimed 10 degrees up.
-Wood: 6 mm plywood at 680 kg/m3, which weighs 78 g once it's carved.
-Blank: 359 x 236 mm, from a board of 1220 x 610 mm.
+Wood: 6 mm plywood at 680 kg/m3, which weighs 73 g once it's carved.
+Blank: 343 x 237 mm, from a board of 1220 x 610 mm.
 Wind: 2 m/s, from 45 degrees to the left.
-Flight: 3.1 s in that wind, 16.1 m out and 3.4 m up.
+Flight: 2.8 s in that wind, 15.3 m out and 3.5 m up.
 That's short of the 40 m reach that was asked for.
-In simulation it landed 0.1 m from the thrower.
+In simulation it landed 0.3 m from the thrower.
 
 Allowed either way: wind 1 m/s, aim 5 degrees, carving 0.5 mm.
 test flight     m ahead    m left    m away
-as planned          0.1       0.0       0.1
-softer throw       -3.7       1.5       4.0
-harder throw        3.7       0.7       3.7
-weaker wind         1.4       1.6       2.1
-stronger wind      -1.8      -1.8       2.5
-lower aim          -0.9       0.7       1.1
-higher aim          0.5      -0.4       0.6
-shallower cut      -0.1      -0.1       0.1
-deeper cut         -0.1      -0.2       0.2
-Its worst test flight landed 4.0 m from the thrower (softer throw).
+as planned         -0.3       0.0       0.3
+softer throw       -2.8       1.4       3.2
+harder throw        1.2      -0.8       1.5
+weaker wind         0.4       1.8       1.9
+stronger wind      -1.8      -1.7       2.5
+lower aim          -1.5       1.0       1.8
+higher aim          1.5      -0.4       1.6
+shallower cut      -0.1       0.0       0.1
+deeper cut         -1.7       0.2       1.7
+Its worst test flight landed 3.2 m from the thrower (softer throw).
 
 The PDF has 6 pages. Print them at actual size.
 END
 
-# With no board, the PDF is the one from before there were boards. This gust has no arrow.
+# With no board, there's no blank in the report or the PDF. This gust has no arrow.
 "$PROGRAM" mine.pdf --gust 1 --generations 5 --seed 2 > report.txt
-[ "$(cksum < mine.pdf)" = '256104663 128721' ]
+[ "$(cksum < mine.pdf)" = '4153697084 83108' ]
 diff - report.txt <<'END'
 The search compared 192 shapes. A score is roughly the miss in metres.
 generation  best score
          0       2.031
          2       1.718
-         3       1.492
-         5       1.058
+         4       1.508
+         5       1.508
 
 From above, you stand at T and throw up the page. It lands at X.
 
-                  ...........
-             ......         ......
-           ...                    .1.
-         2.                          ...
-       ..                              ...
-      ..                                 ..
-     ..                                   ..
-     .                                     ..
-    ..                                      ..
-    .                                        ..
-    .                                         .
-     .                                         .
-     ..                                        .
-      .                                        .
-       3.                                       .
-        ..                                      .
-         ...                                    .
-           ....                               ..TX
-              ....                        ..5.
-                  ......            .......
-                       .4............
+                   ...........
+              ......          ....1.
+           ....                    ...
+         2..                          ...
+        ..                              ...
+      ..                                  ..
+     ..                                    ..
+     .                                      ..
+    ..                                        .
+    .                                         ..
+    .                                          .
+    ..                                         ..
+     .                                          .
+     3.                                         .
+      ..                                        .
+       ...                                     .X
+         ...                                 .. .
+           ...                            ...   T
+             ....                      ....
+                 4.....           5.....
+                      ............
 
     seconds   m ahead    m left      m up
 T       0.0       0.0       0.0       1.8
-1       0.5      10.0       4.1       3.7
-2       1.0       9.2      12.7       5.0
-3       1.5       2.2      13.3       4.7
-4       2.0      -1.4       7.9       3.1
-5       2.5      -0.4       1.4       0.6
-X       2.6       0.5       0.0       0.0
+1       0.5       9.5       4.4       3.9
+2       1.0       8.3      12.2       6.1
+3       1.5       2.5      13.4       6.9
+4       2.0      -1.3       9.7       5.6
+5       2.5      -1.7       4.5       2.6
+X       2.9       1.2       0.2       0.0
 
 Throw: right-handed, 24 m/s, 10 turns a second, tilted 20 degrees, aimed 10 degrees up.
-Wood: 6 mm plywood at 680 kg/m3, which weighs 83 g once it's carved.
+Wood: 6 mm plywood at 680 kg/m3, which weighs 58 g once it's carved.
 Wind: 0 m/s, from 45 degrees to the left.
-Flight: 2.6 s in still air, 15.7 m out and 5.1 m up.
-In simulation it landed 0.5 m from the thrower.
+Flight: 2.9 s in still air, 14.9 m out and 6.9 m up.
+That's short of the 15 m reach that was asked for.
+In simulation it landed 1.2 m from the thrower.
 
 Allowed either way: wind 1 m/s, aim 0 degrees, carving 0 mm.
 test flight     m ahead    m left    m away
-as planned          0.5       0.0       0.5
-softer throw        1.4       1.1       1.8
-harder throw       -1.1      -0.3       1.1
-weaker wind         0.5       0.0       0.5
-stronger wind      -0.5      -1.8       1.9
-Its worst test flight landed 1.9 m from the thrower (stronger wind).
+as planned          1.2       0.2       1.2
+softer throw        1.8       1.8       2.5
+harder throw        0.0      -0.7       0.7
+weaker wind         1.2       0.2       1.2
+stronger wind      -1.1      -1.6       1.9
+Its worst test flight landed 2.5 m from the thrower (softer throw).
 
-The PDF has 6 pages. Print them at actual size.
+The PDF has 4 pages. Print them at actual size.
 END
 
 # The usual winner is too big for these. What's bred for them fits, and still comes back.
