@@ -1,5 +1,6 @@
 #!/bin/sh
-# Searches with no wind and no allowances. Each gives just this report on any number of cores.
+# Searches with no wind and no allowances. Each gives just this report on any number of cores, and
+# the PDF's first page has its lines from "Throw:" on, but for the count of pages.
 set -e
 
 expect_report() {
@@ -8,6 +9,10 @@ expect_report() {
     STET_CORES=$cores "$PROGRAM" mine.pdf "$@" > report.txt
     diff expected.txt report.txt
   done
+
+  sed -n '1,/^endstream/s/.* Tm (\(.*\)) Tj ET$/\1/p' mine.pdf | tr -d '\\' > first_page.txt
+  sed -n '/^The PDF has/d; /^Throw:/,$p' expected.txt | grep . > wanted.txt
+  if grep -vxFf first_page.txt wanted.txt; then echo "not on the first page: $*"; exit 1; fi
 }
 
 # The grass ends the planned flight.
@@ -54,6 +59,61 @@ Wood: 4 mm plywood at 680 kg/m3, which weighs 63 g once it's carved.
 Flight: 11.9 s in still air, 13.0 m out and 8.9 m up.
 That's short of the 15 m reach that was asked for.
 In simulation it landed 0.3 m from the thrower.
+
+The PDF has 6 pages. Print them at actual size.
+END
+
+# The planned flight comes back, but the harder throw is a bad miss.
+expect_report --speed 18 --spin 8 --tilt 35 --generations 0 --seed 18 <<'END'
+The search compared 32 shapes. A score is roughly the miss in metres.
+generation  best score
+         0       3.756
+
+From above, you stand at T and throw up the page. It lands at X.
+
+                ...1.......
+            .....         ......
+          ...                  ...
+        ...                       ..
+       ..                           ..
+      ..                              ..
+     ..                                ..
+     .                                  .
+    ..                                   .
+    .                                    ..
+    2                                     .
+     .                                    ..
+     .                                     .
+      .                                    .
+      ..                                   .
+       ...                                 .
+         ...                               T
+           ...                                 X..5..
+             .....                              4...
+                 .....3.                .........
+                       .................
+
+    seconds   m ahead    m left      m up
+T       0.0       0.0       0.0       1.8
+1       1.0       9.8       7.8       6.1
+2       2.0       3.7      12.3       6.7
+3       3.0      -2.3       6.8       1.7
+4       4.0      -1.7      -1.7       1.8
+5       5.0      -0.8      -2.1       1.0
+X       5.2      -0.9      -1.4       0.0
+
+Throw: right-handed, 18 m/s, 8 turns a second, tilted 35 degrees, aimed 10 degrees up.
+Wood: 6 mm plywood at 680 kg/m3, which weighs 63 g once it's carved.
+Flight: 5.2 s in still air, 13.6 m out and 7.4 m up.
+That's short of the 15 m reach that was asked for.
+In simulation it landed 1.6 m from the thrower.
+
+Allowed either way: wind 0 m/s, aim 0 degrees, carving 0 mm.
+test flight     m ahead    m left    m away
+as planned         -0.9      -1.4       1.6
+softer throw        2.0       1.7       2.6
+harder throw       -4.5       4.5       6.4
+Its worst test flight landed 6.4 m from the thrower (harder throw). That's a BAD MISS.
 
 The PDF has 6 pages. Print them at actual size.
 END
