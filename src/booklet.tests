@@ -116,6 +116,24 @@ test "the first page has the report's lines, and the other pages are as many as 
   expect booklet.size == 2 + templates.pages(design, paper).size
 }
 
+test "in still air, the first page lists the test flights and warns just if one was a bad miss" {
+  var unplanned = 0, good = 0
+  for seed in 0..60 {
+    brief = Brief { ..usual_brief, throw: Throw { ..usual_brief.throw, speed: 20.0, tilt: 30.0 } }
+    design = Design.flown(brief, any_genome(seed)) else panic("it lands")
+    misses = design.landings.map(landing => (landing else panic("it lands")).miss())
+    was_bad = misses.any(miss => miss > 5.0)
+    texts = read_pages(pdf.document(Paper.a4.size, [flight_page(design, :a4)]))[0].texts()
+    expect texts.any(text => text.starts_with("Its worst") and text.ends_with("BAD MISS."))
+      == was_bad
+    expect texts.any(text => text.starts_with("as planned")) == was_bad
+
+    if not was_bad { good += 1 } else if misses[0] <= 5.0 { unplanned += 1 }
+  }
+
+  expect good >= 3 and unplanned >= 3
+}
+
 // What one of the first page's maps shows, in metres to the right of and above its mark T. They're
 // measured as a reader would, by the squares of its grid. `per_metre` is in mm of paper.
 data Chart { path: List<Point>, marks: List<(Text, Point)>, per_metre: F64 }

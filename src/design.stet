@@ -113,6 +113,11 @@ pub data TestReport { allowed: Text, table: List<Text>, worst: Text }
 
 // There's none for still air with no allowances.
 pub fn Design.test_report(self) -> TestReport? {
+  // A test flight that misses by over 5 m, or doesn't land, is never left unreported.
+  claim if result is none {
+    every landing in @landings { landing is some(at) and not (at.miss() > 5.0) }
+  }
+
   allowances = @brief.allowances
   if @brief.throw.wind == 0.0 and allowances.are_none() { return none }
 
