@@ -21,6 +21,7 @@
 8. The saw line fits in the blank that I'm told, and that blank fits my board.
 9. Without `--board`, no shape is scaled, no blank is given, and the search is no slower for it.
 10. No flight that's scored or shown flies on after rising from under 0.2 m.
+11. I'm always told if a test flight of my boomerang was a bad miss.
 
 ## Other rules
 - The boomerang leaves the hand 1.8 m up. Its miss is measured from where it lands to the thrower's
@@ -43,8 +44,9 @@
 - With a wind or a gust, the report gives the wind, with its real side and an angle without a sign.
   An angle of exactly 0 takes the positive side. One that only rounds to 0 keeps its own.
 - With a wind or any allowance, the report lists the allowances and the test flights, and names the
-  worst. That's chosen before rounding, and is the first on a tie. A flight that didn't land is the
-  worst, and has one "no landing" in place of its three numbers.
+  worst. It does so in still air too if any test flight, even the planned one, didn't land or missed
+  by over 5 m before rounding. The worst is chosen before rounding, and is the first on a tie. A
+  flight that didn't land is the worst, and has one "no landing" in place of its three numbers.
 - The PDF's first page has those lines too, and its maps shrink to make room. With a wind, the map
   from above has an arrow that points the way it blows. The arrow's length doesn't show its speed.
   A gust with no wind has no arrow.

@@ -17,7 +17,8 @@ For a real day, give the wind, and how far the wind, your aim and your carving m
 `--wind` and `--gust` are in metres a second, `--aim-error` in degrees and `--carving-error` in
 millimetres. `--wind-from` is 0 in your face, and positive from a right-hander's left or a
 left-hander's right. The search then breeds for all of that, and the report and the PDF's first page
-list where each test flight landed, and name the worst.
+list where each test flight landed, and name the worst. They do so with no wind or allowance too, if
+a test flight misses by over 5 m or doesn't land.
 
 To make it fit an offcut, give the board's sides in whole millimetres, in either order:
 
@@ -81,6 +82,8 @@ search takes about twice as long, and on the smallest board nearly so.
 - The test flights' landings are the winner's, and give the winning score.
 - The flight that's picked as the worst is the first that didn't land, or else the first of those
   that missed by most.
+- If a test flight misses by over 5 m or doesn't land, the list of test flights is made. Its words,
+  and that they reach the terminal and the PDF, are only tested.
 - The templates are laid out to cover the whole outline at full size, with no gaps, and none is left
   out of the PDF.
 - The outline is no longer or wider than its blank.

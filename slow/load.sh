@@ -16,16 +16,16 @@ done <<END
 2896294478 923306243 --speed 22.9 --spin 8.7 --tilt 22 --hand left --thickness 4 --reach 19 --seed 4
 3776448591 2261033526 --speed 25.4 --spin 9.8 --tilt 14 --hand left --thickness 4 --reach 21 --seed 5
 1527977894 1124978869 --speed 27.3 --spin 11.8 --tilt 15 --hand left --thickness 6 --reach 25 --seed 6
-956058363 1408255884 --speed 29.5 --spin 10.2 --tilt 30 --hand left --thickness 5 --reach 21 --seed 7
+2804521969 689166843 --speed 29.5 --spin 10.2 --tilt 30 --hand left --thickness 5 --reach 21 --seed 7
 3428397274 925302802 --speed 29.6 --spin 11.6 --tilt 19 --hand left --thickness 6 --reach 28 --seed 8
 905239755 2221741362 --speed 20.0 --spin 8.6 --tilt 12 --hand right --thickness 6 --reach 15 --seed 9
 4241468974 3781496793 --speed 25.2 --spin 10.8 --tilt 12 --hand right --thickness 6 --reach 24 --seed 10
 1629191046 2488981478 --speed 23.8 --spin 9.3 --tilt 25 --hand right --thickness 9 --reach 20 --seed 11
 749909052 1308331754 --speed 18.7 --spin 11.9 --tilt 10 --hand right --thickness 7 --reach 15 --seed 12
 1656898583 1989115793 --speed 24.6 --spin 9.7 --tilt 22 --hand left --thickness 7 --reach 16 --seed 13
-2545255573 558211556 --speed 26.5 --spin 10.5 --tilt 16 --hand left --thickness 5 --reach 29 --seed 14
+3657836728 1212491001 --speed 26.5 --spin 10.5 --tilt 16 --hand left --thickness 5 --reach 29 --seed 14
 3841938088 3100200687 --speed 22.1 --spin 9.4 --tilt 26 --hand right --thickness 7 --reach 18 --seed 15
-295947 699866382 --speed 25.1 --spin 11.1 --tilt 21 --hand right --thickness 4 --reach 28 --seed 16
+2903484855 2317935846 --speed 25.1 --spin 11.1 --tilt 21 --hand right --thickness 4 --reach 28 --seed 16
 3445559016 1534136206 --speed 29.3 --spin 8.4 --tilt 20 --hand right --thickness 5 --reach 25 --seed 17
 2542266927 2449172706 --speed 21.3 --spin 10.8 --tilt 12 --hand right --thickness 9 --reach 25 --seed 18
 3484919186 4126815257 --speed 21.7 --spin 11.2 --tilt 30 --hand left --thickness 9 --reach 24 --seed 19

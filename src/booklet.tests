@@ -11,9 +11,11 @@ fn printed(design: Design, paper: Paper) -> List<Printed> {
   read_pages(pdf.document(paper.size, pages(design, paper)))
 }
 
-// A generated brief is seldom this calm, and the first page then has another layout.
-fn calmed(brief: Brief) -> Brief {
-  Brief { ..brief, throw: Throw { ..brief.throw, wind: 0.0 }, allowances: Allowances {} }
+// The first page has other layouts in still air, and when no test flight is a bad miss either. A
+// generated brief is seldom that calm, or that gentle.
+fn in_each_layout(brief: Brief) -> Brief {
+  calm = Brief { ..brief, throw: Throw { ..brief.throw, wind: 0.0 }, allowances: Allowances {} }
+  each(brief, calm, Brief { ..calm, throw: calm.throw.varied(0.04, 0.0) })
 }
 
 test "every page has the verdict, and the first two keep their drawings on the paper" (
@@ -21,7 +23,7 @@ test "every page has the verdict, and the first two keep their drawings on the p
   brief: Brief,
   paper: Paper,
 ) {
-  design = Design.flown(each(brief, calmed(brief)), any_genome(seed)) else panic("it lands")
+  design = Design.flown(in_each_layout(brief), any_genome(seed)) else panic("it lands")
   booklet = printed(design, paper)
   for page in booklet { expect page.texts().has(design.verdict()) }
   for stroke in booklet[0].strokes + booklet[1].strokes {
@@ -50,7 +52,7 @@ test "the words stay on the paper, and clear of each other" (
   paper: Paper,
 ) {
   expect_legible(
-    Design.flown(each(brief, calmed(brief)), any_genome(seed)) else panic("it lands"),
+    Design.flown(in_each_layout(brief), any_genome(seed)) else panic("it lands"),
     paper,
   )
 }
@@ -102,7 +104,7 @@ test "the first page has the report's lines, and the other pages are as many as 
   brief: Brief,
   paper: Paper,
 ) {
-  design = Design.flown(each(brief, calmed(brief)), any_genome(seed)) else panic("it lands")
+  design = Design.flown(in_each_layout(brief), any_genome(seed)) else panic("it lands")
   booklet = printed(design, paper)
   var lines = [design.verdict()] + design.summary()
   if design.test_report() is some(tests) {
@@ -118,9 +120,9 @@ test "the first page has the report's lines, and the other pages are as many as 
 
 test "in still air, the first page lists the test flights and warns just if one was a bad miss" {
   var unplanned = 0, good = 0
-  for seed in 0..60 {
-    brief = Brief { ..usual_brief, throw: Throw { ..usual_brief.throw, speed: 20.0, tilt: 30.0 } }
-    design = Design.flown(brief, any_genome(seed)) else panic("it lands")
+  for i in 0..60 {
+    throw = Throw { ..usual_brief.throw, speed: 17.0 + F64(i % 5), tilt: 20.0 + F64(i / 5) }
+    design = Design.flown(Brief { ..usual_brief, throw }, middling) else panic("it lands")
     misses = design.landings.map(landing => (landing else panic("it lands")).miss())
     was_bad = misses.any(miss => miss > 5.0)
     texts = read_pages(pdf.document(Paper.a4.size, [flight_page(design, :a4)]))[0].texts()
@@ -128,7 +130,12 @@ test "in still air, the first page lists the test flights and warns just if one 
       == was_bad
     expect texts.any(text => text.starts_with("as planned")) == was_bad
 
-    if not was_bad { good += 1 } else if misses[0] <= 5.0 { unplanned += 1 }
+    if was_bad and misses[0] <= 5.0 { unplanned += 1 }
+    if not was_bad {
+      good += 1
+      expect_legible(design, :letter)
+      expect_maps(design, :letter)
+    }
   }
 
   expect good >= 3 and unplanned >= 3
@@ -222,10 +229,7 @@ test "the maps show a returning flight to scale, for either hand" {
 }
 
 test "the maps show any flight to scale" (seed: Int, brief: Brief, paper: Paper) {
-  expect_maps(
-    Design.flown(each(brief, calmed(brief)), any_genome(seed)) else panic("it lands"),
-    paper,
-  )
+  expect_maps(Design.flown(in_each_layout(brief), any_genome(seed)) else panic("it lands"), paper)
 }
 
 // The way that the arrow points, if the map from above has one. It follows that map's marks.
@@ -263,7 +267,7 @@ test "a wind in your face points down the page, and one from your left points to
 }
 
 test "any wind has an arrow, and still air has none" (seed: Int, brief: Brief, paper: Paper) {
-  design = Design.flown(each(brief, calmed(brief)), any_genome(seed)) else panic("it lands")
+  design = Design.flown(in_each_layout(brief), any_genome(seed)) else panic("it lands")
   arrow = read_arrow(printed(design, paper)[0])
   expect (arrow is not none) == (design.brief.throw.wind > 0.0)
   if arrow is some(along) {

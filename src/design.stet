@@ -57,6 +57,8 @@ fn warning(miss: F64) -> Str {
   if miss > bad_miss { " That's a BAD MISS." } else { "" }
 }
 
+fn went_badly(landing: Landing?) -> Bool { (landing else return true).miss() > bad_miss }
+
 pub fn Design.verdict(self) -> Text {
   miss = @landing.miss()
   "In simulation it landed {miss.to_fixed(1)} m from the thrower.{warning(miss)}"
@@ -111,7 +113,7 @@ pub fn Design.summary(self) -> List<Text> {
 // What's said about the test flights. The table's lines are spaced for letters of equal width.
 pub data TestReport { allowed: Text, table: List<Text>, worst: Text }
 
-// There's none for still air with no allowances.
+// There's none for still air with no allowances, unless a flight went badly.
 pub fn Design.test_report(self) -> TestReport? {
   // A test flight that misses by over 5 m, or doesn't land, is never left unreported.
   claim if result is none {
@@ -119,7 +121,8 @@ pub fn Design.test_report(self) -> TestReport? {
   }
 
   allowances = @brief.allowances
-  if @brief.throw.wind == 0.0 and allowances.are_none() { return none }
+  is_calm = @brief.throw.wind == 0.0 and allowances.are_none()
+  if is_calm and not @landings.any(went_badly) { return none }
 
   tests = @brief.test_flights()
   var table: List<Text> = ["test flight     m ahead    m left    m away"]

@@ -99,7 +99,7 @@ test "a gust has a line on the wind, though the planned flight is in still air" 
   expect lines[3] == "Flight: 2.8 s in still air, 13.4 m out and 7.1 m up."
 }
 
-test "the test flights are listed just if there's a wind or an allowance" {
+test "the test flights are listed just if there's a wind or an allowance, when none went badly" {
   (wind, allowances, rows) = each(
     (0.0, Allowances {}, 0),
     (0.5, Allowances {}, 4),
@@ -108,7 +108,8 @@ test "the test flights are listed just if there's a wind or an allowance" {
     (0.0, Allowances { carving: 1.0 }, 6),
   )
 
-  design = flown_in(Throw { ..usual_throw, wind, wind_from: 120.0 }, allowances)
+  throw = Throw { ..usual_throw, speed: 18.0, tilt: 25.0, wind, wind_from: 120.0 }
+  design = flown_in(throw, allowances)
   expect (design.test_report()?.table.size else 0) == rows
   expect design.summary()[2].starts_with("Wind:") == (wind > 0.0 or allowances.gust > 0.0)
 }
@@ -120,6 +121,10 @@ expect find_worst([landed(1.0, 0.0), landed(2.01, 0.0), landed(0.0, -2.02)]) == 
 expect find_worst([landed(1.0, 0.0), landed(3.0, 4.0), landed(-5.0, 0.0)]) == 1
 expect find_worst([landed(0.0, 0.0), landed(0.0, 0.0), landed(0.0, 0.0)]) == 0
 expect find_worst([landed(99.0, 0.0), none, landed(100.0, 0.0), none]) == 1
+
+// A bad miss is judged before rounding too.
+expect not went_badly(landed(3.0, 4.0))
+expect went_badly(landed(3.0, 4.01)) and went_badly(none)
 
 expect table_row(:stronger_wind, landed(-0.04, -12.26))
   == "stronger wind       0.0     -12.3      12.3"

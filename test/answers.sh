@@ -19,8 +19,8 @@ done <<END
 1148794718 3925987305 --generations 400 --speed 19 --spin 11 --tilt 28 --hand left --thickness 7 --reach 25
 3545378441 772498240 --generations 150 --speed 0 --spin 0 --reach 0
 3996201913 2947378828 --generations 150 --aim -90 --speed 100
-2034197635 788603635 --generations 10 --spin 0 --reach 1000
-801971862 2067914146 --generations 10 --speed 12 --thickness 25 --density 1500
+203052336 4274068794 --generations 10 --spin 0 --reach 1000
+2816093094 2978747558 --generations 10 --speed 12 --thickness 25 --density 1500
 3016932018 3688961567 --generations 2 --speed 100 --spin 50 --aim 90 --tilt -90 --thickness 2 --density 100
-2833628033 1793503052 --generations 2 --speed 100 --spin 50 --aim 60 --tilt 90 --thickness 25 --density 1500
+1035062436 1830323391 --generations 2 --speed 100 --spin 50 --aim 60 --tilt 90 --thickness 25 --density 1500
 END

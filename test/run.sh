@@ -20,9 +20,11 @@ cmp short.pdf again.pdf
 "$PROGRAM" left.pdf --generations 2 --hand left > left.txt
 grep -qF "$(grep 'In simulation' short.txt)" left.txt
 
-# A hopeless throw still gets its templates, which own up to the miss.
+# A hopeless throw still gets its templates, which own up to the miss. The first page also lists the
+# test flights, and owns up to the worst.
 "$PROGRAM" miss.pdf --speed 12 --thickness 25 --density 1500 --generations 2 > miss.txt
-[ "$(grep -c 'BAD MISS' miss.pdf)" = "$(grep -c '/Type /Page ' miss.pdf)" ]
+[ "$(grep -c 'In simulation.*BAD MISS' miss.pdf)" = "$(grep -c '/Type /Page ' miss.pdf)" ]
+[ "$(grep -c 'Its worst.*BAD MISS' miss.pdf)" = 1 ]
 
 # The ends of the ranges all give a design.
 storm='--wind 20 --wind-from -180 --gust 10 --aim-error 20 --carving-error 1'
