@@ -276,6 +276,16 @@ test "any wind has an arrow, and still air has none" (seed: Int, brief: Brief, p
   }
 }
 
+const grip =
+  "Let go with its elbow pointing back and both arms forward. Another grip may land metres away."
+
+test "the step on throwing goes on to say how to hold it" {
+  design = Design.flown(usual_brief, middling) else panic("it lands")
+  texts = printed(design, each(Paper.all))[1].texts()
+  step = texts.find_where(text => text.contains("Throw it")) else panic("it says how to throw")
+  expect texts[step + 1].trim() == grip
+}
+
 // `wording` has a # for each size, which has to be the flown one to the nearest 0.01 mm.
 fn expect_sizes(text: Str, wording: Str, flown: [F64]) {
   expect text.words().map(word => if word.to_float() is none { word } else { "#" }).join(" ")
