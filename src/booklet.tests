@@ -1,10 +1,10 @@
 import ./board { Board }
 import ./body { Body }
-import ./motion { Vector }
+import ./motion { Attitude, Vector }
 import ./read_pdf { Printed, Stroke, read_pages }
 import ./samples { any_genome, middling, smallest_board, usual_brief }
 import ./score { Brief }
-import ./shape { Gene, Hand, Plywood }
+import ./shape { Gene, Hand, Plywood, arm_strips }
 import ./test_flight { Allowances }
 
 fn printed(design: Design, paper: Paper) -> List<Printed> {
@@ -284,6 +284,35 @@ test "the step on throwing goes on to say how to hold it" {
   texts = printed(design, each(Paper.all))[1].texts()
   step = texts.find_where(text => text.contains("Throw it")) else panic("it says how to throw")
   expect texts[step + 1].trim() == grip
+}
+
+test "every test flight is let go with the grip that the carving page gives" (
+  seed: Int,
+  brief: Brief,
+) {
+  design = Design.flown(brief, any_genome(seed)) else panic("it lands")
+  for test in brief.test_flights() {
+    throw = brief.throw_for(test)
+    attitude = throw.release(brief.body_for(design.genome, test)).attitude
+    aim = throw.aim.to_radians()
+    forward = Vector { x: F32(aim.cos()), y: 0.0, z: F32(aim.sin()) }
+
+    // Each arm's tip is ahead of the elbow, and the two leave it evenly on either side of the aim.
+    var inside = vec2(0.0, 0.0)
+    for arm in design.shape.arms {
+      elbow = arm.ribs[0].middle
+      expect in_world(attitude, arm.ribs[arm_strips].middle - elbow).dot(forward) > 0.0
+      inside += (arm.ribs[1].middle - elbow) / (arm.ribs[1].middle - elbow).length()
+    }
+
+    expect in_world(attitude, inside / inside.length()).dot(forward) > 0.9
+  }
+
+  expect printed(design, :a4)[1].texts().any(text => text.trim() == grip)
+}
+
+fn in_world(attitude: Attitude, on_shape: Point) -> Vector {
+  attitude.to_world(Vector { x: F32(on_shape.x), y: F32(on_shape.y), z: 0.0 })
 }
 
 // `wording` has a # for each size, which has to be the flown one to the nearest 0.01 mm.
