@@ -40,6 +40,9 @@ that bevel's depth, in millimetres. Take care over them, since a twentieth of a 
 the simulated landing by half a metre, and now and then by several, unless you've allowed for
 carving error. Every page says how far from you the shape landed in simulation.
 
+Let go with its elbow pointing back and both arms forward, as the second page says. No other grip is
+flown, and another may land metres away.
+
 ## How it works
 - **Shapes** have 13 genes, for the elbow, the arms' lengths, widths and curl, and the bevels.
 - **A flight** is a rigid body with 12 blade elements, under adaptive Dormand-Prince steps. Each
@@ -129,6 +132,7 @@ These proofs leave out two things, which are only tested:
   flight is only called short if it was.
 - The physics: textbook masses and airfoils, a flight in a vacuum, energy, a finer integrator, and
   that a headwind acts as a faster throw that drifts.
+- That every test flight starts with the grip that the carving page gives.
 - That a left-handed boomerang mirrors a right-handed one, and has its leading edges marked to suit.
 
 **Not checked:** no prediction has been compared with a real throw. The model has no wake or warp,

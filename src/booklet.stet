@@ -203,23 +203,25 @@ fn carving_page(design: Design, paper: Paper) -> Page {
     "    Each number is its depth at the edge. Blend evenly between them, and keep the last one to the tip.",
     "5. On top, bevel each shaded band from its dashed line, until {edge_thickness} mm is left at the edge.",
     "6. Sand off the splinters. Throw it in an empty field, with its top face toward your head.",
+    "    Let go with its elbow pointing back and both arms forward. Another grip may land metres away.",
     "The simulation is a rough one, so a real boomerang may fly well outside the predicted path.",
   ]
 
   var page = text_page(design, paper, "How to carve it", steps)
+  top = line_down(steps.size) + 1.0
   page.write(
-    place(paper, 0.0, 60.0),
+    place(paper, 0.0, top),
     :strong,
     "Sections at full size, with the leading edge on the left",
   )
   page.write(
-    place(paper, 0.0, 65.0),
+    place(paper, 0.0, top + 5.0),
     :body,
     "Bevels are given as width x depth. Between the sections, follow the templates' lines and numbers.",
   )
   for column, arm in design.shape.arms {
     for row, station in stations {
-      down = 76.0 + F64(row) * (design.shape.plywood.thickness + 34.0)
+      down = top + 16.0 + F64(row) * (design.shape.plywood.thickness + 34.0)
       name = "{arm_names[column]}{row + 1}"
       draw_section(
         edit page,

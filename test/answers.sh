@@ -12,15 +12,15 @@ while read -r printed saved options; do
     [ "${pdf_sum% *}" = "$saved" ] || { echo "another PDF on $cores cores: $options"; exit 1; }
   done
 done <<END
-1230179555 75340852 --seed 1
-1230179555 75340852 --wind 0 --wind-from 120 --gust 0 --aim-error 0 --carving-error 0
-2053730107 3001889315 --generations 0
-1099314750 3652331560 --generations 1 --seed -5 --paper letter
-1148794718 3925987305 --generations 400 --speed 19 --spin 11 --tilt 28 --hand left --thickness 7 --reach 25
-3545378441 772498240 --generations 150 --speed 0 --spin 0 --reach 0
-3996201913 2947378828 --generations 150 --aim -90 --speed 100
-203052336 4274068794 --generations 10 --spin 0 --reach 1000
-2816093094 2978747558 --generations 10 --speed 12 --thickness 25 --density 1500
-3016932018 3688961567 --generations 2 --speed 100 --spin 50 --aim 90 --tilt -90 --thickness 2 --density 100
-1035062436 1830323391 --generations 2 --speed 100 --spin 50 --aim 60 --tilt 90 --thickness 25 --density 1500
+1230179555 318625112 --seed 1
+1230179555 318625112 --wind 0 --wind-from 120 --gust 0 --aim-error 0 --carving-error 0
+2053730107 2991329268 --generations 0
+1099314750 685997364 --generations 1 --seed -5 --paper letter
+1148794718 2926265405 --generations 400 --speed 19 --spin 11 --tilt 28 --hand left --thickness 7 --reach 25
+3545378441 1025383563 --generations 150 --speed 0 --spin 0 --reach 0
+3996201913 1332145408 --generations 150 --aim -90 --speed 100
+203052336 2874709399 --generations 10 --spin 0 --reach 1000
+2816093094 1240436864 --generations 10 --speed 12 --thickness 25 --density 1500
+3016932018 157013173 --generations 2 --speed 100 --spin 50 --aim 90 --tilt -90 --thickness 2 --density 100
+1035062436 886526179 --generations 2 --speed 100 --spin 50 --aim 60 --tilt 90 --thickness 25 --density 1500
 END

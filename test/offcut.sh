@@ -198,7 +198,7 @@ END
 
 # With no board, there's no blank in the report or the PDF. This gust has no arrow.
 "$PROGRAM" mine.pdf --gust 1 --generations 5 --seed 2 > report.txt
-[ "$(cksum < mine.pdf)" = '4153697084 83108' ]
+[ "$(cksum < mine.pdf)" = '2104172217 83277' ]
 diff - report.txt <<'END'
 The search compared 192 shapes. A score is roughly the miss in metres.
 generation  best score
