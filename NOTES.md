@@ -22,6 +22,7 @@
 9. Without `--board`, no shape is scaled, no blank is given, and the search is no slower for it.
 10. No flight that's scored or shown flies on after rising from under 0.2 m.
 11. I'm always told if a test flight of my boomerang was a bad miss.
+12. Every mark in the terminal's table is on its map once, and no two numbers run together.
 
 ## Other rules
 - The boomerang leaves the hand 1.8 m up. Its miss is measured from where it lands to the thrower's
@@ -70,6 +71,10 @@
   winner's planned flight is one of those, or the PDF can't be saved, the exit code is 1.
 - Every size to carve to is given to 0.01 mm. The templates give the underside bevel's depth at
   every other rib from the elbow to the second section. Beyond that it doesn't change.
+- On the terminal's map, T is placed first, then X, and then the numbers in rising order. An X that
+  would hide T goes just right of it. A number whose place holds a mark, or is directly left or
+  right of another number, moves right to the first place that's neither, past the map's edge if
+  need be. It may cover a dot, or touch T or X.
 - A map in the PDF leaves out a time that has no room beside the other marks. T and X always show.
 - The numbers that were asked for are used in full, and shown to three decimal places at most.
 - The PDF is saved in a file, never a pipe, and replaces any file of the same name. The same options

@@ -15,7 +15,7 @@ done <<END
 3096641495 3193942667 --speed 22.6 --spin 8.4 --tilt 17 --hand left --thickness 9 --reach 21 --seed 3
 2896294478 952526423 --speed 22.9 --spin 8.7 --tilt 22 --hand left --thickness 4 --reach 19 --seed 4
 3776448591 3536274683 --speed 25.4 --spin 9.8 --tilt 14 --hand left --thickness 4 --reach 21 --seed 5
-1527977894 1313696817 --speed 27.3 --spin 11.8 --tilt 15 --hand left --thickness 6 --reach 25 --seed 6
+3752354680 1313696817 --speed 27.3 --spin 11.8 --tilt 15 --hand left --thickness 6 --reach 25 --seed 6
 2804521969 2438275599 --speed 29.5 --spin 10.2 --tilt 30 --hand left --thickness 5 --reach 21 --seed 7
 3428397274 450662180 --speed 29.6 --spin 11.6 --tilt 19 --hand left --thickness 6 --reach 28 --seed 8
 905239755 3887522838 --speed 20.0 --spin 8.6 --tilt 12 --hand right --thickness 6 --reach 15 --seed 9
@@ -28,7 +28,7 @@ done <<END
 2903484855 1701198926 --speed 25.1 --spin 11.1 --tilt 21 --hand right --thickness 4 --reach 28 --seed 16
 3445559016 623008267 --speed 29.3 --spin 8.4 --tilt 20 --hand right --thickness 5 --reach 25 --seed 17
 2542266927 1961016529 --speed 21.3 --spin 10.8 --tilt 12 --hand right --thickness 9 --reach 25 --seed 18
-3484919186 855299245 --speed 21.7 --spin 11.2 --tilt 30 --hand left --thickness 9 --reach 24 --seed 19
+2962673631 855299245 --speed 21.7 --spin 11.2 --tilt 30 --hand left --thickness 9 --reach 24 --seed 19
 4239610705 4186063278 --speed 30.0 --spin 8.6 --tilt 11 --hand left --thickness 8 --reach 27 --seed 20
 631217806 1053498849 --speed 18.4 --spin 11.0 --tilt 21 --hand right --thickness 7 --reach 28 --seed 21 --generations 2000
 1534062619 2064980946 --speed 19.7 --spin 11.9 --tilt 30 --hand left --thickness 7 --reach 25 --seed 22 --generations 2000

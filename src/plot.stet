@@ -47,20 +47,38 @@ fn map(path: [Waypoint], marks: [(Text, Waypoint)]) -> Text {
   bounds = Bounds.around(path.map(from_above)).padded(0.1)
   scale = bounds.scale_into(map_room)
   (last_column, last_row) = cell(bounds, scale, vec2(bounds.high.x, bounds.low.y))
-  var rows = List.filled(last_row + 1, List.filled(last_column + 2, Text(" ")))
+  var rows = List.filled(last_row + 1, List.filled(last_column + 1, Text(" ")))
   for at in path {
     (column, row) = cell(bounds, scale, from_above(at))
     rows[row][column] = "."
   }
 
-  for (name, at) in marks {
+  // The two ends get the first choice of places, and then the numbers in their order.
+  for (name, at) in marks.sorted_by(mark => is_number(mark.0)) {
     (column, row) = cell(bounds, scale, from_above(at))
-
-    // A mark that would hide the thrower goes beside them.
-    rows[row][column + Int(rows[row][column] == "T")] = name
+    add_mark(edit rows[row], column, name)
   }
 
   rows.map(row => "{"    {row.join("")}".trim_end()}\n").join("")
+}
+
+fn is_number(mark: Str) -> Bool { mark.to_int() is not none }
+
+// A mark moves right until it has room, past the map's edge if need be.
+fn add_mark(edit row: List<Text>, own_column: Int, name: Str) {
+  var column = own_column
+  while not has_room(row, column, name) { column += 1 }
+  row.grow_to(column + 1, " ")
+  row[column] = name
+}
+
+// A mark may cover a dot, but not another mark. Two numbers side by side would read as one.
+fn has_room(row: [Text], column: Int, name: Str) -> Bool {
+  if row.get(column) is some(there) and there != " " and there != "." { return false }
+
+  is_beside_number =
+    [column - 1, column + 1].any(beside => row.get(beside) is some(there) and is_number(there))
+  not (is_number(name) and is_beside_number)
 }
 
 fn cell(bounds: Bounds, scale: F64, place: Point) -> (Int, Int) {

@@ -46,6 +46,13 @@ fn any_crowded_path(seed: Int) -> List<Waypoint> {
   path
 }
 
+// The map, which may have blank rows, and then the table from its heading on.
+fn map_and_table(path: [Waypoint]) -> (Text, Text) {
+  text = path_text(path)
+  (picture, some(table)) = text.cut_text("seconds") else panic("it has a table")
+  (picture.cut_text("\n\n").1 else panic("it has a caption"), table)
+}
+
 // The column and row of each time that a mark is drawn.
 fn places(picture: Str, name: Str) -> List<(Int, Int)> {
   var found = List<(Int, Int)>()
@@ -59,8 +66,7 @@ fn places(picture: Str, name: Str) -> List<(Int, Int)> {
 }
 
 test "every mark in the table is on the map once, and no two numbers run together" (seed: Int) {
-  [_, picture, table] =
-    path_text(any_crowded_path(seed)).split_text("\n\n").list() else panic("it has three parts")
+  (picture, table) = map_and_table(any_crowded_path(seed))
   for line in table.lines()[1..] { expect places(picture, line[..1]).size == 1 }
   for i in 1..picture.size {
     expect not (picture[i - 1].is_digit() and picture[i].is_digit())
@@ -71,7 +77,7 @@ test "numbers give way to the ends and to lower numbers, by the fewest places to
   seed: Int,
 ) {
   path = any_crowded_path(seed)
-  picture = path_text(path).split_text("\n\n").list()[1]
+  (picture, _) = map_and_table(path)
   ends: List<(Text, Waypoint)> = [("T", path[0]), ("X", path[path.size - 1])]
   var blocked = List<(Int, Int)>()
   for (name, _) in ends {

@@ -21,6 +21,6 @@ done <<END
 3996201913 1332145408 --generations 150 --aim -90 --speed 100
 203052336 2874709399 --generations 10 --spin 0 --reach 1000
 2816093094 1240436864 --generations 10 --speed 12 --thickness 25 --density 1500
-3016932018 157013173 --generations 2 --speed 100 --spin 50 --aim 90 --tilt -90 --thickness 2 --density 100
+1012504235 157013173 --generations 2 --speed 100 --spin 50 --aim 90 --tilt -90 --thickness 2 --density 100
 1035062436 886526179 --generations 2 --speed 100 --spin 50 --aim 60 --tilt 90 --thickness 25 --density 1500
 END
