@@ -77,5 +77,8 @@
   need be. It may cover a dot, or touch T or X.
 - A map in the PDF leaves out a time that has no room beside the other marks. T and X always show.
 - The numbers that were asked for are used in full, and shown to three decimal places at most.
-- The PDF is saved in a file, never a pipe, and replaces any file of the same name. The same options
-  always give the same PDF.
+- The PDF is saved in a file, and replaces any file of the same name. The same options always give
+  the same PDF.
+- A pipe, a device, or a stream such as /dev/stdout or /dev/fd/3 is refused as the file, wherever
+  that stream leads. The exit code is 1, with a message that the templates weren't saved, and no PDF
+  or report. The one exception is /dev/null, by that very name, which gives the report alone.

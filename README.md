@@ -131,6 +131,7 @@ These proofs leave out two things, which are only tested:
 - That the options reach the search, that the terminal shows its scores and the path, and that a
   flight is only called short if it was.
 - That the terminal's map has each mark in its table once, and no two numbers side by side.
+- That a pipe, `/dev/stdout` and their like are refused as the file, and that `/dev/null` isn't.
 - The physics: textbook masses and airfoils, a flight in a vacuum, energy, a finer integrator, and
   that a headwind acts as a faster throw that drifts.
 - That every test flight starts with the grip that the carving page gives.

@@ -101,7 +101,9 @@ fn main() -> u8 {
   }
 
   pages = booklet.pages(design, options.paper)
-  io.save(options.file.path(), pdf.document(options.paper.size, pages)) catch e {
+
+  // Unlike `io.save`, this refuses /dev/stdout and its like, where the PDF would meet the report.
+  io.save_with(options.file.path(), add => add(pdf.document(options.paper.size, pages))) catch e {
     return io.report(1, "boomerang: the templates weren't saved: {e}")
   }
 
