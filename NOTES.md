@@ -1,10 +1,9 @@
 # Notes
 
 ## Open questions
-- Is it right to scale each shape to the board before it's flown? The ticket says to "just scale it
-  down", but a smaller boomerang flies differently, so scaling the winner afterward would break
-  rules 3 and 6. The search therefore breeds for the board. It may then pick another winner, even
-  when the one that I'd get with no board would have fitted.
+- Is rule 10 only meant to hold at the ends of steps? That's how the ticket words the landing, and
+  what the program does. So a flight that dips under 0.2 m, and is back over it by the end of the
+  first step that finishes rising, flies on. In a hunt for such dips, the deepest was about 2 mm.
 
 ## Rules that must always hold
 1. A shape flies exactly the same in a batch as it does alone, whatever else is in the batch.
@@ -55,7 +54,9 @@
   3000 mm, and its shorter at least 150. Anything else is refused with exit code 2.
 - A shape that's too big for the board has its outline and its bevels' widths scaled by one factor,
   to leave less than 1 mm on the tighter side. Its thickness and depths stay, and its miscarved
-  copies are scaled just as it is. A shape that fits is left alone. Nothing is allowed for the kerf.
+  copies are scaled just as it is. A shape that fits is left alone. Nothing is allowed for the kerf,
+  and there's no limit on how slim an arm gets.
+- Each shape is scaled before it's flown, even where that gives another winner, or a worse one.
 - A scaled shape's templates keep their size of type. To make room, the sections' names are outside
   the saw line, each arm has one pointer to its leading edge, and the balance point's cross is
   smaller.

@@ -72,7 +72,8 @@ search takes about twice as long, and on the smallest board nearly so.
 - A shape gets exactly the same landing place, time and reach in a batch as it does alone, whatever
   else is in the batch.
 - No flight goes on from a step that leaves it rising from under 0.2 m. It lands straight below, at
-  that time. That the grass stops no other flight is only tested.
+  that time. A dip that's over within a step isn't seen, and that the grass stops no other flight is
+  only tested.
 - Each landing that counts toward a shape's score is from that shape, or its miscarved copy, in that
   test flight's conditions.
 - The shortcuts change no answer. On any number of cores, the search gets the same winner and best
