@@ -23,4 +23,5 @@ done <<END
 2816093094 1240436864 --generations 10 --speed 12 --thickness 25 --density 1500
 1012504235 157013173 --generations 2 --speed 100 --spin 50 --aim 90 --tilt -90 --thickness 2 --density 100
 1035062436 886526179 --generations 2 --speed 100 --spin 50 --aim 60 --tilt 90 --thickness 25 --density 1500
+3942621111 2104172217 --gust 1 --generations 5 --seed 2
 END
