@@ -1,14 +1,12 @@
 #!/bin/sh
 # A woodworker's run of searches, for timing: twenty of the usual length, and three long ones.
 # In an empty folder, run `time PROGRAM=path/to/boomerang sh path/to/load.sh`. The numbers are
-# checksums, as in test/answers.sh.
+# checksums.
 set -e
+. "$(dirname "$0")/../test/helpers.sh"
 
 while read -r printed saved options; do
-  "$PROGRAM" answer.pdf $options > answer.txt
-  text_sum=$(cksum < answer.txt) pdf_sum=$(cksum < answer.pdf)
-  [ "${text_sum% *}" = "$printed" ] || { echo "other text for $options"; exit 1; }
-  [ "${pdf_sum% *}" = "$saved" ] || { echo "another PDF for $options"; exit 1; }
+  expect_checksums $printed $saved $options
 done <<END
 634418368 2479370006 --speed 25.5 --spin 11.0 --tilt 30 --hand left --thickness 7 --reach 22 --seed 1
 3224072983 3576271569 --speed 25.8 --spin 11.6 --tilt 13 --hand right --thickness 7 --reach 22 --seed 2

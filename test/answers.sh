@@ -1,15 +1,13 @@
 #!/bin/sh
-# The same options always give the same answer, on any number of cores. The numbers are checksums of
-# what's printed and of the PDF, kept apart so that a change to one leaves the other pinned. The
-# scores and paths are from a build that flew every flight, a generation at a time.
+# The same options always give the same answer, on any number of cores. The scores and paths are
+# from a build that flew every flight, a generation at a time.
 set -e
+. "$(dirname "$0")/helpers.sh"
 
 while read -r printed saved options; do
   for cores in 1 3 8; do
-    STET_CORES=$cores "$PROGRAM" answer.pdf $options > answer.txt
-    text_sum=$(cksum < answer.txt) pdf_sum=$(cksum < answer.pdf)
-    [ "${text_sum% *}" = "$printed" ] || { echo "other text on $cores cores: $options"; exit 1; }
-    [ "${pdf_sum% *}" = "$saved" ] || { echo "another PDF on $cores cores: $options"; exit 1; }
+    export STET_CORES=$cores
+    expect_checksums $printed $saved $options
   done
 done <<END
 1230179555 318625112 --seed 1

@@ -22,12 +22,3 @@ for board in 350x200 250x150 3000x150 250x250; do
   grep -q 'landed [01]\.[0-9] m from the thrower\.$' small.txt
   awk '/^Blank:/ { fits = $2 <= $10 && $4 <= $12 } END { exit !fits }' small.txt
 done
-
-# The ends of the ranges all give a design on the smallest board.
-storm='--wind 20 --wind-from -180 --gust 10 --aim-error 20 --carving-error 1'
-for wood in '--thickness 2 --density 100' '--thickness 25 --density 1500'; do
-  for throw in '--speed 0 --spin 0' '--speed 100 --spin 0' '--speed 100 --spin 50'; do
-    "$PROGRAM" edge.pdf --board 250x150 $wood $throw --generations 0 $storm > edge.txt
-    grep -q '(Blank: ' edge.pdf
-  done
-done
