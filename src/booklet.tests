@@ -1,15 +1,11 @@
 import ./board { Board }
 import ./body { Body }
 import ./motion { Attitude, Vector }
-import ./read_pdf { Printed, Stroke, read_pages }
-import ./samples { any_genome, middling, smallest_board, usual_brief }
+import ./read_pdf { Printed, Stroke, printed }
+import ./samples { any_genome, design_for, middling, smallest_board, usual_brief, usual_brief_for }
 import ./score { Brief }
 import ./shape { Gene, Hand, Plywood, arm_strips }
 import ./test_flight { Allowances }
-
-fn printed(design: Design, paper: Paper) -> List<Printed> {
-  read_pages(pdf.document(paper.size, pages(design, paper)))
-}
 
 // The first page has other layouts in still air, and when no test flight is a bad miss either. A
 // generated brief is seldom that calm, or that gentle.
@@ -23,8 +19,8 @@ test "every page has the verdict, and the first two keep their drawings on the p
   brief: Brief,
   paper: Paper,
 ) {
-  design = Design.flown(in_each_layout(brief), any_genome(seed)) else panic("it lands")
-  booklet = printed(design, paper)
+  design = design_for(in_each_layout(brief), any_genome(seed))
+  booklet = printed(pages, design, paper)
   for page in booklet { expect page.texts().has(design.verdict()) }
   for stroke in booklet[0].strokes + booklet[1].strokes {
     for point in stroke.points {
@@ -36,7 +32,7 @@ test "every page has the verdict, and the first two keep their drawings on the p
 // Printers can't reach the last few millimetres.
 fn expect_legible(design: Design, paper: Paper) {
   printable = Bounds { low: vec2(0.0, 0.0), high: paper.size }.padded(-6.0)
-  for page in printed(design, paper) {
+  for page in printed(pages, design, paper) {
     labels = page.labels.filter(label => not label.is_clipped)
     expect labels.any(label => label.text == design.verdict())
     expect labels.filter(label => not label.corners().all(at => printable.holds(at))) == []
@@ -51,10 +47,7 @@ test "the words stay on the paper, and clear of each other" (
   brief: Brief,
   paper: Paper,
 ) {
-  expect_legible(
-    Design.flown(in_each_layout(brief), any_genome(seed)) else panic("it lands"),
-    paper,
-  )
+  expect_legible(design_for(in_each_layout(brief), any_genome(seed)), paper)
 }
 
 test "so do numbers with every digit that a float has, beside the thickest sections" {
@@ -78,7 +71,7 @@ test "so do numbers with every digit that a float has, beside the thickest secti
     board: each(none, some(smallest_board), some(Board { longer: 3000, shorter: 3000 })),
   }
 
-  expect_legible(Design.flown(brief, any_genome(1)) else panic("it lands"), each(Paper.all))
+  expect_legible(design_for(brief, any_genome(1)), each(Paper.all))
 }
 
 test "the X of a flight that's drawn very small stays clear of the scale below it" {
@@ -88,12 +81,12 @@ test "the X of a flight that's drawn very small stays clear of the scale below i
     reach: 0.0,
   }
 
-  expect_legible(Design.flown(brief, any_genome(333)) else panic("it lands"), :letter)
+  expect_legible(design_for(brief, any_genome(333)), :letter)
 }
 
 test "two times that are close on a map can both be read" {
   brief = Brief { ..usual_brief, throw: Throw { ..usual_brief.throw, speed: 21.0 } }
-  page = printed(Design.flown(brief, middling) else panic("it lands"), :a4)[0]
+  page = printed(pages, design_for(brief), :a4)[0]
   [_, _, first, second] = page.labels.filter(label => label.text == "1 s" or label.text == "2 s")
     else panic("both maps have both")
   expect not first.overlaps(second)
@@ -104,8 +97,8 @@ test "the first page has the report's lines, and the other pages are as many as 
   brief: Brief,
   paper: Paper,
 ) {
-  design = Design.flown(in_each_layout(brief), any_genome(seed)) else panic("it lands")
-  booklet = printed(design, paper)
+  design = design_for(in_each_layout(brief), any_genome(seed))
+  booklet = printed(pages, design, paper)
   var lines = [design.verdict()] + design.summary()
   if design.test_report() is some(tests) {
     lines += [tests.allowed] + tests.table + [tests.worst]
@@ -122,10 +115,10 @@ test "in still air, the first page lists the test flights and warns just if one 
   var unplanned = 0, good = 0
   for i in 0..60 {
     throw = Throw { ..usual_brief.throw, speed: 17.0 + F64(i % 5), tilt: 20.0 + F64(i / 5) }
-    design = Design.flown(Brief { ..usual_brief, throw }, middling) else panic("it lands")
+    design = design_for(Brief { ..usual_brief, throw })
     misses = design.landings.map(landing => (landing else panic("it lands")).miss())
     was_bad = misses.any(miss => miss > 5.0)
-    texts = read_pages(pdf.document(Paper.a4.size, [flight_page(design, :a4)]))[0].texts()
+    texts = printed(pages, design, :a4)[0].texts()
     expect texts.any(text => text.starts_with("Its worst") and text.ends_with("BAD MISS."))
       == was_bad
     expect texts.any(text => text.starts_with("as planned")) == was_bad
@@ -218,18 +211,17 @@ fn Chart.expect_flight(self, design: Design, seen: fn(Vector) -> Point) {
 
 // The world's x is ahead of the thrower, and its y is to their left.
 fn expect_maps(design: Design, paper: Paper) {
-  page = printed(design, paper)[0]
+  page = printed(pages, design, paper)[0]
   read_chart(page, 0, "From above").expect_flight(design, at => vec2(-F64(at.y), F64(at.x)))
   read_chart(page, 1, "From behind").expect_flight(design, at => vec2(-F64(at.y), F64(at.z) - 1.8))
 }
 
 test "the maps show a returning flight to scale, for either hand" {
-  brief = Brief { ..usual_brief, throw: Throw { ..usual_brief.throw, hand: each(Hand.all) } }
-  expect_maps(Design.flown(brief, middling) else panic("it lands"), each(Paper.all))
+  expect_maps(design_for(usual_brief_for(each(Hand.all))), each(Paper.all))
 }
 
 test "the maps show any flight to scale" (seed: Int, brief: Brief, paper: Paper) {
-  expect_maps(Design.flown(in_each_layout(brief), any_genome(seed)) else panic("it lands"), paper)
+  expect_maps(design_for(in_each_layout(brief), any_genome(seed)), paper)
 }
 
 // The way that the arrow points, if the map from above has one. It follows that map's marks.
@@ -261,14 +253,14 @@ test "a wind in your face points down the page, and one from your left points to
   )
 
   throw = Throw { ..usual_brief.throw, hand, wind: each(1e-300, 2.0), wind_from }
-  design = Design.flown(Brief { ..usual_brief, throw }, middling) else panic("it lands")
-  expect read_arrow(printed(design, :a4)[0]) is some(along)
+  design = design_for(Brief { ..usual_brief, throw })
+  expect read_arrow(printed(pages, design, :a4)[0]) is some(along)
     and (along - vec2(right, up)).length() < 0.001
 }
 
 test "any wind has an arrow, and still air has none" (seed: Int, brief: Brief, paper: Paper) {
-  design = Design.flown(in_each_layout(brief), any_genome(seed)) else panic("it lands")
-  arrow = read_arrow(printed(design, paper)[0])
+  design = design_for(in_each_layout(brief), any_genome(seed))
+  arrow = read_arrow(printed(pages, design, paper)[0])
   expect (arrow is not none) == (design.brief.throw.wind > 0.0)
   if arrow is some(along) {
     from = brief.throw.wind_from.to_radians()
@@ -280,8 +272,8 @@ const grip =
   "Let go with its elbow pointing back and both arms forward. Another grip may land metres away."
 
 test "the step on throwing goes on to say how to hold it" {
-  design = Design.flown(usual_brief, middling) else panic("it lands")
-  texts = printed(design, each(Paper.all))[1].texts()
+  design = design_for(usual_brief)
+  texts = printed(pages, design, each(Paper.all))[1].texts()
   step = texts.find_where(text => text.contains("Throw it")) else panic("it says how to throw")
   expect texts[step + 1].trim() == grip
 }
@@ -290,7 +282,7 @@ test "every test flight is let go with the grip that the carving page gives" (
   seed: Int,
   brief: Brief,
 ) {
-  design = Design.flown(brief, any_genome(seed)) else panic("it lands")
+  design = design_for(brief, any_genome(seed))
   for test in brief.test_flights() {
     throw = brief.throw_for(test)
     attitude = throw.release(brief.body_for(design.genome, test)).attitude
@@ -308,7 +300,7 @@ test "every test flight is let go with the grip that the carving page gives" (
     expect in_world(attitude, inside / inside.length()).dot(forward) > 0.9
   }
 
-  expect printed(design, :a4)[1].texts().any(text => text.trim() == grip)
+  expect printed(pages, design, :a4)[1].texts().any(text => text.trim() == grip)
 }
 
 fn in_world(attitude: Attitude, on_shape: Point) -> Vector {
@@ -325,8 +317,8 @@ fn expect_sizes(text: Str, wording: Str, flown: [F64]) {
 }
 
 test "the sections and their sizes are the flown ones" (seed: Int, plywood: Plywood) {
-  design = Design.flown(Brief { ..usual_brief, plywood }, any_genome(seed)) else panic("it lands")
-  page = printed(design, :a4)[1]
+  design = design_for(Brief { ..usual_brief, plywood }, any_genome(seed))
+  page = printed(pages, design, :a4)[1]
   for i, name in ["A1", "A2", "A3", "B1", "B2", "B3"] {
     section = design.shape.arms[i / 3].ribs[stations[i % 3]].section
     drawn = page.lines(:fine)[i]
@@ -350,7 +342,7 @@ test "the sections and their sizes are the flown ones" (seed: Int, plywood: Plyw
 test "a section gives the same depth as the template does" {
   var genome = middling
   genome.shares[Int(Gene.undercut_a)] = 0.58
-  booklet = printed(Design.flown(usual_brief, genome) else panic("it lands"), :a4)
+  booklet = printed(pages, design_for(usual_brief, genome), :a4)
   expect booklet[2].texts().has("1.74")
 
   undersides = booklet[1].texts().filter(text => text.starts_with("Leading edge, underside"))
@@ -361,15 +353,14 @@ test "the sections and the templates never show a miscarved copy" (
   seed: Int,
   allowances: Allowances,
 ) {
-  plain = Design.flown(usual_brief, any_genome(seed)) else panic("it lands")
-  allowing =
-    Design.flown(Brief { ..usual_brief, allowances }, any_genome(seed)) else panic("it lands")
-  expect printed(allowing, :a4)[1..] == printed(plain, :a4)[1..]
+  plain = design_for(usual_brief, any_genome(seed))
+  allowing = design_for(Brief { ..usual_brief, allowances }, any_genome(seed))
+  expect printed(pages, allowing, :a4)[1..] == printed(pages, plain, :a4)[1..]
 }
 
 test "a board with room for the shape changes no page after the first" (seed: Int, paper: Paper) {
-  plain = Design.flown(usual_brief, any_genome(seed)) else panic("it lands")
+  plain = design_for(usual_brief, any_genome(seed))
   brief = Brief { ..usual_brief, board: Board { longer: 1220, shorter: 610 } }
-  roomy = Design.flown(brief, any_genome(seed)) else panic("it lands")
-  expect printed(roomy, paper)[1..] == printed(plain, paper)[1..]
+  roomy = design_for(brief, any_genome(seed))
+  expect printed(pages, roomy, paper)[1..] == printed(pages, plain, paper)[1..]
 }

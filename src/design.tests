@@ -1,19 +1,19 @@
 import ./board { Board }
-import ./samples { any_genome, middling, smallest_board, usual_brief, usual_throw }
+import ./samples { any_genome, design_for, smallest_board, usual_brief, usual_throw }
 import ./shape { Hand }
 import ./test_flight { Allowances }
 import ./throw { Throw }
 
 test "a shape that flies off is reported as a bad miss" {
   brief = Brief { ..usual_brief, throw: Throw { ..usual_throw, spin: 0.0 } }
-  design = Design.flown(brief, middling) else panic("it lands")
+  design = design_for(brief)
   expect design.landing.miss() > 10.0
   expect design.verdict()
     .ends_with("{design.landing.miss().to_fixed(1)} m from the thrower. That's a BAD MISS.")
 }
 
 test "the summary says if it didn't fly as far out as was asked" {
-  design = Design.flown(usual_brief, middling) else panic("it lands")
+  design = design_for(usual_brief)
   expect design.summary() == [
     "Throw: right-handed, 24 m/s, 10 turns a second, tilted 20 degrees, aimed 10 degrees up.",
     "Wood: 6 mm plywood at 680 kg/m3, which weighs 75 g once it's carved.",
@@ -21,22 +21,21 @@ test "the summary says if it didn't fly as far out as was asked" {
     "That's short of the 15 m reach that was asked for.",
   ]
 
-  modest = Design.flown(Brief { ..usual_brief, reach: 13.0 }, middling) else panic("it lands")
+  modest = design_for(Brief { ..usual_brief, reach: 13.0 })
   expect modest.summary() == design.summary()[..3]
 }
 
 test "a board adds the blank straight after the wood, and one with room changes nothing else" {
   brief = Brief { ..usual_brief, throw: Throw { ..usual_throw, wind: each(0.0, 2.0) } }
-  var lines = (Design.flown(brief, middling) else panic("it lands")).summary()
+  var lines = design_for(brief).summary()
   lines.insert(2, "Blank: 419 x 181 mm, from a board of 700 x 350 mm.")
 
   roomy = Brief { ..brief, board: Board { longer: 700, shorter: 350 } }
-  expect (Design.flown(roomy, middling) else panic("it lands")).summary() == lines
+  expect design_for(roomy).summary() == lines
 }
 
 test "the weight, the blank and the flight are those of the shape once it's been shrunk" {
-  design =
-    Design.flown(Brief { ..usual_brief, board: smallest_board }, middling) else panic("it lands")
+  design = design_for(Brief { ..usual_brief, board: smallest_board })
   expect design.summary()[1..4] == [
     "Wood: 6 mm plywood at 680 kg/m3, which weighs 27 g once it's carved.",
     "Blank: 250 x 109 mm, from a board of 250 x 150 mm.",
@@ -50,7 +49,7 @@ fn is_called_short(design: Design) -> Bool {
 
 test "a flight that only just gets far enough isn't called short" {
   brief = Brief { ..usual_brief, throw: Throw { ..usual_throw, speed: 23.0 }, reach: 13.41 }
-  design = Design.flown(brief, middling) else panic("it lands")
+  design = design_for(brief)
   expect design.landing.reach > 13.42
   expect not is_called_short(design)
 }
@@ -60,21 +59,17 @@ test "it's only called short if it was, and always if it was by over 5 cm" (
   more_mm: i8,
 ) {
   genome = any_genome(seed)
-  flown = F64((Design.flown(usual_brief, genome) else panic("it lands")).landing.reach)
+  flown = F64(design_for(usual_brief, genome).landing.reach)
   brief = Brief { ..usual_brief, reach: flown + F64(more_mm) / 1000.0 }
-  design = Design.flown(brief, genome) else panic("it lands")
+  design = design_for(brief, genome)
   if more_mm <= 0 { expect not is_called_short(design) }
   if more_mm > 50 { expect is_called_short(design) }
 }
 
 test "the summary rounds what was asked for to three places" {
   throw = Throw { ..usual_throw, speed: 22.352000000000004, spin: 9.87654, tilt: -1e-19 }
-  design = Design.flown(Brief { ..usual_brief, throw }, middling) else panic("it lands")
+  design = design_for(Brief { ..usual_brief, throw })
   expect design.summary()[0].contains("22.352 m/s, 9.877 turns a second, tilted 0 degrees")
-}
-
-fn flown_in(throw: Throw, allowances: Allowances = Allowances {}) -> Design {
-  Design.flown(Brief { ..usual_brief, throw, allowances }, middling) else panic("it lands")
 }
 
 test "the wind's line gives its real side, and an angle without a sign" {
@@ -88,13 +83,15 @@ test "the wind's line gives its real side, and an angle without a sign" {
     (Hand.left, -60.0, "60 degrees to the left"),
   )
 
-  lines = flown_in(Throw { ..usual_throw, hand, wind: 2.0, wind_from }).summary()
+  throw = Throw { ..usual_throw, hand, wind: 2.0, wind_from }
+  lines = design_for(Brief { ..usual_brief, throw }).summary()
   expect lines[2] == "Wind: 2 m/s, from {words}."
   expect lines[3].contains(" s in that wind, ")
 }
 
 test "a gust has a line on the wind, though the planned flight is in still air" {
-  lines = flown_in(Throw { ..usual_throw, wind_from: 45.0 }, Allowances { gust: 1.0 }).summary()
+  throw = Throw { ..usual_throw, wind_from: 45.0 }
+  lines = design_for(Brief { ..usual_brief, throw, allowances: Allowances { gust: 1.0 } }).summary()
   expect lines[2] == "Wind: 0 m/s, from 45 degrees to the left."
   expect lines[3] == "Flight: 2.8 s in still air, 13.4 m out and 7.1 m up."
 }
@@ -109,7 +106,7 @@ test "the test flights are listed just if there's a wind or an allowance, when n
   )
 
   throw = Throw { ..usual_throw, speed: 18.0, tilt: 25.0, wind, wind_from: 120.0 }
-  design = flown_in(throw, allowances)
+  design = design_for(Brief { ..usual_brief, throw, allowances })
   expect (design.test_report()?.table.size else 0) == rows
   expect design.summary()[2].starts_with("Wind:") == (wind > 0.0 or allowances.gust > 0.0)
 }

@@ -2,7 +2,7 @@
 import server/scenarios { read_file, run_command }
 import ./evolution { Candidate }
 import ./plain_search
-import ./samples { middling }
+import ./samples { design_for, middling }
 
 fn with_tool(scene: fn()) { scenarios.run(main, autostart: false, scene) }
 
@@ -29,7 +29,7 @@ fn expected_design() -> Design {
   }
 
   outcome = plain_search.evolve(7, 1, genome => brief.score_alone(genome))
-  Design.flown(brief, outcome.winner.genome) else panic("it lands")
+  design_for(brief, outcome.winner.genome)
 }
 
 test "it reports and draws the winner for the options that were given" with scenarios {

@@ -1,8 +1,10 @@
 // Reads back what's drawn in one of this program's PDFs, so that tests see what a printer would.
 import vectors { vec2 }
 import ./bounds { Bounds }
-import ./pdf { Pen }
+import ./design { Design }
+import ./pdf { Page, Pen }
 import ./shape { Point }
+import ./templates { Paper }
 
 pub data Stroke { pen: Pen, points: List<Point> }
 
@@ -68,7 +70,16 @@ pub fn Printed.lines(self, pen: Pen) -> List<List<Point>> {
   @strokes.filter(stroke => stroke.pen == pen).map(stroke => stroke.points)
 }
 
-pub fn read_pages(file: Str) -> List<Printed> {
+// `pages` lays out the whole booklet, or a part of it.
+pub fn printed(
+  pages: fn(Design, Paper) -> List<Page>,
+  design: Design,
+  paper: Paper,
+) -> List<Printed> {
+  read_pages(pdf.document(paper.size, pages(design, paper)))
+}
+
+fn read_pages(file: Str) -> List<Printed> {
   file.split_text("\nstream\n").list()[1..].map(rest => read_page(rest.cut_text("endstream").0))
 }
 

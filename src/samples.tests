@@ -2,6 +2,7 @@
 import random
 import ./board { Board }
 import ./body { Body }
+import ./design { Design }
 import ./score { Brief }
 import ./shape { Genome, Hand, Plywood, Point, Shape, Share, gene_count }
 import ./throw { Throw }
@@ -33,6 +34,14 @@ pub fn any_small_board(seed: Int) -> Board {
 pub fn any_dive(seed: Int, hand: Hand) -> Throw {
   var rng = random.new(seed)
   Throw { ..usual_throw, tilt: 50.0 + 40.0 * rng.float(), aim: -15.0 - 25.0 * rng.float(), hand }
+}
+
+pub fn usual_brief_for(hand: Hand, board: Board? = none) -> Brief {
+  Brief { ..usual_brief, throw: Throw { ..usual_throw, hand }, board }
+}
+
+pub fn design_for(brief: Brief, genome: Genome = middling) -> Design {
+  Design.flown(brief, genome) else panic("it lands")
 }
 
 pub fn any_body(seed: Int, hand: Hand) -> Body { Body(Shape(any_genome(seed), birch, hand)) }

@@ -2,24 +2,17 @@ import ./board { Board }
 import ./flight { fly }
 import ./body { Body }
 import ./pdf { Pen }
-import ./read_pdf { Printed, read_pages }
+import ./read_pdf { Printed, printed }
 import ./samples {
-  any_genome, any_small_board, birch, middling, smallest_board, usual_brief, usual_throw,
+  any_genome, any_small_board, birch, design_for, middling, smallest_board, usual_brief,
+  usual_brief_for, usual_throw,
 }
 import ./score { Brief }
 import ./shape { Gene, Genome, Hand, Plywood }
 import ./throw { Throw }
 
-fn any_design(seed: Int, throw: Throw, board: Board? = none) -> Design {
-  Design.flown(Brief { ..usual_brief, throw, board }, any_genome(seed)) else panic("it lands")
-}
-
 fn each_board(seed: Int) -> Board? {
   each(none, some(any_small_board(seed)), some(smallest_board))
-}
-
-fn printed(design: Design, paper: Paper) -> List<Printed> {
-  read_pages(pdf.document(paper.size, pages(design, paper)))
 }
 
 // Trims each page to its frame and puts it where its heading says, as a woodworker would. Returns
@@ -47,7 +40,7 @@ test "the taped pages show the flown outline and bevels, to a hundredth of a mil
   hand: Hand,
   paper: Paper,
 ) {
-  design = any_design(seed, Throw { ..usual_throw, hand }, each_board(seed))
+  design = design_for(usual_brief_for(hand, each_board(seed)), any_genome(seed))
   var flown = design.shape.outline()
   flown.push(flown[0])
   for arm in design.shape.arms {
@@ -66,7 +59,7 @@ test "the taped pages show the flown outline and bevels, to a hundredth of a mil
     }
   }
 
-  tiles = printed(design, paper)
+  tiles = printed(pages, design, paper)
   drawn = [Pen.heavy, Pen.dashed, Pen.dotted].flat_map(pen => taped_together(tiles, pen))
   expect drawn.size == flown.size
   for i, point in drawn {
@@ -80,13 +73,13 @@ test "the taped saw line fits in the blank that's reported, and that fits the bo
   paper: Paper,
 ) {
   board = each(any_small_board(seed), smallest_board)
-  design = any_design(seed, Throw { ..usual_throw, hand }, board)
+  design = design_for(usual_brief_for(hand, board), any_genome(seed))
   told = design.summary()[2].words().filter_map(word => word.to_float())
   expect told[2..] == [F64(board.longer), F64(board.shorter)]
   expect told[0] <= told[2] and told[1] <= told[3]
 
   // The file gives each end to a thousandth of a millimetre.
-  sawn = Bounds.around(taped_together(printed(design, paper), :heavy)).extent()
+  sawn = Bounds.around(taped_together(printed(pages, design, paper), :heavy)).extent()
   expect -0.002 < told[0] - max(sawn.x, sawn.y) < 1.002
   expect -0.002 < told[1] - min(sawn.x, sawn.y) < 1.002
 }
@@ -103,8 +96,8 @@ fn is_drawn_at(drawn: [Point], shift: Point, points: [Point]) -> Bool {
 }
 
 test "the shading is the top bevels, from the edges to the dashed lines" (seed: Int, hand: Hand) {
-  design = any_design(seed, Throw { ..usual_throw, hand })
-  tile = printed(design, :a4)[0]
+  design = design_for(usual_brief_for(hand), any_genome(seed))
+  tile = printed(pages, design, :a4)[0]
   expect tile.shades.size == 4
   for a, arm in design.shape.arms {
     edges = [arm.ribs.map(rib => rib.leading()), arm.ribs.map(rib => rib.trailing())]
@@ -117,8 +110,8 @@ test "the shading is the top bevels, from the edges to the dashed lines" (seed: 
 }
 
 test "the cross is at the balance point" (seed: Int, hand: Hand) {
-  design = any_design(seed, Throw { ..usual_throw, hand })
-  tile = printed(design, :a4)[0]
+  design = design_for(usual_brief_for(hand), any_genome(seed))
+  tile = printed(pages, design, :a4)[0]
   for bar in tile.lines(:fine).last_items(2) {
     expect is_drawn_at([(bar[0] + bar[1]) / 2.0], offset(tile, design.shape), [
       Mass(design.shape).centre(),
@@ -131,8 +124,8 @@ test "each section's line has its name, and an arrow to the edge that leads for 
   seed: Int,
   hand: Hand,
 ) {
-  design = any_design(seed, Throw { ..usual_throw, hand })
-  tile = printed(design, :a4)[0]
+  design = design_for(usual_brief_for(hand), any_genome(seed))
+  tile = printed(pages, design, :a4)[0]
   shift = offset(tile, design.shape)
   expect tile.texts()[0].contains("top face, {hand.name}-handed, 6 mm plywood")
   for i, name in ["A1", "A2", "A3", "B1", "B2", "B3"] {
@@ -159,8 +152,8 @@ test "a shrunk shape has each name beside its line, and an arrow on each arm" (
   seed: Int,
   hand: Hand,
 ) {
-  design = any_design(seed, Throw { ..usual_throw, hand }, smallest_board)
-  tile = printed(design, :a4)[0]
+  design = design_for(usual_brief_for(hand, smallest_board), any_genome(seed))
+  tile = printed(pages, design, :a4)[0]
   shift = offset(tile, design.shape)
   for i, name in ["A1", "A2", "A3", "B1", "B2", "B3"] {
     rib = design.shape.arms[i / 3].ribs[stations[i % 3]]
@@ -200,7 +193,7 @@ fn depth_marked(tile: Printed, shift: Point, rib: Rib) -> F64? {
 // The shape that a woodworker gets by blending evenly between the numbers, keeping the last one to
 // the tip, and then bevelling the top until a millimetre is left.
 fn carved(design: Design) -> Shape {
-  tile = printed(design, :a4)[0]
+  tile = printed(pages, design, :a4)[0]
   shift = offset(tile, design.shape)
   var shape = copy design.shape
   for edit arm in shape.arms {
@@ -220,7 +213,8 @@ fn carved(design: Design) -> Shape {
 }
 
 test "the dotted line doesn't run through a depth" (seed: Int, hand: Hand) {
-  tile = printed(any_design(seed, Throw { ..usual_throw, hand }, each_board(seed)), :a4)[0]
+  design = design_for(usual_brief_for(hand, each_board(seed)), any_genome(seed))
+  tile = printed(pages, design, :a4)[0]
   dots = tile.lines(:dotted).flat_map(line => line)
   for label in tile.labels.filter(label => label.text.to_float() is not none) {
     // A number is 0.8 mm above its rib, and four characters are 5.5 mm wide.
@@ -231,8 +225,8 @@ test "the dotted line doesn't run through a depth" (seed: Int, hand: Hand) {
 
 // The numbers are rounded to a hundredth of a millimetre, and the curve bows a little between them.
 fn expect_true_depths(genome: Genome, plywood: Plywood, hand: Hand, board: Board?) {
-  brief = Brief { ..usual_brief, plywood, throw: Throw { ..usual_throw, hand }, board }
-  design = Design.flown(brief, genome) else panic("it lands")
+  brief = Brief { ..usual_brief_for(hand, board), plywood }
+  design = design_for(brief, genome)
   slack = 0.005 + plywood.thickness / 100.0
   for a, arm in carved(design).arms {
     for i, rib in arm.ribs {
@@ -260,13 +254,13 @@ test "it does for the deepest undercuts, on the shortest and longest arms" {
 }
 
 test "a boomerang that's carved to the numbers lands where the flown one did" {
-  design = Design.flown(usual_brief, middling) else panic("it lands")
+  design = design_for(usual_brief)
   landing = fly(Body(carved(design)), usual_throw) else panic("it lands")
   expect (landing.x - design.landing.x).hypot(landing.y - design.landing.y) < 0.02
 }
 
 fn expect_clear_words(design: Design, paper: Paper) {
-  tile = printed(design, paper)[0]
+  tile = printed(pages, design, paper)[0]
   (shift, whole) = (offset(tile, design.shape), Tiling(design.shape, paper).whole())
   labels = tile.labels.filter(label => label.is_clipped)
   for i, label in labels {
@@ -282,9 +276,8 @@ test "the drawing's words are all on the pages, and clear of each other" (
   hand: Hand,
   paper: Paper,
 ) {
-  throw = Throw { ..usual_throw, hand }
-  brief = Brief { ..usual_brief, plywood, throw, board: each_board(seed) }
-  expect_clear_words(Design.flown(brief, any_genome(seed)) else panic("it lands"), paper)
+  brief = Brief { ..usual_brief_for(hand, each_board(seed)), plywood }
+  expect_clear_words(design_for(brief, any_genome(seed)), paper)
 }
 
 // Some of these have their balance point right beside a depth.
@@ -293,19 +286,13 @@ test "they are on the smallest board, with the outline's genes at their ends" {
   ends = each(0..256)
   for i in 0..=Int(Gene.hook) { genome.shares[i] = F64((ends >> i) & 1) }
 
-  brief = Brief {
-    ..usual_brief,
-    throw: Throw { ..usual_throw, hand: :left },
-    board: smallest_board,
-  }
-
-  expect_clear_words(Design.flown(brief, genome) else panic("it lands"), :a4)
+  expect_clear_words(design_for(usual_brief_for(:left, smallest_board), genome), :a4)
 }
 
 // The other tests read the first tile alone, or only some pens.
 test "every tile has the same drawing and grid, moved by whole frames" (seed: Int, paper: Paper) {
-  design = any_design(seed, usual_throw)
-  tiles = printed(design, paper)
+  design = design_for(usual_brief, any_genome(seed))
+  tiles = printed(pages, design, paper)
   first = offset(tiles[0], design.shape)
   for tile in tiles {
     shift = offset(tile, design.shape)
@@ -331,10 +318,10 @@ test "each page has the landing, a frame to trim along, and a true ruler" (
   throw: Throw,
   paper: Paper,
 ) {
-  design = any_design(seed, throw)
+  design = design_for(Brief { ..usual_brief, throw }, any_genome(seed))
   landing = fly(Body(design.shape), throw) else panic("it lands")
   miss = F64(landing.x).hypot(landing.y)
-  for tile in printed(design, paper) {
+  for tile in printed(pages, design, paper) {
     expect tile.texts()[1].contains("landed {miss.to_fixed(1)} m from the thrower")
     expect tile.texts()[1].contains("BAD MISS") == (miss > 5.0)
 
