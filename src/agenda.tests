@@ -80,7 +80,7 @@ fn Field.outcome(self, seed: Int, generations: Size) -> Outcome {
   @search(seed, generations, lanes: 16).0 else panic("a search ends")
 }
 
-test "it finds the bottom of a bowl" {
+test "the search finds the bottom of a bowl" {
   outcome = Field.bowl.outcome(each(1..5), 60)
   expect outcome.best_scores[0] > 500_000
   expect outcome.winner.score < 1000

@@ -74,7 +74,7 @@ test "a boomerang weighs what its sections add up to" (seed: Int, hand: Hand) {
   expect_swept_weight(Shape(any_genome(seed), birch, hand, miscut: each(0.0, -1.0, 1.0)))
 }
 
-test "so does one whose bends put it 0.5% over a sum along its middle" {
+test "a boomerang weighs what its sections sweep, where a sum along its middle is 0.5% out" {
   expect_swept_weight(Shape(any_genome(-17171822655418), birch, :left))
 }
 

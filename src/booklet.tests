@@ -50,7 +50,7 @@ test "the words stay on the paper, and clear of each other" (
   expect_legible(design_for(in_each_layout(brief), any_genome(seed)), paper)
 }
 
-test "so do numbers with every digit that a float has, beside the thickest sections" {
+test "the words stay legible with every digit that a float has, beside the thickest sections" {
   tiny = 0.0000012345678901234567
   brief = Brief {
     throw: Throw {

@@ -54,7 +54,7 @@ test "a flight that only just gets far enough isn't called short" {
   expect not is_called_short(design)
 }
 
-test "it's only called short if it was, and always if it was by over 5 cm" (
+test "a flight is only called short if it was, and always if it was by over 5 cm" (
   seed: Int,
   more_mm: i8,
 ) {

@@ -11,7 +11,7 @@ test "the usual search starts as the plain one does" {
   expect run(usual_brief, 1, generations: 1, cores: 4) == plain_outcome(usual_brief, 1, 1)
 }
 
-test "so does one that has to shrink its shapes" {
+test "a search that has to shrink its shapes starts as the plain one does" {
   brief = Brief { ..usual_brief, board: smallest_board }
   expect run(brief, 1, generations: 1, cores: 4) == plain_outcome(brief, 1, 1)
 }

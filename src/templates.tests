@@ -241,7 +241,7 @@ test "carving to the numbers gives the flown depths" (seed: Int, plywood: Plywoo
   expect_true_depths(any_genome(seed), plywood, hand, each_board(seed))
 }
 
-test "it does for the deepest undercuts, on the shortest and longest arms" {
+test "the numbers give the flown depths for the deepest undercuts, on the shortest and longest arms" {
   var genome = middling
   for gene in [Gene.undercut_a, :undercut_b, :length_a] { genome.shares[Int(gene)] = 1.0 }
   genome.shares[Int(Gene.length_b)] = 0.0
@@ -281,7 +281,7 @@ test "the drawing's words are all on the pages, and clear of each other" (
 }
 
 // Some of these have their balance point right beside a depth.
-test "they are on the smallest board, with the outline's genes at their ends" {
+test "the drawing's words stay clear on the smallest board, with the outline's genes at their ends" {
   var genome = any_genome(347)
   ends = each(0..256)
   for i in 0..=Int(Gene.hook) { genome.shares[i] = F64((ends >> i) & 1) }
