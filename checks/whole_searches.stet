@@ -1,8 +1,9 @@
 // Runs whole searches with real flights, on real threads and this processor's vector instructions,
 // and compares them with the plain search. Nothing here depends on the words that are printed.
 import /src/board { Board }
+import /src/brief { Brief }
 import /src/plain_search
-import /src/score { Brief, Score }
+import /src/score { Score }
 import /src/search
 import /src/shape { Plywood }
 import /src/test_flight { Allowances }

@@ -5,13 +5,14 @@
 //   each open trial will lose, and when one wins, the trials that it affects are bred again.
 import random { Rng }
 import ./body { Body }
+import ./brief { Brief }
 import ./evolution {
   Candidate, Draw, Founders, Lineage, Outcome, Place, Population, Ranking, Recipe, population_size,
 }
 import ./flight { Landing }
 import ./model
 import ./odds { Odds, Trust }
-import ./score { Brief, FlightCount, Score, Scorecard, worst }
+import ./score { FlightCount, Score, Scorecard, worst }
 import ./shape { Genome }
 import ./test_flight { TestFlight }
 

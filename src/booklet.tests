@@ -1,9 +1,9 @@
 import ./board { Board }
 import ./body { Body }
+import ./brief { Brief }
 import ./motion { Attitude, Vector }
 import ./read_pdf { Printed, Stroke, printed }
 import ./samples { any_genome, design_for, middling, smallest_board, usual_brief, usual_brief_for }
-import ./score { Brief }
 import ./shape { Gene, Hand, Plywood, arm_strips }
 import ./test_flight { Allowances }
 

@@ -3,8 +3,8 @@
 import parallel
 import ./board { Blank }
 import ./body { Body, Mass }
+import ./brief { Brief }
 import ./flight { Landing, Waypoint }
-import ./score { Brief }
 import ./shape { Genome, Shape }
 import ./test_flight { TestFlight }
 

@@ -3,11 +3,12 @@ import cores
 import io
 import ./board { Board }
 import ./booklet
+import ./brief { Brief }
 import ./design { Design }
 import ./evolution { Outcome, population_size }
 import ./pdf
 import ./plot
-import ./score { Brief, Reach, Score }
+import ./score { Reach, Score }
 import ./search
 import ./shape { Density, Hand, Plywood, Thickness }
 import ./templates { Paper }

@@ -1,10 +1,11 @@
 // What a search has to find, for claims. It takes a generation at a time and flies every flight,
 // each alone. Generation 0 is the founders' own, in which they're flown as they are.
 import random { Rng }
+import ./brief { Brief }
 import ./evolution {
   Candidate, Draw, Founders, Outcome, Place, Population, Recipe, population_size,
 }
-import ./score { Brief, Score }
+import ./score { Score }
 import ./shape { Genome }
 
 pub spec fn is_outcome(outcome: Outcome, brief: Brief, seed: Int, generations: Size) -> Bool {

@@ -2,8 +2,8 @@
 import random
 import ./board { Board }
 import ./body { Body }
+import ./brief { Brief }
 import ./design { Design }
-import ./score { Brief }
 import ./shape { Genome, Hand, Plywood, Point, Shape, Share, gene_count }
 import ./throw { Throw }
 

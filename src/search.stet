@@ -3,10 +3,10 @@
 import parallel
 import ./agenda { Agenda, Order, Ticket }
 import ./batch { Batch }
+import ./brief { Brief }
 import ./evolution { Outcome }
 import ./model
 import ./rows { Lane, lane_count }
-import ./score { Brief }
 
 // The agenda has too few flights to keep any more busy.
 const most_crews = 8

@@ -1,4 +1,5 @@
 import ./board { Board }
+import ./brief { Brief }
 import ./flight { fly }
 import ./body { Body }
 import ./pdf { Pen }
@@ -7,7 +8,6 @@ import ./samples {
   any_genome, any_small_board, birch, design_for, middling, smallest_board, usual_brief,
   usual_brief_for, usual_throw,
 }
-import ./score { Brief }
 import ./shape { Gene, Genome, Hand, Plywood }
 import ./throw { Throw }
 
