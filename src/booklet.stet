@@ -1,13 +1,15 @@
 // The whole PDF: a page on the flight, a page on carving, and then the templates.
 import vectors { vec2 }
 import ./bounds { Bounds }
-import ./design { Design, TestReport }
+import ./design { Design }
 import ./flight { Waypoint }
 import ./pdf { Page }
 import ./plot
+import ./report { TestReport }
+import ./rounding { size_text }
 import ./section { Section, edge_thickness }
 import ./shape { Point }
-import ./templates { Paper, Tiling, arm_names, margin, size_text, stations }
+import ./templates { Paper, Tiling, arm_names, margin, stations }
 import ./throw { Throw }
 
 pub fn pages(design: Design, paper: Paper) -> List<Page> {
@@ -26,7 +28,7 @@ fn place(paper: Paper, right: F64, down: F64) -> Point {
 fn text_page(design: Design, paper: Paper, title: Str, lines: [Text]) -> Page {
   var page = Page()
   page.write(place(paper, 0.0, 5.0), :title, title)
-  page.write(place(paper, 0.0, 12.0), :strong, design.verdict())
+  page.write(place(paper, 0.0, 12.0), :strong, report.verdict(design))
   for i, line in lines { page.write(place(paper, 0.0, line_down(i)), :body, line) }
 
   page
@@ -48,13 +50,13 @@ fn write_tests(edit page: Page, paper: Paper, top: F64, tests: TestReport) -> F6
 }
 
 fn flight_page(design: Design, paper: Paper) -> Page {
-  summary = design.summary()
+  summary = report.summary(design)
   var page = text_page(design, paper, "Your boomerang, and its predicted flight", summary)
   path = design.path
 
   // These are how far down the drawings' two headings are. Both rows give up room to the tests.
   var upper = 44.0, lower = 168.0
-  if design.test_report() is some(tests) {
+  if report.test_report(design) is some(tests) {
     taken = write_tests(edit page, paper, line_down(summary.size) + 2.0, tests) + 9.0 - upper
     upper += taken
     lower += 0.4 * taken

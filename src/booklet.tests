@@ -21,7 +21,7 @@ test "every page has the verdict, and the first two keep their drawings on the p
 ) {
   design = design_for(in_each_layout(brief), any_genome(seed))
   booklet = printed(pages, design, paper)
-  for page in booklet { expect page.texts().has(design.verdict()) }
+  for page in booklet { expect page.texts().has(report.verdict(design)) }
   for stroke in booklet[0].strokes + booklet[1].strokes {
     for point in stroke.points {
       expect 10.0 < point.x < paper.size.x - 10.0 and 10.0 < point.y < paper.size.y - 10.0
@@ -34,7 +34,7 @@ fn expect_legible(design: Design, paper: Paper) {
   printable = Bounds { low: vec2(0.0, 0.0), high: paper.size }.padded(-6.0)
   for page in printed(pages, design, paper) {
     labels = page.labels.filter(label => not label.is_clipped)
-    expect labels.any(label => label.text == design.verdict())
+    expect labels.any(label => label.text == report.verdict(design))
     expect labels.filter(label => not label.corners().all(at => printable.holds(at))) == []
     for i, label in labels {
       expect labels[..i].filter(other => label.overlaps(other)) == []
@@ -99,8 +99,8 @@ test "the first page has the report's lines, and the other pages are as many as 
 ) {
   design = design_for(in_each_layout(brief), any_genome(seed))
   booklet = printed(pages, design, paper)
-  var lines = [design.verdict()] + design.summary()
-  if design.test_report() is some(tests) {
+  var lines = [report.verdict(design)] + report.summary(design)
+  if report.test_report(design) is some(tests) {
     lines += [tests.allowed] + tests.table + [tests.worst]
     for label in booklet[0].labels {
       expect (label.font == "/Fixed") == tests.table.has(label.text)

@@ -8,6 +8,7 @@ import ./design { Design }
 import ./evolution { Outcome, population_size }
 import ./pdf
 import ./plot
+import ./report
 import ./score { Reach, Score }
 import ./search
 import ./shape { Density, Hand, Plywood, Thickness }
@@ -110,9 +111,9 @@ fn main() -> u8 {
 
   Console.print(search_report(outcome))
   Console.print(plot.path_text(design.path))
-  Console.print(design.summary().join("\n"))
-  Console.print(design.verdict())
-  if design.test_report() is some(tests) {
+  Console.print(report.summary(design).join("\n"))
+  Console.print(report.verdict(design))
+  if report.test_report(design) is some(tests) {
     Console.print("\n{tests.allowed}\n{tests.table.join("\n")}\n{tests.worst}")
   }
 

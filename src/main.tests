@@ -40,9 +40,9 @@ test "it reports and draws the winner for the options that were given" with scen
     expect run.exit_code == 0 and run.stderr == ""
     expect run.stdout.contains("compared 64 shapes")
     expect run.stdout.contains(plot.path_text(design.path))
-    expect run.stdout.contains(design.summary().join("\n") + "\n" + design.verdict())
+    expect run.stdout.contains(report.summary(design).join("\n") + "\n" + report.verdict(design))
 
-    tests = design.test_report() else panic("it has a wind")
+    tests = report.test_report(design) else panic("it has a wind")
     expect run.stdout.contains("\n\n{tests.allowed}\n{tests.table.join("\n")}\n{tests.worst}\n\n")
     expect read_file("mine.pdf") == pdf.document(Paper.letter.size, booklet.pages(design, :letter))
   })

@@ -4,8 +4,10 @@ part proofs/templates
 import vectors { vec2 }
 import ./body { Mass }
 import ./bounds { Bounds, bench }
-import ./design { Design, shown }
+import ./design { Design }
 import ./pdf { Page }
+import ./report
+import ./rounding { shown, size_text }
 import ./shape { Arm, Point, Rib, Shape }
 
 pub table Paper | size: Point {
@@ -137,7 +139,7 @@ fn framed_page(design: Design, frame: Bounds, name: Str) -> Page {
   about =
     "{design.brief.throw.hand.name}-handed, {shown(design.shape.plywood.thickness)} mm plywood"
   page.write(vec2(margin, frame.high.y + 8.0), :strong, "{name}: top face, {about}")
-  page.write(vec2(margin, frame.high.y + 3.0), :body, design.verdict())
+  page.write(vec2(margin, frame.high.y + 3.0), :body, report.verdict(design))
   page.outline(frame.corners(), :fine)
 
   key = "Heavy line: saw here. Shaded: bevel the top face. Dotted: bevel the underside to here."
@@ -157,9 +159,6 @@ pub const arm_names = ["A", "B"]
 
 // The ribs whose sections are given, which are numbered from 1 on each arm.
 pub const stations = [8, 26, 40]
-
-// A size to carve to. Rounding it to a tenth of a millimetre could move the landing by metres.
-pub fn size_text(millimetres: F64) -> Text { millimetres.to_fixed(2) }
 
 fn draw_shape(edit page: Page, shape: Shape, shift: Point) {
   for i, arm in shape.arms {

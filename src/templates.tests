@@ -74,7 +74,7 @@ test "the taped saw line fits in the blank that's reported, and that fits the bo
 ) {
   board = each(any_small_board(seed), smallest_board)
   design = design_for(usual_brief_for(hand, board), any_genome(seed))
-  told = design.summary()[2].words().filter_map(word => word.to_float())
+  told = report.summary(design)[2].words().filter_map(word => word.to_float())
   expect told[2..] == [F64(board.longer), F64(board.shorter)]
   expect told[0] <= told[2] and told[1] <= told[3]
 

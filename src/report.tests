@@ -1,4 +1,5 @@
 import ./board { Board }
+import ./brief { Brief }
 import ./samples { any_genome, design_for, smallest_board, usual_brief, usual_throw }
 import ./shape { Hand }
 import ./test_flight { Allowances }
@@ -8,13 +9,13 @@ test "a shape that flies off is reported as a bad miss" {
   brief = Brief { ..usual_brief, throw: Throw { ..usual_throw, spin: 0.0 } }
   design = design_for(brief)
   expect design.landing.miss() > 10.0
-  expect design.verdict()
+  expect verdict(design)
     .ends_with("{design.landing.miss().to_fixed(1)} m from the thrower. That's a BAD MISS.")
 }
 
 test "the summary says if it didn't fly as far out as was asked" {
   design = design_for(usual_brief)
-  expect design.summary() == [
+  expect summary(design) == [
     "Throw: right-handed, 24 m/s, 10 turns a second, tilted 20 degrees, aimed 10 degrees up.",
     "Wood: 6 mm plywood at 680 kg/m3, which weighs 75 g once it's carved.",
     "Flight: 2.8 s in still air, 13.4 m out and 7.1 m up.",
@@ -22,21 +23,21 @@ test "the summary says if it didn't fly as far out as was asked" {
   ]
 
   modest = design_for(Brief { ..usual_brief, reach: 13.0 })
-  expect modest.summary() == design.summary()[..3]
+  expect summary(modest) == summary(design)[..3]
 }
 
 test "a board adds the blank straight after the wood, and one with room changes nothing else" {
   brief = Brief { ..usual_brief, throw: Throw { ..usual_throw, wind: each(0.0, 2.0) } }
-  var lines = design_for(brief).summary()
+  var lines = summary(design_for(brief))
   lines.insert(2, "Blank: 419 x 181 mm, from a board of 700 x 350 mm.")
 
   roomy = Brief { ..brief, board: Board { longer: 700, shorter: 350 } }
-  expect design_for(roomy).summary() == lines
+  expect summary(design_for(roomy)) == lines
 }
 
 test "the weight, the blank and the flight are those of the shape once it's been shrunk" {
   design = design_for(Brief { ..usual_brief, board: smallest_board })
-  expect design.summary()[1..4] == [
+  expect summary(design)[1..4] == [
     "Wood: 6 mm plywood at 680 kg/m3, which weighs 27 g once it's carved.",
     "Blank: 250 x 109 mm, from a board of 250 x 150 mm.",
     "Flight: 2.2 s in still air, 11.6 m out and 6.0 m up.",
@@ -44,7 +45,7 @@ test "the weight, the blank and the flight are those of the shape once it's been
 }
 
 fn is_called_short(design: Design) -> Bool {
-  design.summary().any(line => line.contains("short of"))
+  summary(design).any(line => line.contains("short of"))
 }
 
 test "a flight that only just gets far enough isn't called short" {
@@ -69,7 +70,7 @@ test "a flight is only called short if it was, and always if it was by over 5 cm
 test "the summary rounds what was asked for to three places" {
   throw = Throw { ..usual_throw, speed: 22.352000000000004, spin: 9.87654, tilt: -1e-19 }
   design = design_for(Brief { ..usual_brief, throw })
-  expect design.summary()[0].contains("22.352 m/s, 9.877 turns a second, tilted 0 degrees")
+  expect summary(design)[0].contains("22.352 m/s, 9.877 turns a second, tilted 0 degrees")
 }
 
 test "the wind's line gives its real side, and an angle without a sign" {
@@ -84,14 +85,14 @@ test "the wind's line gives its real side, and an angle without a sign" {
   )
 
   throw = Throw { ..usual_throw, hand, wind: 2.0, wind_from }
-  lines = design_for(Brief { ..usual_brief, throw }).summary()
+  lines = summary(design_for(Brief { ..usual_brief, throw }))
   expect lines[2] == "Wind: 2 m/s, from {words}."
   expect lines[3].contains(" s in that wind, ")
 }
 
 test "a gust has a line on the wind, though the planned flight is in still air" {
   throw = Throw { ..usual_throw, wind_from: 45.0 }
-  lines = design_for(Brief { ..usual_brief, throw, allowances: Allowances { gust: 1.0 } }).summary()
+  lines = summary(design_for(Brief { ..usual_brief, throw, allowances: Allowances { gust: 1.0 } }))
   expect lines[2] == "Wind: 0 m/s, from 45 degrees to the left."
   expect lines[3] == "Flight: 2.8 s in still air, 13.4 m out and 7.1 m up."
 }
@@ -107,8 +108,8 @@ test "the test flights are listed just if there's a wind or an allowance, when n
 
   throw = Throw { ..usual_throw, speed: 18.0, tilt: 25.0, wind, wind_from: 120.0 }
   design = design_for(Brief { ..usual_brief, throw, allowances })
-  expect (design.test_report()?.table.size else 0) == rows
-  expect design.summary()[2].starts_with("Wind:") == (wind > 0.0 or allowances.gust > 0.0)
+  expect (test_report(design)?.table.size else 0) == rows
+  expect summary(design)[2].starts_with("Wind:") == (wind > 0.0 or allowances.gust > 0.0)
 }
 
 fn landed(x: F32, y: F32) -> Landing? { Landing { x, y, time: 3.0, reach: 15.0 } }
