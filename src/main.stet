@@ -5,11 +5,9 @@ import ./board { Board }
 import ./booklet
 import ./brief { Brief }
 import ./design { Design }
-import ./evolution { Outcome, population_size }
 import ./pdf
-import ./plot
 import ./report
-import ./score { Reach, Score }
+import ./score { Reach }
 import ./search
 import ./shape { Density, Hand, Plywood, Thickness }
 import ./templates { Paper }
@@ -60,25 +58,6 @@ fn Options.brief(self) -> Brief {
   }
 }
 
-fn score_text(value: Score) -> Text {
-  if value == score.worst { "no landing" } else { (F64(value) / 1000.0).to_fixed(3) }
-}
-
-// Lists the generations in which the best score changed.
-fn search_report(outcome: Outcome) -> Text {
-  scores = outcome.best_scores
-  shapes = scores.size * population_size
-  var report =
-    "The search compared {shapes.with_commas()} shapes. A score is roughly the miss in metres.\n"
-  report.add("generation  best score\n")
-  for generation, best in scores {
-    if 0 < generation < scores.size - 1 and best == scores[generation - 1] { continue }
-    report.add("{generation}".pad_start(10) + score_text(best).pad_start(12) + "\n")
-  }
-
-  report
-}
-
 fn main() -> u8 {
   // What's drawn is the search's winner, flown with the throw that it was bred for. The landings
   // that are listed are the ones that gave it its score.
@@ -109,14 +88,6 @@ fn main() -> u8 {
     return io.report(1, "boomerang: the templates weren't saved: {e}")
   }
 
-  Console.print(search_report(outcome))
-  Console.print(plot.path_text(design.path))
-  Console.print(report.summary(design).join("\n"))
-  Console.print(report.verdict(design))
-  if report.test_report(design) is some(tests) {
-    Console.print("\n{tests.allowed}\n{tests.table.join("\n")}\n{tests.worst}")
-  }
-
-  Console.print("\nThe PDF has {pages.size} pages. Print them at actual size.")
+  Console.print(report.terminal_text(outcome, design, pages.size))
   0
 }

@@ -1,8 +1,7 @@
 // These tests run the real main on a simulated machine.
 import server/scenarios { read_file, run_command }
-import ./evolution { Candidate }
 import ./plain_search
-import ./samples { design_for, middling }
+import ./samples { design_for }
 
 fn with_tool(scene: fn()) { scenarios.run(main, autostart: false, scene) }
 
@@ -39,7 +38,7 @@ test "it reports and draws the winner for the options that were given" with scen
     run = run_command(every_option)
     expect run.exit_code == 0 and run.stderr == ""
     expect run.stdout.contains("compared 64 shapes")
-    expect run.stdout.contains(plot.path_text(design.path))
+    expect run.stdout.contains(report.path_text(design.path))
     expect run.stdout.contains(report.summary(design).join("\n") + "\n" + report.verdict(design))
 
     tests = report.test_report(design) else panic("it has a wind")
@@ -105,39 +104,4 @@ test "a number that's out of range is refused by its option's name" with scenari
 
     expect run_command("mine.pdf --wind 20.5").stderr.contains("from 0 to 20 ")
   })
-}
-
-test "the search's report has the first and last generations, and each that changed" {
-  outcome = Outcome {
-    winner: Candidate { genome: middling, score: 450 },
-    best_scores: [score.worst, 2000, 2000, 450, 450, 450],
-  }
-
-  expect search_report(outcome).lines()[2..] == [
-    "         0  no landing",
-    "         1       2.000",
-    "         3       0.450",
-    "         5       0.450",
-  ]
-}
-
-// How many flights a search takes depends on the order in which they land.
-test "the search's report counts shapes, and not flights" {
-  outcome = Outcome {
-    winner: Candidate { genome: middling, score: 450 },
-    best_scores: List.filled(41, 450),
-  }
-
-  expect not search_report(outcome).contains("flights")
-  expect search_report(outcome).contains("1,312 shapes")
-}
-
-test "the search's report counts the shapes that a plain search judges" (seed: Int, rounds: u8) {
-  var judged = 0
-  outcome = plain_search.evolve(seed, Int(rounds % 48), _ => {
-    judged += 1
-    Score(450)
-  })
-
-  expect search_report(outcome).cut('.').0 == "The search compared {judged.with_commas()} shapes"
 }

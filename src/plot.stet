@@ -1,4 +1,5 @@
-// Shows a flight's path in the terminal.
+// Draws a flight's path as a map for the terminal. The PDF's maps share its view and its
+// milestones.
 import vectors { vec2 }
 import ./bounds { Bounds }
 import ./flight { Waypoint }
@@ -29,20 +30,20 @@ pub fn milestones(path: [Waypoint]) -> List<Waypoint> {
   marks
 }
 
-pub fn path_text(path: [Waypoint]) -> Text {
+// The hand, the milestones and the landing, each with its name on the map.
+pub fn named_marks(path: [Waypoint]) -> List<(Text, Waypoint)> {
   require path.size > 0
 
   var marks: List<(Text, Waypoint)> = [("T", path[0])]
   for i, at in milestones(path) { marks.push(("{i + 1}", at)) }
   marks.push(("X", path[path.size - 1]))
-
-  "From above, you stand at T and throw up the page. It lands at X.\n\n{map(path, marks)}\n{legend(marks)}"
+  marks
 }
 
 // The most room that a map takes, in widths of a character. A character is two of those tall.
 const map_room = vec2(70.0, 40.0)
 
-fn map(path: [Waypoint], marks: [(Text, Waypoint)]) -> Text {
+pub fn map(path: [Waypoint], marks: [(Text, Waypoint)]) -> Text {
   // The padding gives a flight that goes nowhere some size.
   bounds = Bounds.around(path.map(from_above)).padded(0.1)
   scale = bounds.scale_into(map_room)
@@ -86,17 +87,4 @@ fn cell(bounds: Bounds, scale: F64, place: Point) -> (Int, Int) {
     Int(((place.x - bounds.low.x) * scale).round()),
     Int(((bounds.high.y - place.y) * scale / 2.0).round()),
   )
-}
-
-fn legend(marks: [(Text, Waypoint)]) -> Text {
-  var lines = "    seconds   m ahead    m left      m up\n"
-  for (name, at) in marks {
-    numbers = [at.time, at.position.x, at.position.y, at.position.z]
-
-    // Without `round_to`, a tiny negative number would be "-0.0".
-    cells = numbers.map(number => F64(number).round_to(1).to_fixed(1).pad_start(10))
-    lines.add("{name}{cells.join("")}\n")
-  }
-
-  lines
 }

@@ -1,5 +1,6 @@
 import random
 import vectors { vec3 }
+import ./report { path_text }
 
 fn waypoint(time: F32, x: F32, y: F32, z: F32) -> Waypoint {
   Waypoint { time, position: vec3(x, y, z) }
@@ -99,9 +100,4 @@ test "a flight of any length has milestones of one digit" (tenths: u16) {
   path = [waypoint(0.0, 0.0, 0.0, 2.0), waypoint(F32(tenths) / 10.0, 9.0, 9.0, 0.0)]
   expect milestones(path).size <= 9
   expect tenths <= 25 or milestones(path).size >= 5
-}
-
-test "a landing at the thrower's feet has no minus zero" {
-  path = [waypoint(0.0, 0.0, 0.0, 2.0), waypoint(0.4, -0.04, -0.06, 0.0)]
-  expect path_text(path).ends_with("X       0.4       0.0      -0.1       0.0\n")
 }

@@ -1,22 +1,72 @@
-// What the woodworker is told about a design, in the terminal and again in the PDF.
+// What the woodworker is told in the terminal. The PDF repeats the summary, the verdict and the
+// test flights.
 import ./board { Blank }
 import ./body { Mass }
 import ./design { Design }
-import ./flight { Landing }
+import ./evolution { Outcome, population_size }
+import ./flight { Landing, Waypoint }
+import ./plot
 import ./rounding { shown }
+import ./score { Score }
 import ./test_flight { TestFlight }
 
-fn is_bad_miss(metres: F64) -> Bool { metres > 5.0 }
+pub fn terminal_text(outcome: Outcome, design: Design, page_count: Size) -> Text {
+  var parts: List<Text> = [
+    search_report(outcome),
+    path_text(design.path),
+    summary(design).join("\n"),
+    verdict(design),
+  ]
+  if test_report(design) is some(tests) {
+    parts.push("\n{tests.allowed}\n{tests.table.join("\n")}\n{tests.worst}")
+  }
 
-fn warning(miss: F64) -> Str {
-  if is_bad_miss(miss) { " That's a BAD MISS." } else { "" }
+  parts.push("\nThe PDF has {page_count} pages. Print them at actual size.")
+  parts.join("\n")
 }
 
-fn went_badly(landing: Landing?) -> Bool { is_bad_miss((landing else return true).miss()) }
+fn score_text(value: Score) -> Text {
+  if value == score.worst { "no landing" } else { (F64(value) / 1000.0).to_fixed(3) }
+}
 
-pub fn verdict(design: Design) -> Text {
-  miss = design.landing.miss()
-  "In simulation it landed {miss.to_fixed(1)} m from the thrower.{warning(miss)}"
+// Lists the generations in which the best score changed.
+fn search_report(outcome: Outcome) -> Text {
+  scores = outcome.best_scores
+  shapes = scores.size * population_size
+  var report =
+    "The search compared {shapes.with_commas()} shapes. A score is roughly the miss in metres.\n"
+  report.add("generation  best score\n")
+  for generation, best in scores {
+    if 0 < generation < scores.size - 1 and best == scores[generation - 1] { continue }
+    report.add("{generation}".pad_start(10) + score_text(best).pad_start(12) + "\n")
+  }
+
+  report
+}
+
+pub fn path_text(path: [Waypoint]) -> Text {
+  require path.size > 0
+
+  marks = plot.named_marks(path)
+  "From above, you stand at T and throw up the page. It lands at X.\n\n"
+    + "{plot.map(path, marks)}\n{legend(marks)}"
+}
+
+fn legend(marks: [(Text, Waypoint)]) -> Text {
+  var lines = "    seconds   m ahead    m left      m up\n"
+  for (name, at) in marks {
+    lines.add("{name}{signed_cells([at.time, at.position.x, at.position.y, at.position.z])}\n")
+  }
+
+  lines
+}
+
+// A number in the table of the path, or of the test flights.
+fn cell(number: F64) -> Text { number.to_fixed(1).pad_start(10) }
+
+// Without `round_to`, a tiny negative number would be "-0.0".
+fn signed_cells(numbers: [F32]) -> Text {
+  numbers.map(number => cell(F64(number).round_to(1))).join("")
 }
 
 // A few lines on what was asked for, and how it flew.
@@ -63,6 +113,19 @@ pub fn summary(design: Design) -> List<Text> {
   lines
 }
 
+fn is_bad_miss(metres: F64) -> Bool { metres > 5.0 }
+
+fn warning(miss: F64) -> Str {
+  if is_bad_miss(miss) { " That's a BAD MISS." } else { "" }
+}
+
+fn went_badly(landing: Landing?) -> Bool { is_bad_miss((landing else return true).miss()) }
+
+pub fn verdict(design: Design) -> Text {
+  miss = design.landing.miss()
+  "In simulation it landed {miss.to_fixed(1)} m from the thrower.{warning(miss)}"
+}
+
 // What's said about the test flights. The table's lines are spaced for letters of equal width.
 pub data TestReport { allowed: Text, table: List<Text>, worst: Text }
 
@@ -94,9 +157,8 @@ fn table_row(test: TestFlight, landing: Landing?) -> Text {
   label = test.label.pad_end(13)
   at = landing else return "{label}   no landing"
 
-  // Without `round_to`, a tiny negative number would be "-0.0".
-  numbers = [F64(at.x).round_to(1), F64(at.y).round_to(1), at.miss()]
-  label + numbers.map(number => number.to_fixed(1).pad_start(10)).join("")
+  // The miss is rounded just once, so that it's the same here as in the verdict.
+  label + signed_cells([at.x, at.y]) + cell(at.miss())
 }
 
 fn worst_line(test: TestFlight, landing: Landing?) -> Text {

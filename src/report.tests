@@ -1,9 +1,56 @@
+import vectors { vec3 }
 import ./board { Board }
 import ./brief { Brief }
-import ./samples { any_genome, design_for, smallest_board, usual_brief, usual_throw }
+import ./evolution { Candidate }
+import ./plain_search
+import ./samples { any_genome, design_for, middling, smallest_board, usual_brief, usual_throw }
 import ./shape { Hand }
 import ./test_flight { Allowances }
 import ./throw { Throw }
+
+test "the search's report has the first and last generations, and each that changed" {
+  outcome = Outcome {
+    winner: Candidate { genome: middling, score: 450 },
+    best_scores: [score.worst, 2000, 2000, 450, 450, 450],
+  }
+
+  expect search_report(outcome).lines()[2..] == [
+    "         0  no landing",
+    "         1       2.000",
+    "         3       0.450",
+    "         5       0.450",
+  ]
+}
+
+// How many flights a search takes depends on the order in which they land.
+test "the search's report counts shapes, and not flights" {
+  outcome = Outcome {
+    winner: Candidate { genome: middling, score: 450 },
+    best_scores: List.filled(41, 450),
+  }
+
+  expect not search_report(outcome).contains("flights")
+  expect search_report(outcome).contains("1,312 shapes")
+}
+
+test "the search's report counts the shapes that a plain search judges" (seed: Int, rounds: u8) {
+  var judged = 0
+  outcome = plain_search.evolve(seed, Int(rounds % 48), _ => {
+    judged += 1
+    Score(450)
+  })
+
+  expect search_report(outcome).cut('.').0 == "The search compared {judged.with_commas()} shapes"
+}
+
+test "a landing at the thrower's feet has no minus zero" {
+  path = [
+    Waypoint { time: 0.0, position: vec3(0.0, 0.0, 2.0) },
+    Waypoint { time: 0.4, position: vec3(-0.04, -0.06, 0.0) },
+  ]
+
+  expect path_text(path).ends_with("X       0.4       0.0      -0.1       0.0\n")
+}
 
 test "a shape that flies off is reported as a bad miss" {
   brief = Brief { ..usual_brief, throw: Throw { ..usual_throw, spin: 0.0 } }
