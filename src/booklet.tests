@@ -1,11 +1,14 @@
 import ./board { Board }
 import ./body { Body }
 import ./brief { Brief }
+import ./flight { Waypoint }
 import ./motion { Attitude, Vector }
+import ./plot
 import ./read_pdf { Printed, Stroke, printed }
 import ./samples { any_genome, design_for, middling, smallest_board, usual_brief, usual_brief_for }
 import ./shape { Gene, Hand, Plywood, arm_strips }
 import ./test_flight { Allowances }
+import ./throw { Throw }
 
 // The first page has other layouts in still air, and when no test flight is a bad miss either. A
 // generated brief is seldom that calm, or that gentle.

@@ -27,12 +27,20 @@ pub data Throw {
 }
 
 // The air's velocity, in the world's axes.
-pub fn Throw.wind_velocity(self) -> Vector {
+pub fn Throw.wind_velocity(self) -> Vector { @along_wind(@wind) }
+
+// The way that any wind blows, as a unit vector. It can't be worked out from the velocity, since a
+// faint enough wind's is 0 as an F32.
+pub fn Throw.downwind(self) -> Vector? {
+  if @wind == 0.0 { none } else { @along_wind(1.0) }
+}
+
+fn Throw.along_wind(self, length: F64) -> Vector {
   from = @wind_from.to_radians()
 
   // Negating would give still air a -0, which could change a bit of a velocity that it's taken
   // from.
-  vec3(0.0 - @wind * from.cos(), 0.0 - @hand.sign * @wind * from.sin(), 0.0).to_f32()
+  vec3(0.0 - length * from.cos(), 0.0 - @hand.sign * length * from.sin(), 0.0).to_f32()
 }
 
 // Scales the speed and the spin by `effort`, and adds to the tilt, as far as their ranges allow.
