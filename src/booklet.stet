@@ -35,6 +35,31 @@ fn text_page(design: Design, paper: Paper, title: Str, lines: [Text]) -> Page {
 // How far down a text page one of its lines is.
 fn line_down(index: Size) -> F64 { 19.0 + 5.0 * F64(index) }
 
+fn flight_page(design: Design, paper: Paper) -> Page {
+  summary = report.summary(design)
+  var page = text_page(design, paper, "Your boomerang, and its predicted flight", summary)
+  Layout { above, behind, key } = if report.test_report(design) is some(tests) {
+    last_line = write_tests(edit page, paper, line_down(summary.size) + 2.0, tests)
+    Layout.under(last_line, :test_flights)
+  } else {
+    Layout.under(line_down(summary.size - 1), :summary)
+  }
+
+  page.write(
+    above.heading(paper),
+    :strong,
+    "From above. You stand at T and throw up the page. It lands at X.",
+  )
+  maps.draw_from_above(edit page, above.room(paper), design.path, design.brief.throw)
+
+  page.write(behind.heading(paper), :strong, "From behind you")
+  maps.draw_from_behind(edit page, behind.room(paper), design.path)
+
+  page.write(key.heading(paper), :strong, "How the templates fit together")
+  maps.draw_tiling(edit page, key.room(paper), design.shape, paper)
+  page
+}
+
 // Returns how far down the last line is.
 fn write_tests(edit page: Page, paper: Paper, top: F64, tests: TestReport) -> F64 {
   page.write(place(paper, 0.0, top), :body, tests.allowed)
@@ -47,37 +72,45 @@ fn write_tests(edit page: Page, paper: Paper, top: F64, tests: TestReport) -> F6
   bottom
 }
 
-fn flight_page(design: Design, paper: Paper) -> Page {
-  summary = report.summary(design)
-  var page = text_page(design, paper, "Your boomerang, and its predicted flight", summary)
-  path = design.path
+// What the first page's words end with. `gap` is from their last line down to the first heading.
+// `lower_share` is how much of any room that they take from the maps comes out of the lower row.
+// The summary takes a line at most, which the upper row can spare. The test flights take far more,
+// so both rows shrink, roughly in proportion to their heights.
+table Ending   | gap: F64 | lower_share: F64 {
+  summary      | 10.0     | 0.0
+  test_flights | 9.0      | 0.4
+}
 
-  // These are how far down the drawings' two headings are. Both rows give up room to the tests.
-  var upper = 44.0, lower = 168.0
-  if report.test_report(design) is some(tests) {
-    taken = write_tests(edit page, paper, line_down(summary.size) + 2.0, tests) + 9.0 - upper
-    upper += taken
-    lower += 0.4 * taken
-  } else {
-    upper = max(upper, line_down(summary.size) + 5.0)
+// How far down the two rows of maps start when the words take no room from them, and where they
+// end.
+const upper_row_top = 44.0
+const lower_row_top = 168.0
+const lower_row_bottom = 248.0
+
+// The upper row ends this far above the lower, which leaves room for the line on its map's scale.
+const row_gap = 13.0
+
+// The map from above is the upper row. The one from behind shares the lower with the templates'
+// key.
+data Layout { above: Panel, behind: Panel, key: Panel }
+
+fn Layout.under(last_line: F64, ending: Ending) -> Layout {
+  taken = max(last_line + ending.gap - upper_row_top, 0.0)
+  (upper, lower) = (upper_row_top + taken, lower_row_top + ending.lower_share * taken)
+  Layout {
+    above: Panel { left: 0.0, right: 186.0, top: upper, bottom: lower - row_gap },
+    behind: Panel { left: 0.0, right: 110.0, top: lower, bottom: lower_row_bottom },
+    key: Panel { left: 120.0, right: 186.0, top: lower, bottom: lower_row_bottom },
   }
+}
 
-  page.write(
-    place(paper, 0.0, upper),
-    :strong,
-    "From above. You stand at T and throw up the page. It lands at X.",
-  )
-  above = Bounds { low: place(paper, 0.0, lower - 13.0), high: place(paper, 186.0, upper + 4.0) }
-  maps.draw_from_above(edit page, above, path, design.brief.throw)
+// A heading, and the room for a map under it. Its sides are measured as in `place`.
+data Panel { left: F64, right: F64, top: F64, bottom: F64 }
 
-  page.write(place(paper, 0.0, lower), :strong, "From behind you")
-  behind = Bounds { low: place(paper, 0.0, 248.0), high: place(paper, 110.0, lower + 4.0) }
-  maps.draw_from_behind(edit page, behind, path)
+fn Panel.heading(self, paper: Paper) -> Point { place(paper, @left, @top) }
 
-  page.write(place(paper, 120.0, lower), :strong, "How the templates fit together")
-  key = Bounds { low: place(paper, 120.0, 248.0), high: place(paper, 186.0, lower + 4.0) }
-  maps.draw_tiling(edit page, key, design.shape, paper)
-  page
+fn Panel.room(self, paper: Paper) -> Bounds {
+  Bounds { low: place(paper, @left, @bottom), high: place(paper, @right, @top + 4.0) }
 }
 
 fn carving_page(design: Design, paper: Paper) -> Page {
