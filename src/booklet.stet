@@ -3,12 +3,13 @@ import vectors { vec2 }
 import ./bounds { Bounds }
 import ./design { Design }
 import ./maps
+import ./marking { arm_names, stations }
 import ./pdf { Page }
 import ./report { TestReport }
 import ./rounding { size_text }
 import ./section { Section, edge_thickness }
 import ./shape { Point }
-import ./templates { Paper, arm_names, margin, stations }
+import ./templates { Paper, margin }
 
 pub fn pages(design: Design, paper: Paper) -> List<Page> {
   // No template is left out, or laid out for other paper.

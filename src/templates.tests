@@ -1,14 +1,15 @@
 import ./board { Board }
 import ./brief { Brief }
 import ./flight { fly }
-import ./body { Body }
+import ./body { Body, Mass }
+import ./marking { arm_names, stations }
 import ./pdf { Pen }
 import ./read_pdf { Printed, printed }
 import ./samples {
   any_genome, any_small_board, birch, design_for, middling, smallest_board, usual_brief,
   usual_brief_for, usual_throw,
 }
-import ./shape { Gene, Genome, Hand, Plywood }
+import ./shape { Gene, Genome, Hand, Plywood, Rib }
 import ./throw { Throw }
 
 fn each_board(seed: Int) -> Board? {
