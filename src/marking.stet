@@ -11,24 +11,44 @@ pub const arm_names = ["A", "B"]
 // The ribs whose sections are given, which are numbered from 1 on each arm.
 pub const stations = [8, 26, 40]
 
+// A shrunk arm has no room for words among its depths, and smaller type would be hard to read. So
+// the compact style puts the sections' names outside the bend, and has one pointer to each leading
+// edge, beyond the last depth. Its cross is smaller, since the balance point can be close to a
+// depth.
+//
+// A name starts `name_out` beyond the end of its section's line, and `name_up` above that line. The
+// balance point's cross reaches `cross` each way, and its words start at `to_words` from it.
+pub table Style | name_out: F64 | name_up: F64 | pointers: Pointers | cross: F64 | to_words: Point {
+  roomy         | -1.5          | 1.2          | :at_each_section   | 3.0        | vec2(1.5, 1.5)
+  compact       | 6.3           | -1.3         | :one_on_each_arm   | 1.5        | vec2(3.5, -0.8)
+}
+
+pub type Pointers = at_each_section | one_on_each_arm
+
+pub fn Style.of(shape: Shape) -> Style {
+  if shape.is_shrunk() { :compact } else { :roomy }
+}
+
+// The least room between the outline and the edge of the whole drawing. It has to hold a name
+// that's outside the saw line, whose corners reach further out than its start when it's on a slant.
+pub fn Style.clearance(self) -> F64 { max(3.0, @name_out + 1.7) }
+
 pub fn draw_shape(edit page: Page, shape: Shape, shift: Point) {
+  style = Style.of(shape)
   for i, arm in shape.arms {
     draw_bevels(edit page, arm, shift)
     draw_depths(edit page, arm, shift)
-    if shape.is_shrunk() {
-      draw_compact_labels(edit page, arm, arm_names[i], shift)
-    } else {
-      draw_labels(edit page, arm, arm_names[i], shift)
-    }
+    draw_labels(edit page, arm, arm_names[i], style, shift)
   }
 
   page.outline(shape.outline().map(point => point + shift), :heavy)
 
-  // On a shrunk shape, this can be close to the depths.
   balance = Mass(shape).centre() + shift
-  (size, to_words) = if shape.is_shrunk() { (1.5, vec2(3.5, -0.8)) } else { (3.0, vec2(1.5, 1.5)) }
-  for bar in [vec2(size, 0.0), vec2(0.0, size)] { page.line([balance - bar, balance + bar], :fine) }
-  page.write(balance + to_words, :small, "balance point")
+  for bar in [vec2(style.cross, 0.0), vec2(0.0, style.cross)] {
+    page.line([balance - bar, balance + bar], :fine)
+  }
+
+  page.write(balance + style.to_words, :small, "balance point")
 }
 
 fn draw_bevels(edit page: Page, arm: Arm, shift: Point) {
@@ -67,34 +87,36 @@ fn upright(rib: Rib) -> (Point, Point) {
   (along, vec2(-along.y, along.x))
 }
 
-fn draw_labels(edit page: Page, arm: Arm, name: Str, shift: Point) {
+fn draw_labels(edit page: Page, arm: Arm, name: Str, style: Style, shift: Point) {
   for i, station in stations {
     rib = arm.ribs[station]
     page.line([rib.leading() + shift, rib.trailing() + shift], :fine)
 
     (along, up) = upright(rib)
-    start = rib.middle + shift - along * (rib.section.chord / 2.0 - 1.5)
-    pointer = if rib.forward.x < 0.0 { "< leading edge" } else { "leading edge >" }
-    page.write(start + up * 1.2, :strong, "{name}{i + 1}", along)
-    page.write(rib.middle + shift - along * 9.0 - up * 3.2, :small, pointer, along)
+    start = rib.middle + shift - along * (rib.section.chord / 2.0 + style.name_out)
+    page.write(start + up * style.name_up, :strong, "{name}{i + 1}", along)
+    if style.pointers == :at_each_section { draw_pointer(edit page, rib, shift) }
+  }
+
+  if style.pointers == :one_on_each_arm {
+    draw_two_line_pointer(edit page, arm.ribs[(stations[1] + stations[2]) / 2], shift)
   }
 }
 
-// A shrunk arm has no room for words among its depths, and smaller type would be hard to read. So
-// the names go outside the bend, and one pointer goes beyond the last depth.
-fn draw_compact_labels(edit page: Page, arm: Arm, name: Str, shift: Point) {
-  for i, station in stations {
-    rib = arm.ribs[station]
-    page.line([rib.leading() + shift, rib.trailing() + shift], :fine)
+fn draw_pointer(edit page: Page, rib: Rib, shift: Point) {
+  (along, up) = upright(rib)
+  start = rib.middle + shift - along * 9.0
+  page.write(start - up * 3.2, :small, pointing_forward(rib, "leading edge"), along)
+}
 
-    (along, up) = upright(rib)
-    start = rib.middle + shift - along * (rib.section.chord / 2.0 + 6.3)
-    page.write(start - up * 1.3, :strong, "{name}{i + 1}", along)
-  }
-
-  rib = arm.ribs[(stations[1] + stations[2]) / 2]
+fn draw_two_line_pointer(edit page: Page, rib: Rib, shift: Point) {
   (along, up) = upright(rib)
   start = rib.middle + shift - along * 4.5
   page.write(start + up * 0.6, :small, "leading", along)
-  page.write(start - up * 2.4, :small, if rib.forward.x < 0.0 { "< edge" } else { "edge >" }, along)
+  page.write(start - up * 2.4, :small, pointing_forward(rib, "edge"), along)
+}
+
+// Gives upright words an arrow toward the rib's leading edge.
+fn pointing_forward(rib: Rib, words: Str) -> Text {
+  if rib.forward.x < 0.0 { "< {words}" } else { "{words} >" }
 }

@@ -4,7 +4,7 @@ part proofs/templates
 import vectors { vec2 }
 import ./bounds { Bounds, bench }
 import ./design { Design }
-import ./marking
+import ./marking { Style }
 import ./pdf { Page }
 import ./report
 import ./rounding { shown }
@@ -23,12 +23,6 @@ fn Paper.frame(self) -> Bounds {
   Bounds { low: vec2(margin, margin + 12.0), high: @size - vec2(margin, margin + 11.0) }
 }
 
-// The least room between the outline and the edge of the whole drawing. A shrunk shape has its
-// sections' names there.
-fn clearance_for(shape: Shape) -> F64 {
-  if shape.is_shrunk() { 8.0 } else { 3.0 }
-}
-
 // A grid of frames that covers a shape. `corner` is its top left, in the shape's coordinates.
 pub data Tiling { corner: Point, tile: Point, rows: Int, columns: Int }
 
@@ -36,7 +30,7 @@ pub fn Tiling.new(shape: Shape, paper: Paper) -> Tiling {
   claim result.fits(paper)
   claim every point in shape.outline() { result.whole().holds(point) }
 
-  Tiling.over(Bounds.on_bench(shape.outline()), clearance_for(shape), paper)
+  Tiling.over(Bounds.on_bench(shape.outline()), Style.of(shape).clearance(), paper)
 }
 
 fn Tiling.over(subject: Bounds, clearance: F64, paper: Paper) -> Tiling {
