@@ -55,6 +55,14 @@ test "it fails if the templates can't be saved" with scenarios {
   })
 }
 
+test "a command with no file is refused" with scenarios {
+  with_tool(() => {
+    run = run_command("--speed 20")
+    expect run.exit_code == 2 and run.stdout == ""
+    expect run.stderr.contains("FILE")
+  })
+}
+
 test "a number that's out of range is refused by its option's name" with scenarios {
   with_tool(() => {
     for arguments in [
@@ -65,6 +73,7 @@ test "a number that's out of range is refused by its option's name" with scenari
       "--aim Infinity",
       "--hand both",
       "--thickness 1",
+      "--thickness 1.9",
       "--density 0",
       "--reach -1",
       "--generations -1",

@@ -22,4 +22,9 @@ done <<END
 1012504235 157013173 --generations 2 --speed 100 --spin 50 --aim 90 --tilt -90 --thickness 2 --density 100
 1035062436 886526179 --generations 2 --speed 100 --spin 50 --aim 60 --tilt 90 --thickness 25 --density 1500
 3942621111 2104172217 --gust 1 --generations 5 --seed 2
+3542299233 1363052601 --board 350x200
+1157517425 345440928 --board 150x250 --hand left --wind 2 --wind-from -30 --carving-error 0.5 --paper letter --generations 3 --seed 2
+2578180449 2465361704 --speed 22.35249 --spin 9.87654 --thickness 6.35 --density 450.5 --generations 2 --seed -4
+3265264488 1394848528 --speed 0 --spin 0 --reach 0 --generations 2
+233460129 1569109665 --speed 12 --thickness 25 --density 1500 --generations 0
 END
